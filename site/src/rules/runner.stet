@@ -1,0 +1,50 @@
+// Anyone who runs, and how soon they appear able to get somewhere. Passes are judged and the grass
+// is shaded by this one estimate: a runner carries on as they are until they've reacted, and then
+// goes straight there at top speed.
+import ./ball { Motion }
+import ./pitch { Point, distance, limited, point, seconds_at, tick_seconds, toward }
+
+// `reaction` is in seconds, and `reach` is how far from the ball they can be and still play it.
+pub table Build | speed: F64 | acceleration: F64 | reaction: F64 | reach: F64 {
+  teammate      | 6.5        | 12.0              | 0.5           | 0.8
+  defender      | 5.0        | 10.0              | 0.5           | 0.8
+  keeper        | 4.5        | 16.0              | 0.35          | 1.3
+  dog           | 9.0        | 22.0              | 0.3           | 0.8
+}
+
+pub data Runner { build: Build, at: Point, velocity: Point = point(0.0, 0.0) }
+
+// How many meters short of a spot they'd be after this long. It's 0 or less if they can get there.
+pub fn Runner.shortfall(self, spot: Point, seconds: F64) -> F64 {
+  coasting = min(seconds, @build.reaction)
+  distance(@at + @velocity * coasting, spot) - @build.reach - (seconds - coasting) * @build.speed
+}
+
+pub fn Runner.can_touch(self, ball: Motion) -> Bool {
+  ball.is_playable() and distance(@at, ball.at) <= @build.reach
+}
+
+// The first place on a ball's path that they could get to in time.
+pub fn Runner.meeting_point(self, path: [Motion]) -> Point? {
+  for i, motion in path {
+    if motion.is_playable() and @shortfall(motion.at, seconds_at(i + 1)) <= 0.0 { return motion.at }
+  }
+
+  none
+}
+
+// Each of these moves a runner by one tick.
+pub fn Runner.coast(edit self) { @at = pitch.nearest_inside(@at + @velocity * tick_seconds) }
+
+pub fn Runner.dash_through(edit self, spot: Point) {
+  @steer((spot - @at).normalize_or_zero() * @build.speed)
+}
+
+pub fn Runner.settle_at(edit self, spot: Point) {
+  @steer(limited((spot - @at) * 3.0, @build.speed))
+}
+
+fn Runner.steer(edit self, wanted: Point) {
+  @velocity = toward(@velocity, wanted, @build.acceleration * tick_seconds)
+  @coast()
+}
