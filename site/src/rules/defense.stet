@@ -1,0 +1,70 @@
+// How the defense moves. The defender nearest the ball closes it down, anyone who can cut out a
+// pass goes for it, and the rest do their jobs.
+import ./cast { Mate, Rival }
+import ./pitch { Point, distance, goal, toward }
+import ./runner { Runner }
+import ./sight { Sight }
+
+// A defender who minds a space picks up an opponent who comes this close to its middle.
+pub const zone_radius = 5.0
+
+const marking_gap = 2.2
+const keeper_advance = 1.5
+const ticks_to_notice_a_kick = 7
+
+pub type Job = keep_goal | mark(Mate) | mind_space(Point)
+
+pub data Defender { key name: Rival, job: Job, runner: Runner }
+
+pub fn Defender.new(name: Rival, job: Job, at: Point) -> Defender {
+  Defender {
+    name,
+    job,
+    runner: Runner { build: if job == :keep_goal { :keeper } else { :defender }, at },
+  }
+}
+
+// The defenders one tick later.
+pub fn advance(defenders: [Defender], sight: Sight) -> List<Defender> {
+  presser = defenders
+    .filter(it => it.job != :keep_goal)
+    .min_by(it => distance(it.runner.at, sight.ball.at))?.name
+  defenders.map(it => Defender { ..it, runner: it.moved(sight, presser == it.name) })
+}
+
+fn Defender.moved(self, sight: Sight, is_pressing: Bool) -> Runner {
+  var runner = @runner
+  match sight.ticks_since_kick {
+    none if is_pressing => runner.dash_through(pressing_point(runner, sight))
+    none => runner.settle_at(post(@job, sight))
+    some(ticks) if ticks < ticks_to_notice_a_kick => runner.coast()
+    some(_) => match runner.meeting_point(sight.ball.forecast()) {
+      some(spot) => runner.settle_at(spot)
+      none => runner.settle_at(post(@job, sight))
+    }
+  }
+
+  runner
+}
+
+// From far off, a defender aims between the ball and the goal, so as not to be run past.
+fn pressing_point(runner: Runner, sight: Sight) -> Point {
+  toward(sight.ball.at, goal, distance(runner.at, sight.ball.at) / 2.0)
+}
+
+// Where a job says to stand.
+fn post(job: Job, sight: Sight) -> Point {
+  match job {
+    :keep_goal => toward(goal, sight.ball.at, keeper_advance)
+    :mark(mate) => goal_side_of(sight.mate(mate))
+    :mind_space(middle) => {
+      intruders = sight.team.filter(it => distance(it.at, middle) <= zone_radius)
+      match intruders.min_by(it => distance(it.at, goal)) {
+        some(intruder) => goal_side_of(intruder)
+        none => toward(middle, sight.ball.at, zone_radius / 2.0)
+      }
+    }
+  }
+}
+
+fn goal_side_of(opponent: Runner) -> Point { toward(opponent.at, goal, marking_gap) }
