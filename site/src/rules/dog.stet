@@ -1,0 +1,57 @@
+// The dog only wants the ball. When he sees a kick he bolts, head down, for where it's going, and
+// misses whatever happens to it next. That's what makes a decoy pass work.
+import ./pitch { Point, distance }
+import ./runner { Runner }
+import ./sight { Sight }
+
+// A ball this close gets his attention, whatever he was doing.
+pub const nose_range = 4.0
+
+const sitting_ticks = 10
+const sniffing_ticks = 20
+
+pub type Mood = sitting(ticks_left: Int) | chasing | charging(Point) | sniffing(ticks_left: Int)
+
+// `heading` is the way that he faces, which he keeps when he stops.
+pub data Dog { runner: Runner, mood: Mood, heading: Point }
+
+pub fn Dog.new(at: Point, watching: Point) -> Dog {
+  Dog { runner: Runner { build: :dog, at }, mood: :sitting(sitting_ticks), heading: watching - at }
+}
+
+// The dog one tick later.
+pub fn Dog.advance(self, sight: Sight) -> Dog {
+  mood = @next_mood(sight)
+  var runner = @runner
+  match mood {
+    :sitting(_) | :sniffing(_) => runner.settle_at(@runner.at)
+    :chasing => runner.dash_through(sight.ball.at)
+    :charging(spot) => runner.dash_through(spot)
+  }
+
+  Dog {
+    runner,
+    mood,
+    heading: if runner.velocity.length() > 1.0 { runner.velocity } else { @heading },
+  }
+}
+
+fn Dog.next_mood(self, sight: Sight) -> Mood {
+  if distance(@runner.at, sight.ball.at) <= nose_range { return @go_for_ball(sight) }
+
+  match @mood {
+    :sitting(ticks_left) if ticks_left > 0 => :sitting(ticks_left - 1)
+    :sniffing(ticks_left) if ticks_left > 0 => :sniffing(ticks_left - 1)
+    :charging(spot) if distance(@runner.at, spot) > 1.5 => :charging(spot)
+    :charging(_) => :sniffing(sniffing_ticks)
+    else => @go_for_ball(sight)
+  }
+}
+
+fn Dog.go_for_ball(self, sight: Sight) -> Mood {
+  if sight.ticks_since_kick is none { return :chasing }
+
+  path = sight.ball.forecast()
+  resting_place = path.last()?.at else sight.ball.at
+  :charging(@runner.meeting_point(path) else resting_place)
+}

@@ -1,0 +1,49 @@
+import ./ball { Motion }
+import ./pitch { point }
+
+fn seeing(ball: Motion, ticks_since_kick: Int?) -> Sight {
+  Sight {
+    team: List.filled(4, Runner { build: :teammate, at: point(0.0, 0.0) }),
+    ball,
+    ticks_since_kick,
+  }
+}
+
+fn held_at(at: Point) -> Sight { seeing(Motion { at }, none) }
+
+fn Dog.after(self, ticks: Int, sight: Sight) -> Dog {
+  var dog = self
+  for _ in 0..ticks { dog = dog.advance(sight) }
+  dog
+}
+
+const eager = Dog { ..Dog(point(30.0, 20.0), point(0.0, 0.0)), mood: :chasing }
+
+// This pass would stop at about (4, 5), long before he could get to it.
+const decoy = ball.aim(point(26.0, 5.0), :rolled, _ => point(10.0, 5.0)).motion
+
+test "he sits for half a second, and then outruns a sprinter" {
+  sight = held_at(point(40.0, 10.0))
+  dog = Dog(point(2.0, 10.0), sight.ball.at)
+  expect dog.after(10, sight).runner.at == point(2.0, 10.0)
+  expect dog.after(30, sight).runner.velocity.x.is_near(9.0, 1e-9)
+}
+
+test "a decoy takes him to where it was going, though the ball has gone the other way" {
+  lured = eager.advance(seeing(decoy, 0))
+  elsewhere = held_at(point(40.0, 25.0))
+  arrived = lured.after(75, elsewhere)
+  expect arrived.mood is :sniffing(_) and distance(arrived.runner.at, point(4.0, 5.0)) < 1.5
+  expect arrived.after(25, elsewhere).mood == :chasing
+}
+
+test "a ball under his nose ends a charge" {
+  lured = eager.advance(seeing(decoy, 0))
+  expect lured.advance(held_at(point(33.0, 20.0))).mood == :chasing
+  expect lured.advance(held_at(point(35.0, 20.0))).mood is :charging(_)
+}
+
+test "he heads off a pass that he can get to" {
+  near = Dog { ..Dog(point(14.0, 8.0), decoy.at), mood: :chasing }
+  expect near.advance(seeing(decoy, 0)).mood is :charging(spot) and 12.0 < spot.x < 18.0
+}
