@@ -38,18 +38,7 @@ pub fn Motion.next(self) -> Motion {
   Motion { at: @at + (@velocity + velocity) / 2.0 * tick_seconds, velocity }
 }
 
-// The ball at each of the coming ticks, starting with the next.
-pub fn Motion.path(self, ticks: Int) -> List<Motion> {
-  var path = List<Motion>(), motion = self
-  for _ in 0..ticks {
-    motion = motion.next()
-    path.push(motion)
-  }
-
-  path
-}
-
-// The path until the ball stops or leaves the pitch, if nobody touches it.
+// The ball at each of the coming ticks, until it stops or leaves the pitch.
 pub fn Motion.forecast(self) -> List<Motion> {
   var path = List<Motion>(), motion = self
   while motion.is_airborne() or motion.velocity.length() > 0.0 {
@@ -65,6 +54,17 @@ pub type Strike = rolled | lofted | driven
 
 // A ball as it leaves the foot, and the number of ticks until it gets where it's aimed.
 pub data Kick { motion: Motion, ticks: Int, target: Point }
+
+// The ball at each tick after the kick, up to its target.
+pub fn Kick.path(self) -> List<Motion> {
+  var path = List<Motion>(), motion = @motion
+  for _ in 0..@ticks {
+    motion = motion.next()
+    path.push(motion)
+  }
+
+  path
+}
 
 // Finds the quickest kick that meets a target, which may be moving. `target_after` says where the
 // target will be in so many ticks.

@@ -2,7 +2,7 @@ import ./plan { Spot }
 
 test "a kick ends at its target, low enough to play" (from: Spot, to: Spot, strike: Strike) {
   kick = aim(from.point(), strike, _ => to.point())
-  end = kick.motion.path(kick.ticks)[kick.ticks - 1]
+  end = kick.path()[kick.ticks - 1]
   expect distance(end.at, to.point()) < 0.02 and end.is_playable()
 }
 
@@ -14,7 +14,7 @@ test "a pass leads a runner" {
 
 test "a lob is over everyone's head halfway" {
   kick = aim(point(0.0, 0.0), :lofted, _ => point(15.0, 0.0))
-  expect not kick.motion.path(kick.ticks)[kick.ticks / 2].is_playable()
+  expect not kick.path()[kick.ticks / 2].is_playable()
 }
 
 test "a pass that nobody stops would roll 6 m past its target" {

@@ -1,0 +1,85 @@
+// How a player picks a pass. They weigh each one against the defenders, and aren't told of the dog.
+import ./ball { Kick, Motion }
+import ./cast { Rival }
+import ./defense { Defender }
+import ./pitch { Point, seconds_at }
+import ./plan { Pass }
+
+// A listed pass, and the kick that would play it right now.
+pub data Option { pass: Pass, kick: Kick }
+
+// A defender's race, from where they stand, to a spot that the ball passes after `seconds`.
+pub data Race { rival: Rival, from: Point, spot: Point, seconds: F64, shortfall: F64 }
+
+// `refusals` has the reason for turning down each option, from the top of the list. The option
+// after those, if there is one, is the pass that's played.
+pub data Decision { options: List<Option>, refusals: List<Race> }
+
+pub fn Decision.chosen(self) -> read Option? { @options.get(@refusals.size) }
+
+pub spec fn gets_there(defender: Defender, path: [Motion]) -> Bool {
+  any i in 0..path.size {
+    path[i].is_playable() and defender.runner.shortfall(path[i].at, seconds_at(i + 1)) <= 0.0
+  }
+}
+
+pub spec fn appears_open(kick: Kick, defenders: [Defender]) -> Bool {
+  every defender in defenders { not gets_there(defender, kick.path()) }
+}
+
+pub fn decide(options: [Option], defenders: [Defender]) -> Decision {
+  claim identical(result.options, options) and result.refusals.size <= options.size
+
+  // A pass is only refused because of a defender who appears able to intercept it, and who is
+  // named.
+  claim every i in 0..result.refusals.size {
+    any defender in defenders {
+      defender.name == result.refusals[i].rival and gets_there(defender, options[i].kick.path())
+    }
+  }
+
+  // Nobody plays a pass that a defender appears able to intercept.
+  claim if result.chosen() is some(option) { appears_open(option.kick, defenders) }
+
+  var refusals = List<Race>()
+  for option in options {
+    refusals.push(first_interception(option.kick.path(), defenders) else break)
+  }
+
+  Decision { options, refusals }
+}
+
+fn first_interception(path: [Motion], defenders: [Defender]) -> Race? {
+  claim match result {
+    some(race) => any defender in defenders {
+      defender.name == race.rival and gets_there(defender, path)
+    }
+    none => every defender in defenders { not gets_there(defender, path) }
+  }
+
+  for i, motion in path {
+    for defender in defenders {
+      race = race_to(motion.at, seconds_at(i + 1), defender)
+      if motion.is_playable() and race.shortfall <= 0.0 { return race }
+    }
+  }
+
+  none
+}
+
+// The nearest that any defender gets to a kick, which says how safe an open pass is.
+pub fn closest_race(kick: Kick, defenders: [Defender]) -> Race? {
+  var races = List<Race>()
+  for i, motion in kick.path() {
+    if motion.is_playable() {
+      races.append(defenders.map(it => race_to(motion.at, seconds_at(i + 1), it)))
+    }
+  }
+
+  races.min_by(it => it.shortfall)
+}
+
+fn race_to(spot: Point, seconds: F64, defender: Defender) -> Race {
+  shortfall = defender.runner.shortfall(spot, seconds)
+  Race { rival: defender.name, from: defender.runner.at, spot, seconds, shortfall }
+}
