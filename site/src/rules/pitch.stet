@@ -13,6 +13,8 @@ pub const tick_seconds = 1.0 / F64(ticks_per_second)
 // The team has ten seconds for its last move.
 pub const last_tick = 10 * ticks_per_second
 
+pub type Tick = Int where 0 <= it <= last_tick
+
 // A place, or a velocity in meters a second.
 pub type Point = Vec2<F64>
 

@@ -63,10 +63,16 @@ pub fn passes_for(passer: Mate) -> List<Pass> {
 }
 
 pub type Legs = List<Leg> where it.size <= max_legs
-pub type Passes = List<Pass> where it.size <= max_passes
+pub type Passes = List<Pass> where it.size <= max_passes and has_no_repeats(it)
+
+fn has_no_repeats(passes: [Pass]) -> Bool {
+  passes.all(pass => passes.count(other => other == pass) == 1)
+}
 
 // `hold` is how long the player keeps the ball before they start to look at their passes.
 pub data Orders { legs: Legs = [], passes: Passes = [], hold: Tenths = 3 }
+
+fn Orders.passes_to(self, mate: Mate) -> Bool { @passes.any(pass => pass.receiver() == mate) }
 
 pub data Plan {
   ana: Orders = Orders {},
@@ -74,14 +80,27 @@ pub data Plan {
   cleo: Orders = Orders {},
   dev: Orders = Orders {},
 }
+  where not (ana.passes_to(:ana)
+    or ben.passes_to(:ben)
+    or cleo.passes_to(:cleo)
+    or dev.passes_to(:dev))
 
 pub Plan is Json
 
-pub fn Plan.orders(self, mate: Mate) -> edit Orders {
+pub fn Plan.orders(self, mate: Mate) -> read Orders {
   match mate {
     :ana => @ana
     :ben => @ben
     :cleo => @cleo
     :dev => @dev
+  }
+}
+
+pub fn Plan.with_orders(self, mate: Mate, orders: Orders) -> Plan {
+  match mate {
+    :ana => Plan { ..self, ana: orders }
+    :ben => Plan { ..self, ben: orders }
+    :cleo => Plan { ..self, cleo: orders }
+    :dev => Plan { ..self, dev: orders }
   }
 }

@@ -1,0 +1,83 @@
+import ./pitch { Point, point }
+import ./plan { Leg, Orders, Plan, Spot }
+import ./play { Lineup }
+import ./samples { any_play }
+
+const far_corner = point(44.0, 0.0)
+
+// Ana is at (22, 24), and Ben is 16 m ahead of her, in front of an empty goal.
+fn drill(plan: Plan, defenders: List<Defender>, dog: Point) -> List<Game> {
+  starts = [point(22.0, 24.0), point(22.0, 8.0), point(6.0, 24.0), point(0.0, 0.0)]
+  play_out(Play { lineup: Lineup { starts, defenders, dog }, plan })
+}
+
+fn holders(frames: [Game]) -> List<(Int, Holder)> {
+  frames.filter_map(it => if it.possession is :held(holder) and it.since == it.tick {
+    (it.tick, holder)
+  } else {
+    none
+  })
+}
+
+const through_ben = Plan {
+  ana: Orders { passes: [:ground(:ben), :ground(:cleo)], hold: 1 },
+  ben: Orders { passes: [:shot(:left)], hold: 5 },
+}
+
+test "each player keeps the ball for their time, and an open shot scores" {
+  frames = drill(through_ben, [], far_corner)
+  expect holders(frames) == [(0, :mate(:ana)), (22, :mate(:ben))]
+  expect frames.filter(it => it.look is not none).map(it => it.tick) == [2, 32]
+  expect frames.last()?.possession == :in_net
+}
+
+test "a defender in the lane sends the ball to the backup" {
+  frames = drill(through_ben, [Defender(:hal, :mark(:ben), point(22.0, 12.0))], far_corner)
+  expect holders(frames)[1] == (22, :mate(:cleo))
+}
+
+test "a dog in the lane doesn't, and he gets the ball" {
+  frames = drill(through_ben, [], point(22.0, 12.0))
+  expect frames[2].possession is :in_flight(option) and option.pass == :ground(:ben)
+  expect holders(frames).map(((_, holder)) => holder) == [:mate(:ana), :dog]
+}
+
+test "when a defender and the dog get there together, just the nearer has the ball" {
+  hal = Defender(:hal, :mark(:ana), point(22.5, 24.0))
+  for (dog_x, winner) in [(21.75, Holder.dog), (21.5, Holder.dog), (21.25, Holder.rival(:hal))] {
+    expect drill(Plan {}, [hal], point(dog_x, 24.0))[0].challenger() == winner
+  }
+}
+
+test "the whistle goes after ten seconds" {
+  game = drill(Plan {}, [], far_corner)[0]
+  expect not Game { ..game, tick: 199 }.is_over() and Game { ..game, tick: 200 }.is_over()
+}
+
+test "the ball never jumps, and whoever has it is beside it" (seed: u32) {
+  frames = play_out(any_play(seed))
+  for i, game in frames[1..] {
+    expect distance(frames[i].ball.at, game.ball.at) < 2.0
+    :held(holder) = game.possession else continue
+    runner = match holder {
+      :mate(mate) => game.team[Int(mate)]
+      :rival(name) => game.defenders[Int(name)].runner
+      :dog => game.dog.runner
+    }
+
+    expect runner.can_touch(game.ball)
+  }
+}
+
+test "opponents don't react to a run until it has begun" (seed: u32, runner: Mate, to: Spot) {
+  play = any_play(seed)
+  still = Orders { ..play.plan.orders(runner), legs: [] }
+  late = Orders { ..still, legs: [Leg { route: [to], wait: 15 }] }
+  one = play_out(Play { ..play, plan: play.plan.with_orders(runner, still) })
+  other = play_out(Play { ..play, plan: play.plan.with_orders(runner, late) })
+  for tick in 1..min(one.size, other.size) {
+    // A pass that leads the runner gives the run away, as does the first step, at tick 31.
+    if tick > 31 or one[tick - 1].ball != other[tick - 1].ball { break }
+    expect one[tick].defenders == other[tick].defenders and one[tick].dog == other[tick].dog
+  }
+}

@@ -1,0 +1,55 @@
+// The rules of the brief, proved for every game and every plan.
+import ./cast { Mate }
+import ./dog { Dog }
+import ./game { Game, Holder }
+import ./passing { appears_open }
+import ./play { Play }
+
+pub proof fn takes_the_first_open_pass(game: Game, play: Play, passer: Mate, rank: Size) {
+  spec options = play.options(passer, game.tick)
+
+  require game.ready_passer(play) == passer
+  require rank < options.size and appears_open(options[rank].kick, game.defenders)
+  require every above in 0..rank { not appears_open(options[above].kick, game.defenders) }
+
+  claim identical(game.after_look(play).possession, :in_flight(options[rank]))
+  claim identical(game.after_look(play).ball, options[rank].kick.motion)
+}
+
+pub proof fn keeps_the_ball_if_no_pass_is_open(game: Game, play: Play, passer: Mate) {
+  require game.is_held_by(:mate(passer))
+  require every option in play.options(passer, game.tick) {
+    not appears_open(option.kick, game.defenders)
+  }
+
+  claim game.after_look(play).is_held_by(:mate(passer))
+}
+
+// Wherever the dog is and whatever he's doing, the holder does the same thing for the same reasons.
+pub proof fn never_anticipates_the_dog(game: Game, play: Play, dog: Dog) {
+  spec here = game.after_look(play)
+  spec elsewhere = Game { ..game, dog }.after_look(play)
+
+  claim identical(elsewhere, Game { ..here, dog })
+}
+
+pub proof fn one_holder_at_most(game: Game, one: Holder, other: Holder) {
+  claim if game.is_held_by(one) and game.is_held_by(other) { one == other }
+}
+
+// In two games that look the same, the opponents do the same thing next. The games may have any two
+// plans, and a ball that's in flight may be meant for different players.
+pub proof fn opponents_cannot_read_the_plan(
+  one: Game,
+  its_play: Play,
+  other: Game,
+  other_play: Play,
+) {
+  require identical(one.team, other.team) and identical(one.ball, other.ball)
+  require identical(one.defenders, other.defenders) and identical(one.dog, other.dog)
+  require (one.possession is :in_flight(_)) == (other.possession is :in_flight(_))
+  require one.tick == other.tick and one.since == other.since and not one.is_over()
+
+  claim identical(one.next(its_play).defenders, other.next(other_play).defenders)
+  claim identical(one.next(its_play).dog, other.next(other_play).dog)
+}
