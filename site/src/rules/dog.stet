@@ -4,9 +4,7 @@ import ./pitch { Point, distance }
 import ./runner { Runner }
 import ./sight { Sight }
 
-// A ball this close gets his attention, whatever he was doing.
-pub const nose_range = 4.0
-
+const nose_range = 3.0
 const sitting_ticks = 10
 const sniffing_ticks = 20
 
@@ -37,7 +35,7 @@ pub fn Dog.advance(self, sight: Sight) -> Dog {
 }
 
 fn Dog.next_mood(self, sight: Sight) -> Mood {
-  if distance(@runner.at, sight.ball.at) <= nose_range { return @go_for_ball(sight) }
+  if @notices_ball(sight) { return @go_for_ball(sight) }
 
   match @mood {
     :sitting(ticks_left) if ticks_left > 0 => :sitting(ticks_left - 1)
@@ -46,6 +44,12 @@ fn Dog.next_mood(self, sight: Sight) -> Mood {
     :charging(_) => :sniffing(sniffing_ticks)
     else => @go_for_ball(sight)
   }
+}
+
+// A ball that's close by gets his attention, but at full tilt he misses one that's flying past.
+fn Dog.notices_ball(self, sight: Sight) -> Bool {
+  is_a_blur = @mood is :charging(_) and sight.ticks_since_kick is not none
+  distance(@runner.at, sight.ball.at) <= nose_range and not is_a_blur
 }
 
 fn Dog.go_for_ball(self, sight: Sight) -> Mood {

@@ -37,10 +37,11 @@ test "a decoy takes him to where it was going, though the ball has gone the othe
   expect arrived.after(25, elsewhere).mood == :chasing
 }
 
-test "a ball under his nose ends a charge" {
+test "a ball under his nose ends a charge, unless it's flying past" {
   lured = eager.advance(seeing(decoy, 0))
-  expect lured.advance(held_at(point(33.0, 20.0))).mood == :chasing
-  expect lured.advance(held_at(point(35.0, 20.0))).mood is :charging(_)
+  expect lured.advance(held_at(point(32.5, 20.0))).mood == :chasing
+  expect lured.advance(held_at(point(33.5, 20.0))).mood is :charging(_)
+  expect lured.advance(seeing(Motion { ..decoy, at: point(32.5, 20.0) }, 0)).mood == lured.mood
 }
 
 test "he heads off a pass that he can get to" {
