@@ -10,8 +10,9 @@ pub const goal = point(width / 2.0, 0.0)
 pub const ticks_per_second = 20
 pub const tick_seconds = 1.0 / F64(ticks_per_second)
 
-// The team has ten seconds for its last move.
-pub const last_tick = 10 * ticks_per_second
+// The team has this many seconds for its last move.
+pub const time_limit = 10
+pub const last_tick = time_limit * ticks_per_second
 
 pub type Tick = Int where 0 <= it <= last_tick
 

@@ -42,3 +42,8 @@ pub fn timetable(start: Point, legs: [Leg]) -> List<Stretch> {
 
   stretches
 }
+
+// The whole seconds, up to the whistle, at which the player is running this stretch.
+pub fn Stretch.whole_seconds(self) -> List<Int> {
+  List.filled_by(pitch.time_limit, i => i + 1).filter(second => @leaves < F64(second) <= @arrives)
+}

@@ -1,0 +1,27 @@
+/* The field is as large as the window's height allows, with the panel beside it. */
+main {
+  --panel-width: 380px;
+  --field-width: max(560px, (100dvh - 225px) * 47.2 / 34.8);
+  max-width: calc(var(--field-width) + var(--panel-width) + 60px);
+  margin: 0 auto;
+  padding: 12px 20px;
+}
+
+header { display: flex; align-items: center; gap: 4px 14px }
+h1 { display: flex; align-items: center; gap: 8px; margin: 0; font-size: 1.55rem; white-space: nowrap }
+h1 :global(svg) { width: 1.2em; height: 1.2em; color: #c47f0e }
+.tagline { margin: 0 }
+
+.situations { margin: 4px 0 12px }
+.board { display: grid; grid-template-columns: minmax(0, 1fr) var(--panel-width); gap: 20px; padding: 0 }
+.stage, aside { display: flex; flex-direction: column; gap: 10px; min-width: 0 }
+
+@media (max-width: 1100px) {
+  .tagline { display: none }
+}
+
+@media (max-width: 900px) {
+  main { max-width: 720px; padding: 10px }
+  h1 { font-size: 1.15rem }
+  .board { grid-template-columns: minmax(0, 1fr); gap: 12px }
+}

@@ -1,0 +1,61 @@
+// The field while a play is being drawn.
+import ../rules/cast { Mate }
+import ../rules/defense { Defender }
+import ../rules/pitch { point }
+import ../rules/play { Play }
+import ../rules/runs
+import ./figures { Ball, Biscuit, Person }
+import ./shapes { line_through, moved_to, turned_to }
+
+pub view Chalkboard(play: Play) {
+  live ball = play.lineup.start(:ana) + point(0.0, -1.4)
+
+  for defender in play.lineup.defenders { <Duty defender={defender} play={play}/> }
+  for mate in Mate.all { <Run mate={mate} play={play}/> }
+  for defender in play.lineup.defenders { <figures.Opponent defender={defender}/> }
+  for mate in Mate.all {
+    <Person name={mate.label} shirt={:mate} at={play.lineup.start(mate)}/>
+  }
+  <Biscuit at={play.lineup.dog} heading={@ball - play.lineup.dog}/>
+  <Ball at={@ball}/>
+}
+
+// The space or the opponent that a defender marks.
+view Duty(defender: Defender, play: Play) {
+  match defender.job {
+    :keep_goal => {}
+    :mark(mate) => <path
+      class="marking"
+      d={line_through([defender.runner.at, play.lineup.start(mate)])}
+    />
+    :mind_space(middle) => <circle
+      class="zone"
+      cx={middle.x}
+      cy={middle.y}
+      r={defense.zone_radius}
+    />
+  }
+}
+
+// A run has a numbered dot wherever the player is on the move at a whole second.
+view Run(mate: Mate, play: Play) {
+  live legs = play.plan.orders(mate).legs
+
+  <g class="run" data-name={mate.label}>
+    for i, stretch in runs.timetable(play.lineup.start(mate), @legs) key i {
+      [.., before, end] = stretch.points else continue
+      <path class="route {@legs[i].pace.name}" d={line_through(stretch.points)}/>
+      <path
+        class="arrow"
+        d="M0.3,0 -0.8,-0.55 -0.8,0.55z"
+        transform="{moved_to(end)} {turned_to(end - before)}"
+      />
+      for second in stretch.whole_seconds() {
+        <g class="second" transform={moved_to(play.position(mate, F64(second)))}>
+          <circle r="0.52"/>
+          <text>"{second}"</text>
+        </g>
+      }
+    }
+  </g>
+}

@@ -1,0 +1,7 @@
+.field {
+  display: block;
+  width: 100%;
+  border-radius: 14px;
+  box-shadow: 0 1px 2px #0003, 0 8px 24px -10px #0005;
+  user-select: none;
+}
