@@ -1,8 +1,15 @@
 import icons { Icon }
 import widgets/tabs
 import ./field/field { Field }
+import ./panels/transport { Transport }
 import ./rules/scenarios { Scenario }
+import ./state/playback
 import ./state/playbook
+
+fn open(scenario: Scenario) {
+  playback.leave()
+  playbook.open(scenario)
+}
 
 view Page() {
   <main>
@@ -16,12 +23,12 @@ view Page() {
       aria-label="Situations"
       items={Scenario.all}
       selected={playbook.scenario}
-      on.select={playbook.open(value)}
+      on.select={open(value)}
     >
       view label(scenario) { {scenario.title} }
     </tabs.Tabs>
     <tabs.Panel id="situations" class="board">
-      <section class="stage"><Field/></section>
+      <section class="stage"><Field/><Transport/></section>
       <aside><p>{scenarios.briefing(playbook.scenario)}</p></aside>
     </tabs.Panel>
   </main>

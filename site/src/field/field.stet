@@ -1,4 +1,6 @@
+import ../state/playback
 import ../state/playbook
+import ./action { Action }
 import ./chalkboard { Chalkboard }
 import ./park
 import ./shapes
@@ -12,6 +14,10 @@ pub view Field() {
   >
     <park.Grass/>
     <park.Markings/>
-    <Chalkboard play={playbook.play}/>
+    if playback.watched is some(replay) {
+      <Action game={replay.at(playback.clock)}/>
+    } else {
+      <Chalkboard play={playbook.play}/>
+    }
   </svg>
 }

@@ -20,12 +20,9 @@
 
 @media (prefers-reduced-motion: no-preference) {
   .tail { animation: wag 0.22s ease-in-out infinite alternate }
-  .running .legs { animation: gallop 0.12s linear infinite alternate }
-  .running .hind { animation-direction: alternate-reverse }
 }
 
 @keyframes wag { from { rotate: -24deg } to { rotate: 24deg } }
-@keyframes gallop { from { translate: -0.25px } to { translate: 0.25px } }
 
 @media (max-width: 600px) {
   .figure { scale: 1.45 }

@@ -22,12 +22,21 @@ pub view Opponent(defender: Defender) {
   <Person name={defender.name.label} shirt={@shirt} at={defender.runner.at}/>
 }
 
-pub view Biscuit(at: Point, heading: Point, is_running: Bool = false) {
-  <g class="dog" class.running={is_running} transform="{moved_to(at)} {turned_to(heading)}">
+// `stride` goes from -1, with his legs tucked under him, to 1 at full stretch.
+pub view Biscuit(at: Point, heading: Point, stride: F64 = 0.0) {
+  <g class="dog" transform="{moved_to(at)} {turned_to(heading)}">
     <g class="figure">
       <ellipse class="shadow" cx="-0.7" rx="1.6" ry="0.8"/>
-      <path class="legs" d="M-0.2,-0.4 l0.55,-0.25 M-0.2,0.4 l0.55,0.25"/>
-      <path class="legs hind" d="M-1.4,-0.4 l-0.5,-0.27 M-1.4,0.4 l-0.5,0.27"/>
+      <path
+        class="legs"
+        transform="translate({stride * 0.3})"
+        d="M-0.2,-0.4 l0.55,-0.25 M-0.2,0.4 l0.55,0.25"
+      />
+      <path
+        class="legs"
+        transform="translate({stride * -0.3})"
+        d="M-1.4,-0.4 l-0.5,-0.27 M-1.4,0.4 l-0.5,0.27"
+      />
       <path class="tail" d="M-1.8,0 q-0.6,0.2 -1,-0.1"/>
       <ellipse class="coat" cx="-0.85" rx="1.15" ry="0.56"/>
       <ellipse class="patch" cx="-1.15" cy="-0.1" rx="0.45" ry="0.3"/>

@@ -47,6 +47,8 @@ pub fn Game.new(play: Play) -> Game {
 
 pub fn Game.is_held_by(self, holder: Holder) -> Bool { @possession is :held(who) and who == holder }
 
+pub fn Game.is_kick(self) -> Bool { @possession is :in_flight(_) and @since == @tick }
+
 pub fn Game.is_over(self) -> Bool {
   @tick >= pitch.last_tick or @possession is :in_net | :held(:dog) | :held(:rival(_))
 }

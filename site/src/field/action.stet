@@ -1,0 +1,58 @@
+// The field during a replay.
+import ../rules/cast { Mate }
+import ../rules/dog { Dog }
+import ../rules/game { Game }
+import ../rules/pitch { Point, distance, point }
+import ./figures { Ball, Biscuit, Opponent, Person }
+import ./shapes { line_through, moved_to }
+
+pub view Action(game: Game) {
+  for defender in game.defenders { <Opponent defender={defender}/> }
+  for mate in Mate.all {
+    <Person
+      name={mate.label}
+      shirt={:mate}
+      at={game.team[Int(mate)].at}
+      is_ringed={game.is_held_by(:mate(mate))}
+    />
+  }
+  <Thoughts dog={game.dog}/>
+  <Biscuit at={game.dog.runner.at} heading={game.dog.heading} stride={stride(game.dog)}/>
+  <Ball at={ball_position(game)} height={game.ball.height}/>
+}
+
+// His legs follow the ground that he covers, so they stop when the replay does.
+fn stride(dog: Dog) -> F64 {
+  (dog.runner.at.dot(dog.heading.normalize_or_zero()) * 2.5).sin()
+}
+
+// Shows where the dog is bolting for, or that he has got there and found nothing.
+view Thoughts(dog: Dog) {
+  match dog.mood {
+    :charging(spot) => <g class="charge">
+      <path d={line_through([spot, dog.runner.at])}/>
+      <circle cx={spot.x} cy={spot.y} r="0.7"/>
+    </g>
+    :sniffing(_) => <g class="puzzled" transform={moved_to(dog.runner.at + point(0.6, -2.1))}>
+      <circle r="0.85"/>
+      <text>"?"</text>
+    </g>
+    else => {}
+  }
+}
+
+// The figures are larger than life, so the ball is drawn at a figure's edge and not over its
+// middle.
+fn ball_position(game: Game) -> Point {
+  if game.possession == :in_net { return game.ball.at + point(0.0, -1.1) }
+  if game.is_held_by(:dog) {
+    return game.dog.runner.at + game.dog.heading.normalize_or_zero() * 1.6
+  }
+
+  people =
+    game.team + game.defenders.filter(it => game.is_held_by(:rival(it.name))).map(it => it.runner)
+  person = people.first_where(it => distance(it.at, game.ball.at) < 1.4) else return game.ball.at
+  outward = game.ball.at + game.ball.velocity * 0.001 - person.at
+  person.at
+    + (if outward.length() < 0.001 { point(0.0, -1.0) } else { outward.normalize_or_zero() }) * 1.4
+}

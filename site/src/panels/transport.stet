@@ -1,0 +1,69 @@
+// The controls under the field.
+import icons { Icon }
+import ../rules/pitch { seconds_at }
+import ../state/playback
+
+pub view Transport() {
+  <div class="transport">
+    // One button does both jobs, so that it keeps the focus.
+    <button
+      class="primary go"
+      on.click={if playback.watched is none { playback.run_play() } else { playback.leave() }}
+    >
+      if playback.watched is none {
+        <Icon name={icons.play}/>"Run the play"
+      } else {
+        <Icon name={icons.pencil}/>"Edit the play"
+      }
+    </button>
+    if playback.watched is some(replay) { <ReplayControls last_tick={replay.last_tick()}/> }
+  </div>
+}
+
+view ReplayControls(last_tick: Int) {
+  <button
+    class="icon"
+    aria-label={if playback.is_playing { "Pause" } else { "Play" }}
+    on.click={playback.play_or_pause()}
+  >
+    <Icon
+      name={
+        if playback.is_playing {
+          icons.pause
+        } else if playback.is_at_end {
+          icons.rotate_ccw
+        } else {
+          icons.play
+        }
+      }
+    />
+  </button>
+  <Timeline label="Replay time" last_tick={last_tick}/>
+  <label>
+    <input type="checkbox" checked={playback.is_slow} on.change={playback.set_slow(checked)}/>
+    "Slow"
+  </label>
+  <label>
+    <input
+      type="checkbox"
+      checked={playback.pauses_at_kicks}
+      on.change={playback.set_pauses_at_kicks(checked)}
+    />
+    "Pause at kicks"
+  </label>
+}
+
+view Timeline(label: Str, last_tick: Int) {
+  live time = "{seconds_at(playback.tick).to_fixed(2)} s"
+
+  <input
+    type="range"
+    aria-label={label}
+    aria-valuetext={@time}
+    min="0"
+    max={last_tick}
+    value={playback.tick}
+    on.input={playback.seek(value)}
+  />
+  <span class="clock">{@time}</span>
+}

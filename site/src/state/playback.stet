@@ -1,0 +1,69 @@
+// The replay that's being watched, and its clock.
+import ../rules/pitch
+import ../rules/replay { Replay }
+import ./playbook
+
+const pause_at_a_kick = 1s
+
+// This is none while the play is being drawn.
+pub var watched: Replay? = none
+
+// The replay's time, in ticks.
+pub var clock = 0.0
+pub var is_playing = false
+pub var is_slow = false
+pub var pauses_at_kicks = true
+
+pub live tick = @clock.floor().to_int_clamped()
+pub live is_at_end = @watched?.last_tick() == @tick
+
+pub fn run_play() {
+  @watched = Replay(playbook.play)
+  @clock = 0.0
+  @is_playing = true
+}
+
+pub fn leave() {
+  @watched = none
+  @clock = 0.0
+  @is_playing = false
+}
+
+pub fn play_or_pause() {
+  if @is_at_end { @clock = 0.0 }
+  @is_playing = not @is_playing
+}
+
+pub fn seek(to_tick: Int) {
+  @is_playing = false
+  move_clock(F64(to_tick))
+}
+
+pub fn set_slow(is_on: Bool) { @is_slow = is_on }
+pub fn set_pauses_at_kicks(is_on: Bool) { @pauses_at_kicks = is_on }
+
+fn move_clock(to: F64) {
+  @clock = to
+  if @is_at_end { @is_playing = false }
+}
+
+task roll {
+  run while @is_playing
+
+  loop {
+    await roll_until(@watched?.next_stop(@tick) else return)
+    if @pauses_at_kicks { await sleep(pause_at_a_kick) }
+  }
+}
+
+fn roll_until(stop: Int) {
+  var last_frame = await Window.next_frame()
+  while @tick < stop {
+    now = await Window.next_frame()
+
+    // A hidden tab gets no frames, so a long gap counts as a short one.
+    seconds = min(now - last_frame, 100.0) / 1000.0 * (if @is_slow { 0.35 } else { 1.0 })
+    move_clock(min(@clock + seconds / pitch.tick_seconds, F64(stop)))
+    last_frame = now
+  }
+}
