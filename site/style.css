@@ -9,6 +9,9 @@
   --team: #2456d6;
   --defense: #cf3526;
   --dog: #f0a92b;
+  --team-ground: #9dbcff;
+  --defense-ground: #ff8f9e;
+  --dog-ground: #ffdc73;
   --ink: #20291c;
 }
 

@@ -1,6 +1,7 @@
 import icons { Icon }
 import widgets/tabs
 import ./field/field { Field }
+import ./panels/legend { Legend }
 import ./panels/transport { Transport }
 import ./rules/scenarios { Scenario }
 import ./state/playback
@@ -28,7 +29,7 @@ view Page() {
       view label(scenario) { {scenario.title} }
     </tabs.Tabs>
     <tabs.Panel id="situations" class="board">
-      <section class="stage"><Field/><Transport/></section>
+      <section class="stage"><Field/><Transport/><Legend/></section>
       <aside><p>{scenarios.briefing(playbook.scenario)}</p></aside>
     </tabs.Panel>
   </main>

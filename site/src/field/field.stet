@@ -3,6 +3,7 @@ import ../state/playbook
 import ./action { Action }
 import ./chalkboard { Chalkboard }
 import ./park
+import ./shading { Shading }
 import ./shapes
 
 pub view Field() {
@@ -13,6 +14,7 @@ pub view Field() {
     aria-label="The field"
   >
     <park.Grass/>
+    if playback.is_shaded and playback.patches is some(patches) { <Shading patches={patches}/> }
     <park.Markings/>
     if playback.watched is some(replay) {
       <Action game={replay.at(playback.clock)}/>

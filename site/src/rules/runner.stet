@@ -20,6 +20,13 @@ pub fn Runner.shortfall(self, spot: Point, seconds: F64) -> F64 {
   distance(@at + @velocity * coasting, spot) - @build.reach - (seconds - coasting) * @build.speed
 }
 
+pub fn Runner.milliseconds_to(self, spot: Point) -> Int {
+  if distance(@at, spot) <= @build.reach { return 0 }
+
+  seconds = @build.reaction + max(@shortfall(spot, @build.reaction), 0.0) / @build.speed
+  (seconds * 1000.0).round().to_int_clamped(0, 60_000)
+}
+
 pub fn Runner.can_touch(self, ball: Motion) -> Bool {
   ball.is_playable() and distance(@at, ball.at) <= @build.reach
 }

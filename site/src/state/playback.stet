@@ -1,6 +1,7 @@
 // The replay that's being watched, and its clock.
 import ../rules/pitch
 import ../rules/replay { Replay }
+import ../rules/territory
 import ./playbook
 
 const pause_at_a_kick = 1s
@@ -13,9 +14,13 @@ pub var clock = 0.0
 pub var is_playing = false
 pub var is_slow = false
 pub var pauses_at_kicks = true
+pub var is_shaded = true
 
 pub live tick = @clock.floor().to_int_clamped()
 pub live is_at_end = @watched?.last_tick() == @tick
+
+// Who could reach each patch of grass first, at this tick.
+pub live patches = @watched.map(replay => territory.survey(replay.frames[@tick]))
 
 pub fn run_play() {
   @watched = Replay(playbook.play)
@@ -41,6 +46,7 @@ pub fn seek(to_tick: Int) {
 
 pub fn set_slow(is_on: Bool) { @is_slow = is_on }
 pub fn set_pauses_at_kicks(is_on: Bool) { @pauses_at_kicks = is_on }
+pub fn set_shaded(is_on: Bool) { @is_shaded = is_on }
 
 fn move_clock(to: F64) {
   @clock = to

@@ -1,0 +1,17 @@
+import test_tabs { css, open_tab }
+
+// The figures were worked out apart from this code, from the lineup and everyone's speed.
+test "the shading and its key show who'd get where first" with test_tabs {
+  tab = open_tab("/")
+  tab.click("Run the play")
+  tab.type("Replay time", "0")
+  at_first = tab.texts(css(".share"))
+  expect at_first == ["Your team 55%", "Defense 32%", "Biscuit 13%"]
+  expect (tab.attribute(css(".shading .dog"), "d") else "").ends_with("M0,29h15v1H0z")
+  expect (tab.attribute(css(".shading .team"), "d") else "").ends_with("M15,29h29v1H15z")
+
+  tab.type("Replay time", "30")
+  expect tab.texts(css(".share")) != at_first
+  tab.click("Shade who gets there first")
+  expect tab.count(css(".shading")) == 0
+}

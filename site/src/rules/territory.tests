@@ -1,0 +1,32 @@
+import ./runner { Build }
+import ./samples { any_play }
+
+fn standing(side: Side, build: Build, x: F64) -> Contender {
+  Contender { side, runner: Runner { build, at: point(x, 0.0) } }
+}
+
+test "the faster runner wins some ground that's nearer to the slower" {
+  // They meet where 0.5 + (x - 0.8) / 5 = 0.3 + (29.2 - x) / 9, which is at 10.3 m.
+  pair = [standing(:defense, :defender, 0.0), standing(:dog, :dog, 30.0)]
+  expect first_to(point(10.2, 0.0), pair) == :defense
+  expect first_to(point(10.4, 0.0), pair) == :dog
+}
+
+test "a runner's momentum counts" {
+  rival = standing(:defense, :defender, 12.0)
+  running = Runner { build: :teammate, at: point(0.0, 0.0), velocity: point(6.0, 0.0) }
+  expect first_to(point(7.5, 0.0), [rival, standing(:team, :teammate, 0.0)]) == :defense
+  expect first_to(point(7.5, 0.0), [rival, Contender { side: :team, runner: running }]) == :team
+}
+
+test "the strips paint every patch once, in its own color" (seed: u32) {
+  patches = survey(Game(any_play(seed)))
+  var painted = List.filled(30, List.filled(44, List<Side>()))
+  for side in Side.all {
+    for strip in patches.strips(side) {
+      for i in 0..strip.length { painted[strip.row][strip.column + i].push(side) }
+    }
+  }
+
+  expect painted == patches.rows.map(row => row.map(side => List.filled(1, side)))
+}
