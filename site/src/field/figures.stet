@@ -10,7 +10,7 @@ pub view Person(name: Str, shirt: Shirt, at: Point, is_ringed: Bool = false) {
     <g class="figure">
       <ellipse class="shadow" cx="0.15" cy="0.3" rx="1.15" ry="1.05"/>
       if is_ringed { <circle class="ring" r="1.5"/> }
-      <circle class="shirt" r="1.1"/>
+      <circle class="shirt" r="1.05"/>
       <text>{name}</text>
     </g>
   </g>

@@ -6,9 +6,9 @@ test "the shading and its key show who'd get where first" with test_tabs {
   tab.click("Run the play")
   tab.type("Replay time", "0")
   at_first = tab.texts(css(".share"))
-  expect at_first == ["Your team 55%", "Defense 32%", "Biscuit 13%"]
-  expect (tab.attribute(css(".shading .dog"), "d") else "").ends_with("M0,29h15v1H0z")
-  expect (tab.attribute(css(".shading .team"), "d") else "").ends_with("M15,29h29v1H15z")
+  expect at_first == ["Your team 56%", "Defense 30%", "Biscuit 14%"]
+  expect (tab.attribute(css(".shading .dog"), "d") else "").ends_with("M0,29h16v1H0z")
+  expect (tab.attribute(css(".shading .team"), "d") else "").ends_with("M16,29h28v1H16z")
 
   tab.type("Replay time", "30")
   expect tab.texts(css(".share")) != at_first

@@ -21,7 +21,7 @@ pub fn opening_plan(scenario: Scenario) -> Plan {
     :warm_up => Plan {
       ana: Orders { passes: [:ground(:ben), :ground(:cleo)] },
       ben: run_to(50, 110, [], pace: :jog),
-      cleo: run_to(300, 100, [:ground(:dev), :lob(:dev)]),
+      cleo: run_to(300, 110, [:ground(:dev), :lob(:dev)]),
       dev: striker,
     }
     :good_boy => Plan {
@@ -37,10 +37,10 @@ pub fn opening_plan(scenario: Scenario) -> Plan {
 pub fn answer(scenario: Scenario) -> Plan {
   match scenario {
     :warm_up => Plan {
-      ana: run_to(160, 160, [:ground(:dev)]),
-      ben: run_to(200, 120, [:ground(:cleo)], wait: 10),
-      cleo: run_to(260, 90, [:shot(:right)], wait: 5),
-      dev: run_to(310, 190, [:ground(:ben), :lob(:ben)]),
+      ana: run_to(210, 120, [:ground(:ben), :ground(:dev)], hold: 0),
+      ben: run_to(170, 160, [:ground(:cleo)]),
+      cleo: run_to(240, 160, [:ground(:ana)]),
+      dev: run_to(180, 90, [:shot(:left)]),
     }
     :good_boy => Plan {
       ana: run_to(310, 150, [:ground(:cleo)]),
@@ -61,10 +61,10 @@ pub fn answer(scenario: Scenario) -> Plan {
       dev: run_to(100, 90, [:ground(:ana), :ground(:cleo)], wait: 20),
     }
     :the_wall => Plan {
-      ana: run_to(300, 140, [:ground(:ben)]),
-      ben: run_to(180, 140, [:ground(:dev)], wait: 5, hold: 5),
-      cleo: run_to(210, 110, [:shot(:left)]),
-      dev: run_to(140, 120, [:ground(:ana), :ground(:cleo)]),
+      ana: run_to(210, 140, [:ground(:dev)]),
+      ben: run_to(110, 90, [:ground(:cleo)]),
+      cleo: run_to(280, 50, [:shot(:right)], wait: 15),
+      dev: run_to(110, 160, [:ground(:cleo), :ground(:ben)]),
     }
     :the_bus => Plan {
       ana: run_to(260, 110, [:ground(:ben)]),

@@ -10,7 +10,7 @@ pub const zone_radius = 5.0
 
 const marking_gap = 2.2
 const keeper_advance = 1.5
-const ticks_to_notice_a_kick = 7
+const ticks_to_notice_a_kick = 9
 
 pub type Job = keep_goal | mark(Mate) | mind_space(Point)
 

@@ -45,6 +45,6 @@ test "a defender takes a moment to notice a pass, and then steps toward its path
   kick = ball.aim(point(22.0, 26.0), :rolled, _ => point(22.0, 2.0))
   sight = Sight { ..sight_with_ben(point(40.0, 5.0)), ball: kick.motion }
   hal = Defender(:hal, :mark(:ben), point(24.0, 5.0))
-  expect advance([hal], Sight { ..sight, ticks_since_kick: 6 })[0].runner.at.x == 24.0
-  expect advance([hal], Sight { ..sight, ticks_since_kick: 7 })[0].runner.at.x < 24.0
+  expect advance([hal], Sight { ..sight, ticks_since_kick: 8 })[0].runner.at.x == 24.0
+  expect advance([hal], Sight { ..sight, ticks_since_kick: 9 })[0].runner.at.x < 24.0
 }

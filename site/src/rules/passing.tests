@@ -1,7 +1,7 @@
 import ./ball { Strike }
 import ./pitch { point }
 
-// From (20, 20), a pass of 16 m takes one second. By then a defender covers 2.5 m, and reaches 0.8.
+// From (20, 20), a pass of 16 m takes one second. By then a defender covers 2 m, and reaches 1.3.
 fn option(pass: Pass, strike: Strike, x: F64, y: F64) -> Option {
   Option { pass, kick: ball.aim(point(20.0, 20.0), strike, _ => point(x, y)) }
 }

@@ -6,8 +6,8 @@ import ./pitch { Point, distance, limited, point, seconds_at, tick_seconds, towa
 
 // `reaction` is in seconds, and `reach` is how far from the ball they can be and still play it.
 pub table Build | speed: F64 | acceleration: F64 | reaction: F64 | reach: F64 {
-  teammate      | 6.5        | 12.0              | 0.5           | 0.8
-  defender      | 5.0        | 10.0              | 0.5           | 0.8
+  teammate      | 6.5        | 12.0              | 0.6           | 1.3
+  defender      | 5.0        | 10.0              | 0.6           | 1.3
   keeper        | 4.5        | 16.0              | 0.35          | 1.3
   dog           | 9.0        | 22.0              | 0.3           | 0.8
 }

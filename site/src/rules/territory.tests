@@ -6,7 +6,7 @@ fn standing(side: Side, build: Build, x: F64) -> Contender {
 }
 
 test "the faster runner wins some ground that's nearer to the slower" {
-  // They meet where 0.5 + (x - 0.8) / 5 = 0.3 + (29.2 - x) / 9, which is at 10.3 m.
+  // They meet where 0.6 + (x - 1.3) / 5 = 0.3 + (29.2 - x) / 9, which is at 10.3 m.
   pair = [standing(:defense, :defender, 0.0), standing(:dog, :dog, 30.0)]
   expect first_to(point(10.2, 0.0), pair) == :defense
   expect first_to(point(10.4, 0.0), pair) == :dog
