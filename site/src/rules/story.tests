@@ -1,0 +1,67 @@
+import ./pitch { Point, point }
+import ./plan { Orders, Plan }
+import ./play { Lineup, Play }
+import ./samples { any_play }
+
+// Ana is at (22, 24). Ben is 16 m ahead of her, and Cleo is 16 m to her left.
+fn drill(plan: Plan, defenders: List<Defender>, dog: Point) -> List<Game> {
+  starts = [point(22.0, 24.0), point(22.0, 8.0), point(6.0, 24.0), point(0.0, 0.0)]
+  game.play_out(Play { lineup: Lineup { starts, defenders, dog }, plan })
+}
+
+fn hal_at(x: F64, y: F64) -> Defender { Defender(:hal, :mark(:ben), point(x, y)) }
+
+const far_corner = point(44.0, 0.0)
+
+const with_backups = Plan {
+  ana: Orders { passes: [:ground(:ben), :ground(:cleo), :lob(:dev)], hold: 0 },
+  ben: Orders { passes: [:shot(:left)], hold: 0 },
+}
+
+test "each pass on the list gets its ruling and its reason" {
+  // The ball is within Hal's reach after 0.25 s, when it has gone 4.9 m. Ivy is 5 m from Cleo, and
+  // can cover 3.3 of them in the second that the pass takes.
+  ivy = Defender(:ivy, :mark(:cleo), point(6.0, 19.0))
+  entry = entries(drill(with_backups, [hal_at(22.0, 18.0), ivy], far_corner))[0]
+  expect entry.title == "Ana goes to a backup"
+  expect entry.verdicts == [
+    Verdict { pass: "Pass to Ben", ruling: :refused, reason: "Hal could cut it out after 5 m." },
+    Verdict {
+      pass: "Pass to Cleo",
+      ruling: :chosen,
+      reason: "Ivy comes closest, and looks 1.7 m short.",
+    },
+    Verdict { pass: "Lob to Dev", ruling: :not_needed, reason: "" },
+  ]
+}
+
+test "every kick is told, and every refusal is covered by an entry that names the defender" (
+  seed: u32,
+) {
+  frames = game.play_out(any_play(seed))
+  told = entries(frames).filter(it => not it.is_dog)
+  for frame in frames {
+    look = frame.look else continue
+    entry = told.last_where(it => it.tick <= frame.tick) else panic("a look wasn't told")
+    expect entry.title.starts_with(look.passer.label)
+    expect entry.verdicts.any(it => it.ruling == :chosen) == frame.is_kick()
+    for rank, race in look.decision.refusals {
+      expect entry.verdicts[rank].reason.starts_with(race.rival.label)
+    }
+  }
+}
+
+test "each ending names who did what" {
+  expect ending(drill(with_backups, [], far_corner)).detail == "Ben scores, with 8.55 s to spare."
+  expect ending(drill(with_backups, [], point(22.0, 12.0))).detail.starts_with("Ana checked every")
+  expect ending(drill(Plan {}, [], far_corner)).detail.starts_with("He took it from Ana’s feet")
+  expect ending(drill(Plan {}, [hal_at(22.0, 18.0)], far_corner)).detail
+    .starts_with("Hal took it before Ana")
+}
+
+test "a pass that's cut out, and a move that runs out of time, are told as such" {
+  kicked = drill(with_backups, [], far_corner)[0]
+  cut_out = Game { ..kicked, possession: :held(:rival(:jo)), tick: 1, look: none }
+  expect ending([kicked, cut_out]).detail.starts_with("It looked open to Ana, but Jo")
+  expect ending([kicked, Game { ..kicked, tick: 200 }]).headline == "Full time"
+}
