@@ -12,6 +12,7 @@
   --team-ground: #9dbcff;
   --defense-ground: #ff8f9e;
   --dog-ground: #ffdc73;
+  --lane: #16338a;
   --ink: #20291c;
 }
 
@@ -22,4 +23,36 @@ svg text {
   translate: 0 0.35em;
   text-rendering: geometricPrecision;
   font-weight: 700;
+}
+
+.panel {
+  display: flex;
+  flex-direction: column;
+  gap: 8px;
+  padding: 12px 16px;
+  border: 1px solid var(--border);
+  border-radius: 14px;
+  background: var(--card);
+}
+
+.panel :is(h2, h3, p) { margin: 0 }
+.panel h2 { font-size: 1.2rem }
+
+/* A pass's place on its list. */
+.rank {
+  display: inline-grid;
+  flex: none;
+  place-items: center;
+  width: 1.25rem;
+  height: 1.25rem;
+  border-radius: 5px;
+  background: var(--lane);
+  color: #fff;
+  font-size: 0.75rem;
+  font-weight: 700;
+}
+
+/* On a phone, the things on the field are enlarged so that they can be read and touched. */
+@media (max-width: 600px) {
+  .figure { scale: 1.45 }
 }

@@ -1,7 +1,7 @@
 /* The field is as large as the window's height allows, with the panel beside it. */
 main {
   --panel-width: 380px;
-  --field-width: max(560px, (100dvh - 225px) * 47.2 / 34.8);
+  --field-width: max(560px, (100dvh - 205px) * 47.2 / 34.8);
   max-width: calc(var(--field-width) + var(--panel-width) + 60px);
   margin: 0 auto;
   padding: 12px 20px;
@@ -15,6 +15,11 @@ h1 :global(svg) { width: 1.2em; height: 1.2em; color: #c47f0e }
 .situations { margin: 4px 0 12px }
 .board { display: grid; grid-template-columns: minmax(0, 1fr) var(--panel-width); gap: 20px; padding: 0 }
 .stage, aside { display: flex; flex-direction: column; gap: 10px; min-width: 0 }
+.scene { position: relative }
+
+@media (min-width: 901px) {
+  aside { height: calc(100dvh - 112px); min-height: 480px; overflow-y: auto }
+}
 
 @media (max-width: 1100px) {
   .tagline { display: none }

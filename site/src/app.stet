@@ -1,7 +1,9 @@
 import icons { Icon }
 import widgets/tabs
 import ./field/field { Field }
+import ./panels/commentary { Commentary }
 import ./panels/legend { Legend }
+import ./panels/result { Result }
 import ./panels/transport { Transport }
 import ./rules/scenarios { Scenario }
 import ./state/playback
@@ -29,8 +31,27 @@ view Page() {
       view label(scenario) { {scenario.title} }
     </tabs.Tabs>
     <tabs.Panel id="situations" class="board">
-      <section class="stage"><Field/><Transport/><Legend/></section>
-      <aside><p>{scenarios.briefing(playbook.scenario)}</p></aside>
+      <Stage/>
+      <aside>
+        if playback.watched is none {
+          <p>{scenarios.briefing(playbook.scenario)}</p>
+        } else {
+          <Commentary/>
+        }
+      </aside>
     </tabs.Panel>
   </main>
+}
+
+view Stage() {
+  <section class="stage">
+    <div class="scene">
+      <Field/>
+      <div role="status">
+        if playback.is_at_end and playback.watched is some(replay) { <Result replay={replay}/> }
+      </div>
+    </div>
+    <Transport/>
+    <Legend/>
+  </section>
 }

@@ -1,12 +1,14 @@
 // The field during a replay.
 import ../rules/cast { Mate }
 import ../rules/dog { Dog }
-import ../rules/game { Game }
+import ../rules/game { Game, Look }
 import ../rules/pitch { Point, distance, point }
 import ./figures { Ball, Biscuit, Opponent, Person }
+import ./lanes { Interception, Lanes }
 import ./shapes { line_through, moved_to }
 
-pub view Action(game: Game) {
+pub view Action(game: Game, look: Look?) {
+  if look is some(it) { <Lanes decision={it.decision}/> }
   for defender in game.defenders { <Opponent defender={defender}/> }
   for mate in Mate.all {
     <Person
@@ -16,6 +18,7 @@ pub view Action(game: Game) {
       is_ringed={game.is_held_by(:mate(mate))}
     />
   }
+  for rank, race in look?.decision.refusals else [] key rank { <Interception race={race}/> }
   <Thoughts dog={game.dog}/>
   <Biscuit at={game.dog.runner.at} heading={game.dog.heading} stride={stride(game.dog)}/>
   <Ball at={ball_position(game)} height={game.ball.height}/>

@@ -47,7 +47,7 @@ view Run(mate: Mate, play: Play) {
       <path class="route {@legs[i].pace.name}" d={line_through(stretch.points)}/>
       <path
         class="arrow"
-        d="M0.3,0 -0.8,-0.55 -0.8,0.55z"
+        d={shapes.arrowhead}
         transform="{moved_to(end)} {turned_to(end - before)}"
       />
       for second in stretch.whole_seconds() {

@@ -17,7 +17,7 @@ pub view Field() {
     if playback.is_shaded and playback.patches is some(patches) { <Shading patches={patches}/> }
     <park.Markings/>
     if playback.watched is some(replay) {
-      <Action game={replay.at(playback.clock)}/>
+      <Action game={replay.at(playback.clock)} look={replay.look_at(playback.tick)}/>
     } else {
       <Chalkboard play={playbook.play}/>
     }

@@ -23,7 +23,3 @@
 }
 
 @keyframes wag { from { rotate: -24deg } to { rotate: 24deg } }
-
-@media (max-width: 600px) {
-  .figure { scale: 1.45 }
-}

@@ -6,6 +6,8 @@ pub const top = -3.2
 pub const width = pitch.width + 3.2
 pub const height = pitch.depth + 4.8
 
+pub const arrowhead = "M0.3,0 -0.8,-0.55 -0.8,0.55z"
+
 pub fn pair(at: Point) -> Text { "{at.x.round_to(2)},{at.y.round_to(2)}" }
 
 pub fn line_through(points: [Point]) -> Text { "M" + points.map(pair).join(" ") }

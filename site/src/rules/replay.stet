@@ -1,5 +1,5 @@
 // A move that has been played out, to be watched at any speed.
-import ./game { Game }
+import ./game { Game, Look }
 import ./play { Play }
 
 pub type Replay { pub readonly frames: List<Game> } where frames.size >= 1
@@ -25,6 +25,12 @@ pub fn Replay.at(self, ticks: F64) -> Game {
   game.ball.at = game.ball.at.mix(next.ball.at, part)
   game.ball.height += (next.ball.height - game.ball.height) * part
   game
+}
+
+// The look that's being taken at this tick, or that sent the ball on its way.
+pub fn Replay.look_at(self, tick: Int) -> Look? {
+  game = @frames[tick]
+  @frames[if game.possession is :in_flight(_) { game.since } else { tick }].look
 }
 
 // The first tick after this one at which the ball is kicked, or else the last tick.

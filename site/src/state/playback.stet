@@ -1,6 +1,7 @@
 // The replay that's being watched, and its clock.
 import ../rules/pitch
 import ../rules/replay { Replay }
+import ../rules/story
 import ../rules/territory
 import ./playbook
 
@@ -11,6 +12,8 @@ pub var watched: Replay? = none
 
 // The replay's time, in ticks.
 pub var clock = 0.0
+pub var farthest_tick = 0
+
 pub var is_playing = false
 pub var is_slow = false
 pub var pauses_at_kicks = true
@@ -18,6 +21,7 @@ pub var is_shaded = true
 
 pub live tick = @clock.floor().to_int_clamped()
 pub live is_at_end = @watched?.last_tick() == @tick
+pub live entries = @watched.map(replay => story.entries(replay.frames)) else []
 
 // Who could reach each patch of grass first, at this tick.
 pub live patches = @watched.map(replay => territory.survey(replay.frames[@tick]))
@@ -25,6 +29,7 @@ pub live patches = @watched.map(replay => territory.survey(replay.frames[@tick])
 pub fn run_play() {
   @watched = Replay(playbook.play)
   @clock = 0.0
+  @farthest_tick = 0
   @is_playing = true
 }
 
@@ -50,6 +55,7 @@ pub fn set_shaded(is_on: Bool) { @is_shaded = is_on }
 
 fn move_clock(to: F64) {
   @clock = to
+  @farthest_tick = max(@farthest_tick, @tick)
   if @is_at_end { @is_playing = false }
 }
 

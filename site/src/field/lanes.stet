@@ -1,0 +1,51 @@
+// Passes, drawn on the field with their ranks.
+import ../rules/passing { Decision, Race }
+import ../rules/pitch { Point, toward }
+import ../rules/plan { Pass }
+import ./shapes { line_through, moved_to, pair, turned_to }
+
+pub type Tone = planned | chosen | refused
+
+// The passes that a holder has weighed.
+pub view Lanes(decision: Decision) {
+  for rank, option in decision.options key rank {
+    if rank > decision.refusals.size { continue }
+    <Lane
+      pass={option.pass}
+      rank={rank}
+      from={option.kick.motion.at}
+      to={option.kick.target}
+      tone={if rank == decision.refusals.size { :chosen } else { :refused }}
+    />
+  }
+}
+
+// A lob is bowed, to tell it from a pass to the same place.
+pub view Lane(pass: Pass, rank: Int, from: Point, to: Point, tone: Tone) {
+  live bow = (to - from).perpendicular() * (if pass is :lob(_) { 0.12 } else { 0.0 })
+  live middle = from.mix(to, 0.5) + @bow
+  live control = @middle + @bow
+  live tip = if pass is :shot(_) { to } else { toward(to, @control, 1.5) }
+
+  <g class="lane {tone.name}">
+    <path class="flight" d="M{pair(from)} Q{pair(@control)} {pair(@tip)}"/>
+    <path d={shapes.arrowhead} transform="{moved_to(@tip)} {turned_to(to - @control)}"/>
+    <g transform={moved_to(@middle)}>
+      <g class="figure">
+        <rect x="-0.6" y="-0.6" width="1.2" height="1.2" rx="0.3"/>
+        <text>"{rank + 1}"</text>
+      </g>
+    </g>
+  </g>
+}
+
+// A cross where a pass would be cut out, joined to the defender who'd do it.
+pub view Interception(race: Race) {
+  <g class="interception">
+    <path class="lunge" d={line_through([toward(race.from, race.spot, 1.1), race.spot])}/>
+    <g transform={moved_to(race.spot)}>
+      <circle r="0.65"/>
+      <path d="M-0.28,-0.28 0.28,0.28 M0.28,-0.28 -0.28,0.28"/>
+    </g>
+  </g>
+}
