@@ -6,7 +6,7 @@ test "the shading and its key show who'd get where first" with test_tabs {
   tab.click("Run the play")
   tab.type("Replay time", "0")
   at_first = tab.texts(css(".share"))
-  expect at_first == ["Your team 56%", "Defense 30%", "Biscuit 14%"]
+  expect at_first == ["Your team 52%", "Defense 34%", "Biscuit 14%"]
   expect (tab.attribute(css(".shading .dog"), "d") else "").ends_with("M0,29h16v1H0z")
   expect (tab.attribute(css(".shading .team"), "d") else "").ends_with("M16,29h28v1H16z")
 

@@ -20,27 +20,27 @@ test "the play-by-play explains a backup pass, and doesn't tell what's to come" 
 }
 
 test "the field shows the same choice for as long as the pass is on its way" {
-  tab = warm_up_at(each(6, 24))
+  tab = warm_up_at(each(6, 25))
   expect tab.texts(css(".lane.refused")) == ["1"] and tab.texts(css(".lane.chosen")) == ["2"]
   expect (tab.attribute(css(".chosen .flight"), "d") else "").starts_with("M22,26 ")
   expect tab.count(css(".interception")) == 1
-  tab.type("Replay time", each("5", "25"))
+  tab.type("Replay time", "26")
   expect tab.count(css(".lane")) == 0
 }
 
 test "the ending is announced, and a line goes back to its moment" {
-  tab = warm_up_at(64)
+  tab = warm_up_at(66)
   expect tab.texts(css(".result h2")) == ["Biscuit has it!"]
   expect tab.is_visible("He took it from Dev’s feet, and he’s not giving it back.")
 
-  tab.click("1.55 s Cleo takes the first choice")
-  expect tab.texts(css(".clock")) == ["1.55 s"] and tab.count(css(".result")) == 0
+  tab.click("1.60 s Cleo takes the first choice")
+  expect tab.texts(css(".clock")) == ["1.60 s"] and tab.count(css(".result")) == 0
   expect tab.texts(css(".entry[aria-current=true] .title")) == ["Cleo takes the first choice"]
   expect tab.is_visible("Dev sees nothing open, and keeps looking")
 }
 
 test "a new run starts with an empty play-by-play" {
-  tab = warm_up_at(64)
+  tab = warm_up_at(66)
   tab.click("Edit the play")
   tab.click("Run the play")
   expect tab.count(css(".entry")) == 0

@@ -21,7 +21,7 @@ pub fn opening_plan(scenario: Scenario) -> Plan {
     :warm_up => Plan {
       ana: Orders { passes: [:ground(:ben), :ground(:cleo)] },
       ben: run_to(50, 110, [], pace: :jog),
-      cleo: run_to(300, 110, [:ground(:dev), :lob(:dev)]),
+      cleo: run_to(300, 100, [:ground(:dev), :lob(:dev)]),
       dev: striker,
     }
     :good_boy => Plan {

@@ -33,6 +33,12 @@ pub fn limited(vector: Point, most: F64) -> Point {
 // Goes some way toward a place, and never past it.
 pub fn toward(from: Point, to: Point, meters: F64) -> Point { from + limited(to - from, meters) }
 
+pub fn distance_to_line(at: Point, start: Point, end: Point) -> F64 {
+  line = end - start
+  if line.length_squared() == 0.0 { return distance(at, start) }
+  distance(at, start + line * ((at - start).dot(line) / line.length_squared()).clamp(0.0, 1.0))
+}
+
 pub fn is_inside(at: Point) -> Bool { 0.0 <= at.x <= width and 0.0 <= at.y <= depth }
 
 pub fn nearest_inside(at: Point) -> Point { point(at.x.clamp(0.0, width), at.y.clamp(0.0, depth)) }

@@ -1,6 +1,6 @@
 // Anyone who runs, and how soon they appear able to get somewhere. Passes are judged and the grass
-// is shaded by this one estimate: a runner carries on as they are until they've reacted, and then
-// goes straight there at top speed.
+// is shaded by this one estimate: until they've reacted, a runner can only carry on or pull up, and
+// then they go straight there at top speed.
 import ./ball { Motion }
 import ./pitch { Point, distance, limited, point, seconds_at, tick_seconds, toward }
 
@@ -17,7 +17,8 @@ pub data Runner { build: Build, at: Point, velocity: Point = point(0.0, 0.0) }
 // How many meters short of a spot they'd be after this long. It's 0 or less if they can get there.
 pub fn Runner.shortfall(self, spot: Point, seconds: F64) -> F64 {
   coasting = min(seconds, @build.reaction)
-  distance(@at + @velocity * coasting, spot) - @build.reach - (seconds - coasting) * @build.speed
+  gap = pitch.distance_to_line(spot, @at, @at + @velocity * coasting)
+  gap - @build.reach - (seconds - coasting) * @build.speed
 }
 
 pub fn Runner.milliseconds_to(self, spot: Point) -> Int {

@@ -5,9 +5,10 @@ test "a standing defender has only their reach until they've reacted" {
   expect standing.shortfall(point(15.0, 10.0), 1.0).is_near(1.7, 1e-9)
 }
 
-test "a defender who's going the wrong way has farther to come back" {
-  leaving = Runner { ..standing, velocity: point(-4.0, 0.0) }
-  expect leaving.shortfall(point(15.0, 10.0), 1.0).is_near(4.1, 1e-9)
+test "a running defender has a head start one way, and still guards the spot that they're on" {
+  running = Runner { ..standing, velocity: point(4.0, 0.0) }
+  expect running.shortfall(point(20.0, 10.0), 1.0).is_near(4.3, 1e-9)
+  expect running.shortfall(standing.at, 0.6) < 0.0
 }
 
 test "a ball overhead can't be touched" {

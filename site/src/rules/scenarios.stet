@@ -39,7 +39,7 @@ pub fn Scenario.lineup(self) -> Lineup {
   match self {
     :warm_up => Lineup {
       starts: [point(22.0, 26.0), point(10.0, 17.0), point(35.0, 22.0), point(19.0, 20.0)],
-      defenders: [keeper, marker(:hal, :ben, 12.0, 15.0), minder(:ivy, 28.0, 18.0)],
+      defenders: [keeper, marker(:hal, :ben, 12.0, 15.0), minder(:ivy, 32.0, 8.0)],
       dog: point(4.0, 27.0),
     }
     :good_boy => Lineup {

@@ -19,7 +19,7 @@ test "the replay waits a second at a kick, and then goes on to the end" {
   wait(1200ms)
   expect seconds_shown(tab) == 0.3
   wait(6s)
-  expect seconds_shown(tab) == 3.2 and tab.is_visible("Play")
+  expect seconds_shown(tab) == 3.3 and tab.is_visible("Play")
 
   tab.click("Play")
   wait(1s)
@@ -46,7 +46,7 @@ test "the slider stops the replay, even in a pause at a kick, and shows that mom
   tab.type("Replay time", "20")
   wait(2s)
   expect seconds_shown(tab) == 1.0
-  expect tab.attribute(css(".person[data-name=Cleo]"), "transform") == "translate(32.31,16.08)"
+  expect tab.attribute(css(".person[data-name=Cleo]"), "transform") == "translate(32.5,16)"
   expect tab.count(css(".charge")) == 1 and tab.count(css(".ring")) == 0
   tab.type("Replay time", "28")
   expect tab.texts(css(".person:has(.ring)")) == ["Cleo"]
