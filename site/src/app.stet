@@ -1,5 +1,6 @@
 import icons { Icon }
 import widgets/tabs
+import widgets/toasts
 import ./field/field { Field }
 import ./panels/commentary { Commentary }
 import ./panels/legend { Legend }
@@ -40,6 +41,7 @@ view Page() {
         }
       </aside>
     </tabs.Panel>
+    <toasts.ToastList/>
   </main>
 }
 

@@ -7,14 +7,21 @@ import ../rules/runs
 import ./figures { Ball, Biscuit, Person }
 import ./shapes { line_through, moved_to, turned_to }
 
-pub view Chalkboard(play: Play) {
+pub view Chalkboard(play: Play, selected: Mate) {
   live ball = play.lineup.start(:ana) + point(0.0, -1.4)
 
   for defender in play.lineup.defenders { <Duty defender={defender} play={play}/> }
-  for mate in Mate.all { <Run mate={mate} play={play}/> }
+  for mate in Mate.all {
+    <Run mate={mate} play={play} is_selected={mate == selected}/>
+  }
   for defender in play.lineup.defenders { <figures.Opponent defender={defender}/> }
   for mate in Mate.all {
-    <Person name={mate.label} shirt={:mate} at={play.lineup.start(mate)}/>
+    <Person
+      name={mate.label}
+      shirt={:mate}
+      at={play.lineup.start(mate)}
+      is_ringed={mate == selected}
+    />
   }
   <Biscuit at={play.lineup.dog} heading={@ball - play.lineup.dog}/>
   <Ball at={@ball}/>
@@ -38,10 +45,10 @@ view Duty(defender: Defender, play: Play) {
 }
 
 // A run has a numbered dot wherever the player is on the move at a whole second.
-view Run(mate: Mate, play: Play) {
+view Run(mate: Mate, play: Play, is_selected: Bool) {
   live legs = play.plan.orders(mate).legs
 
-  <g class="run" data-name={mate.label}>
+  <g class="run" class.selected={is_selected} data-name={mate.label}>
     for i, stretch in runs.timetable(play.lineup.start(mate), @legs) key i {
       [.., before, end] = stretch.points else continue
       <path class="route {@legs[i].pace.name}" d={line_through(stretch.points)}/>

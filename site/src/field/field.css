@@ -5,3 +5,7 @@
   box-shadow: 0 1px 2px #0003, 0 8px 24px -10px #0005;
   user-select: none;
 }
+
+.field:focus:not(:focus-visible) { outline: none }
+.editing { cursor: crosshair; touch-action: none }
+.editing :global(.mate) { cursor: grab }

@@ -1,3 +1,5 @@
+import ../rules/pitch { Point, point }
+import ../state/pencil
 import ../state/playback
 import ../state/playbook
 import ./action { Action }
@@ -6,12 +8,41 @@ import ./park
 import ./shading { Shading }
 import ./shapes
 
+live is_editing = playback.watched is none
+
+// An event has pixels on the screen, and the field may be drawn at any size.
+fn place_of(event: PointerEvent) -> Point {
+  point(shapes.left, shapes.top) + point(event.x, event.y) * (shapes.width / max(event.width, 1.0))
+}
+
+table arrow_step(key: Str) -> Point? {
+  "ArrowLeft"  => point(-1.0, 0.0)
+  "ArrowRight" => point(1.0, 0.0)
+  "ArrowUp"    => point(0.0, -1.0)
+  "ArrowDown"  => point(0.0, 1.0)
+  else         => none
+}
+
 pub view Field() {
   <svg
     class="field"
+    class.editing={@is_editing}
     viewBox="{shapes.left} {shapes.top} {shapes.width} {shapes.height}"
-    role="img"
+    role="application"
     aria-label="The field"
+    tabindex="0"
+    on.pointerdown={
+      if @is_editing and event.button == 0 { pencil.press(event.id, place_of(event)) }
+    }
+    on.pointermove={pencil.move_to(event.id, place_of(event))}
+    on.pointerup={pencil.lift(event.id)}
+    on.pointercancel={pencil.cancel()}
+    on.keydown={
+      if @is_editing and arrow_step(event.key) is some(step) {
+        event.prevent_default()
+        pencil.nudge(step)
+      }
+    }
   >
     <park.Grass/>
     if playback.is_shaded and playback.patches is some(patches) { <Shading patches={patches}/> }
@@ -19,7 +50,7 @@ pub view Field() {
     if playback.watched is some(replay) {
       <Action game={replay.at(playback.clock)} look={replay.look_at(playback.tick)}/>
     } else {
-      <Chalkboard play={playbook.play}/>
+      <Chalkboard play={pencil.draft} selected={playbook.selected}/>
     }
   </svg>
 }

@@ -3,6 +3,7 @@ import ../rules/pitch
 import ../rules/replay { Replay }
 import ../rules/story
 import ../rules/territory
+import ./pencil
 import ./playbook
 
 const pause_at_a_kick = 1s
@@ -27,6 +28,7 @@ pub live entries = @watched.map(replay => story.entries(replay.frames)) else []
 pub live patches = @watched.map(replay => territory.survey(replay.frames[@tick]))
 
 pub fn run_play() {
+  pencil.cancel()
   @watched = Replay(playbook.play)
   @clock = 0.0
   @farthest_tick = 0

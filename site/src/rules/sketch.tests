@@ -1,0 +1,35 @@
+import ./pitch { point }
+
+const start = point(10.0, 20.0)
+
+fn routes(orders: Orders) -> List<List<(Int, Int)>> {
+  orders.legs.map(leg => leg.route.map(spot => (spot.x, spot.y)))
+}
+
+test "a wobble is smoothed away, and a corner is kept" {
+  stroke = [point(10.1, 15.0), point(10.0, 10.0), point(15.0, 9.9), point(20.0, 10.0)]
+  expect routes(redrawn(Orders {}, start, stroke)) == [[(100, 100), (200, 100)]]
+}
+
+test "a run that doubles back keeps its turn, and stays on the pitch" {
+  expect routes(redrawn(Orders {}, start, [point(-9.0, 20.0), start])) == [[(0, 200), (100, 200)]]
+}
+
+test "redrawing keeps the timing, and a stroke that goes nowhere changes nothing" {
+  before = Orders { legs: [Leg { route: [Spot { x: 0, y: 0 }], wait: 7, pace: :jog }] }
+  after = redrawn(before, start, [point(5.0, 5.0)])
+  expect after.legs == [Leg { route: [Spot { x: 50, y: 50 }], wait: 7, pace: :jog }]
+  expect redrawn(before, start, []) == before
+    and extended(before, start, [point(-1.0, -1.0)]) == before
+}
+
+test "a run takes three legs and no more" {
+  var orders = Orders {}
+  for x in 1..=4 { orders = extended(orders, start, [point(F64(x), 5.0)]) }
+  expect routes(orders) == [[(10, 50)], [(20, 50)], [(30, 50)]]
+}
+
+test "a long scribble still makes a run, which ends where it does" {
+  scribble = List.filled_by(500, i => point(F64(i % 2) * 40.0, F64(i) / 20.0))
+  expect end_of(redrawn(Orders {}, start, scribble), start) == point(40.0, 25.0)
+}

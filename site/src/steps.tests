@@ -1,0 +1,27 @@
+// Steps that the page tests share.
+import test_tabs { BrowserTab, css }
+
+// Presses at the first place, and lets go at the last. They're in meters.
+pub fn draw(tab: BrowserTab, places: [(F64, F64)]) {
+  for i, (x, y) in places {
+    tab.point_at("The field", x, y)
+    if i == 0 { tab.pointer_down() }
+  }
+
+  tab.pointer_up()
+}
+
+// The line that's drawn for a run of one leg.
+pub fn route(tab: BrowserTab, name: Str) -> Text? {
+  target = css("[data-name={name}] .route")
+  if tab.count(target) == 0 { none } else { tab.attribute(target, "d") }
+}
+
+pub fn pick_tab(tab: BrowserTab, title: Str) { tab.click(css("[role=tab]", showing: title)) }
+
+// Runs the play, skips to its end, and returns the headline.
+pub fn outcome(tab: BrowserTab) -> Text {
+  tab.click("Run the play")
+  tab.type("Replay time", tab.attribute("Replay time", "max") else "")
+  tab.texts(css(".result h2"))[0]
+}
