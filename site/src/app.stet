@@ -4,6 +4,7 @@ import widgets/toasts
 import ./field/field { Field }
 import ./panels/commentary { Commentary }
 import ./panels/legend { Legend }
+import ./panels/orders { OrdersPanel }
 import ./panels/result { Result }
 import ./panels/transport { Transport }
 import ./rules/scenarios { Scenario }
@@ -36,6 +37,7 @@ view Page() {
       <aside>
         if playback.watched is none {
           <p>{scenarios.briefing(playbook.scenario)}</p>
+          <OrdersPanel/>
         } else {
           <Commentary/>
         }

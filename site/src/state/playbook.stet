@@ -33,3 +33,9 @@ pub fn select(mate: Mate) {
 pub fn set_orders(changed: Orders) {
   @plans[@scenario] = @play.plan.with_orders(@selected, changed)
 }
+
+pub fn change_orders(change: fn(edit Orders)) {
+  var changed = copy @orders
+  change(edit changed)
+  set_orders(changed)
+}
