@@ -4,17 +4,22 @@ import ../rules/defense { Defender }
 import ../rules/pitch { point }
 import ../rules/play { Play }
 import ../rules/runs
-import ./figures { Ball, Biscuit, Person }
+import ./figures { Ball, Biscuit, Opponent, Person }
+import ./lanes { Lane }
 import ./shapes { line_through, moved_to, turned_to }
 
-pub view Chalkboard(play: Play, selected: Mate) {
+// `tick` is the moment that's being rehearsed.
+pub view Chalkboard(play: Play, selected: Mate, tick: Int) {
   live ball = play.lineup.start(:ana) + point(0.0, -1.4)
 
   for defender in play.lineup.defenders { <Duty defender={defender} play={play}/> }
   for mate in Mate.all {
     <Run mate={mate} play={play} is_selected={mate == selected}/>
   }
-  for defender in play.lineup.defenders { <figures.Opponent defender={defender}/> }
+  for rank, option in play.options(selected, tick) key rank {
+    <Lane option={option} rank={rank} tone={:planned}/>
+  }
+  for defender in play.lineup.defenders { <Opponent defender={defender}/> }
   for mate in Mate.all {
     <Person
       name={mate.label}
@@ -25,6 +30,19 @@ pub view Chalkboard(play: Play, selected: Mate) {
   }
   <Biscuit at={play.lineup.dog} heading={@ball - play.lineup.dog}/>
   <Ball at={@ball}/>
+  <Ghosts play={play} tick={tick}/>
+}
+
+// Where the runs will have taken everyone who has moved.
+view Ghosts(play: Play, tick: Int) {
+  <g>
+    for mate in Mate.all {
+      at = play.position(mate, pitch.seconds_at(tick))
+      if at != play.lineup.start(mate) {
+        <Person name={mate.label} shirt={:rehearsing} at={at}/>
+      }
+    }
+  </g>
 }
 
 // The space or the opponent that a defender marks.

@@ -50,7 +50,7 @@ pub view Field() {
     if playback.watched is some(replay) {
       <Action game={replay.at(playback.clock)} look={replay.look_at(playback.tick)}/>
     } else {
-      <Chalkboard play={pencil.draft} selected={playbook.selected}/>
+      <Chalkboard play={pencil.draft} selected={playbook.selected} tick={playback.tick}/>
     }
   </svg>
 }

@@ -5,6 +5,8 @@
 .keeper .shirt { fill: #7d1d16 }
 .ring { fill: none; stroke: #fff; stroke-width: 0.2 }
 .person text { fill: #fff; font-size: 0.72px }
+.rehearsing .shirt { fill: #e3ecff; stroke: var(--team) }
+.rehearsing text { fill: var(--team) }
 
 .dog, .ball { fill: var(--ink) }
 .coat { fill: var(--dog); stroke: #6b3d10; stroke-width: 0.07 }

@@ -3,7 +3,7 @@ import ../rules/defense { Defender }
 import ../rules/pitch { Point }
 import ./shapes { moved_to, turned_to }
 
-pub type Shirt = mate | rival | keeper
+pub type Shirt = mate | rival | keeper | rehearsing
 
 pub view Person(name: Str, shirt: Shirt, at: Point, is_ringed: Bool = false) {
   <g class="person {shirt.name}" data-name={name} transform={moved_to(at)}>

@@ -1,7 +1,6 @@
 // Passes, drawn on the field with their ranks.
-import ../rules/passing { Decision, Race }
-import ../rules/pitch { Point, toward }
-import ../rules/plan { Pass }
+import ../rules/passing { Decision, Option, Race }
+import ../rules/pitch { toward }
 import ./shapes { line_through, moved_to, pair, turned_to }
 
 pub type Tone = planned | chosen | refused
@@ -11,25 +10,25 @@ pub view Lanes(decision: Decision) {
   for rank, option in decision.options key rank {
     if rank > decision.refusals.size { continue }
     <Lane
-      pass={option.pass}
+      option={option}
       rank={rank}
-      from={option.kick.motion.at}
-      to={option.kick.target}
       tone={if rank == decision.refusals.size { :chosen } else { :refused }}
     />
   }
 }
 
 // A lob is bowed, to tell it from a pass to the same place.
-pub view Lane(pass: Pass, rank: Int, from: Point, to: Point, tone: Tone) {
-  live bow = (to - from).perpendicular() * (if pass is :lob(_) { 0.12 } else { 0.0 })
-  live middle = from.mix(to, 0.5) + @bow
+pub view Lane(option: Option, rank: Int, tone: Tone) {
+  live from = option.kick.motion.at
+  live to = option.kick.target
+  live bow = (@to - @from).perpendicular() * (if option.pass is :lob(_) { 0.12 } else { 0.0 })
+  live middle = @from.mix(@to, 0.5) + @bow
   live control = @middle + @bow
-  live tip = if pass is :shot(_) { to } else { toward(to, @control, 1.5) }
+  live tip = if option.pass is :shot(_) { @to } else { toward(@to, @control, 1.5) }
 
   <g class="lane {tone.name}">
-    <path class="flight" d="M{pair(from)} Q{pair(@control)} {pair(@tip)}"/>
-    <path d={shapes.arrowhead} transform="{moved_to(@tip)} {turned_to(to - @control)}"/>
+    <path class="flight" d="M{pair(@from)} Q{pair(@control)} {pair(@tip)}"/>
+    <path d={shapes.arrowhead} transform="{moved_to(@tip)} {turned_to(@to - @control)}"/>
     <g transform={moved_to(@middle)}>
       <g class="figure">
         <rect x="-0.6" y="-0.6" width="1.2" height="1.2" rx="0.3"/>

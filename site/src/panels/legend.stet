@@ -17,7 +17,8 @@ pub view Legend() {
         <span class="share"><i class={side.name}></i>"{side.label} {patches.percent(side)}%"</span>
       }
     } else {
-      <span><i class="second-key">"1"</i>"Where a runner is at each second"</span>
+      <span><i class="second-key">"1"</i>"Seconds on the clock"</span>
+      <span><span class="rank">"1"</span>"Rank of a pass"</span>
       <span><i class="zone-key"></i>"Marked space"</span>
       <span><i class="marking-key"></i>"Marked player"</span>
     }

@@ -16,7 +16,12 @@ pub view Transport() {
         <Icon name={icons.pencil}/>"Edit the play"
       }
     </button>
-    if playback.watched is some(replay) { <ReplayControls last_tick={replay.last_tick()}/> }
+    if playback.watched is some(replay) {
+      <ReplayControls last_tick={replay.last_tick()}/>
+    } else {
+      <span class="muted">"Rehearse"</span>
+      <Timeline label="Rehearsal time" last_tick={pitch.last_tick}/>
+    }
   </div>
 }
 

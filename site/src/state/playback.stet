@@ -11,7 +11,7 @@ const pause_at_a_kick = 1s
 // This is none while the play is being drawn.
 pub var watched: Replay? = none
 
-// The replay's time, in ticks.
+// The time in ticks, of the replay or else of a rehearsal of the runs.
 pub var clock = 0.0
 pub var farthest_tick = 0
 
