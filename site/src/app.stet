@@ -1,6 +1,7 @@
 import icons { Icon }
 import widgets/tabs
 import widgets/toasts
+import widgets/tooltips
 import ./field/field { Field }
 import ./panels/commentary { Commentary }
 import ./panels/legend { Legend }
@@ -44,6 +45,7 @@ view Page() {
       </aside>
     </tabs.Panel>
     <toasts.ToastList/>
+    <tooltips.Tooltips/>
   </main>
 }
 

@@ -69,7 +69,7 @@ view LegRow(index: Int, leg: Leg, stretch: Stretch) {
     <Delay
       label="Waits first"
       tenths={leg.wait}
-      on.slide={playbook.change_orders(it => it.legs[index].wait = value)}
+      on.slide={playbook.change_orders(it => it.legs[index].wait = value, adjustment: :wait(index))}
     />
   </div>
 }
@@ -103,7 +103,7 @@ view PassOrders() {
   <Delay
     label="Holds it first"
     tenths={playbook.orders.hold}
-    on.slide={playbook.change_orders(it => it.hold = value)}
+    on.slide={playbook.change_orders(it => it.hold = value, adjustment: :hold)}
   />
 }
 

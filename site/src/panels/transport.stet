@@ -2,6 +2,7 @@
 import icons { Icon }
 import ../rules/pitch { seconds_at }
 import ../state/playback
+import ../state/playbook
 
 pub view Transport() {
   <div class="transport">
@@ -21,8 +22,30 @@ pub view Transport() {
     } else {
       <span class="muted">"Rehearse"</span>
       <Timeline label="Rehearsal time" last_tick={pitch.last_tick}/>
+      <UndoButtons/>
     }
   </div>
+}
+
+view UndoButtons() {
+  <button
+    class="icon"
+    aria-label="Undo"
+    data-tip="Undo"
+    disabled={not playbook.can_undo}
+    on.click={playbook.undo_change()}
+  >
+    <Icon name={icons.undo_2}/>
+  </button>
+  <button
+    class="icon"
+    aria-label="Redo"
+    data-tip="Redo"
+    disabled={not playbook.can_redo}
+    on.click={playbook.redo_change()}
+  >
+    <Icon name={icons.redo_2}/>
+  </button>
 }
 
 view ReplayControls(last_tick: Int) {

@@ -70,5 +70,5 @@ pub fn lift(pointer: Int) {
 pub fn cancel() { @stroke = none }
 
 pub fn nudge(step: Point) {
-  playbook.set_orders(sketch.nudged(playbook.orders, playbook.start, step))
+  playbook.set_orders(sketch.nudged(playbook.orders, playbook.start, step), adjustment: :nudge)
 }
