@@ -3,6 +3,7 @@ import widgets/tabs
 import widgets/toasts
 import widgets/tooltips
 import ./field/field { Field }
+import ./panels/briefing { Briefing, StarRow }
 import ./panels/commentary { Commentary }
 import ./panels/legend { Legend }
 import ./panels/orders { OrdersPanel }
@@ -11,11 +12,7 @@ import ./panels/transport { Transport }
 import ./rules/scenarios { Scenario }
 import ./state/playback
 import ./state/playbook
-
-fn open(scenario: Scenario) {
-  playback.leave()
-  playbook.open(scenario)
-}
+import ./state/trophies
 
 view Page() {
   <main>
@@ -29,15 +26,17 @@ view Page() {
       aria-label="Situations"
       items={Scenario.all}
       selected={playbook.scenario}
-      on.select={open(value)}
+      on.select={playback.go_to(value)}
     >
-      view label(scenario) { {scenario.title} }
+      view label(scenario) {
+        {scenario.title} <StarRow won={trophies.won_in(scenario)}/>
+      }
     </tabs.Tabs>
     <tabs.Panel id="situations" class="board">
       <Stage/>
       <aside>
+        <Briefing/>
         if playback.watched is none {
-          <p>{scenarios.briefing(playbook.scenario)}</p>
           <OrdersPanel/>
         } else {
           <Commentary/>

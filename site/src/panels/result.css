@@ -20,9 +20,10 @@
 .won-by-defense { background: #a3271b }
 .won-by-dog { background: #ffc857; color: #432605 }
 
-.result :global(svg) { grid-row: span 2; width: 3em; height: 3em }
-h2 { margin: 0; font-size: 2.1em; line-height: 1.1 }
-p { margin: 0 }
+.result > :global(svg) { grid-row: span 2; width: 3em; height: 3em }
+h2 { display: flex; align-items: center; gap: 0.4em; margin: 0; font-size: 2.1em; line-height: 1.1 }
+p { grid-column: 2; margin: 0 }
+button { grid-area: 1 / 3 / span 2; background: #fff; color: var(--ink); font-size: 1em }
 
 @media (prefers-reduced-motion: no-preference) {
   .result { animation: pop 0.4s cubic-bezier(0.3, 1.7, 0.5, 1) }

@@ -1,7 +1,12 @@
 import icons { Icon }
 import ../rules/pitch
 import ../rules/replay { Replay }
+import ../rules/scenarios { Scenario }
+import ../rules/stars
 import ../rules/story { Winner }
+import ../state/playback
+import ../state/playbook
+import ./briefing { StarRow }
 
 table emblem(winner: Winner) -> icons.Drawing {
   :team    => icons.party_popper
@@ -16,7 +21,15 @@ pub view Result(replay: Replay) {
 
   <div class="result won-by-{@ending.winner.name}" class.at-top={@is_at_top}>
     <Icon name={emblem(@ending.winner)}/>
-    <h2>{@ending.headline}</h2>
+    <h2>
+      {@ending.headline}
+      if @ending.winner == :team { <StarRow won={stars.earned_by(replay.frames)}/> }
+    </h2>
     <p>{@ending.detail}</p>
+    if @ending.winner != :team {
+      <button on.click={playback.leave()}>"Try again"</button>
+    } else if Scenario.all.get(Int(playbook.scenario) + 1) is some(next) {
+      <button on.click={playback.go_to(next)}>"Next: {next.title}"</button>
+    }
   </div>
 }

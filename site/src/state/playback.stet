@@ -1,10 +1,13 @@
 // The replay that's being watched, and its clock.
 import ../rules/pitch
 import ../rules/replay { Replay }
+import ../rules/scenarios { Scenario }
+import ../rules/stars
 import ../rules/story
 import ../rules/territory
 import ./pencil
 import ./playbook
+import ./trophies
 
 const pause_at_a_kick = 1s
 
@@ -41,6 +44,11 @@ pub fn leave() {
   @is_playing = false
 }
 
+pub fn go_to(scenario: Scenario) {
+  leave()
+  playbook.open(scenario)
+}
+
 pub fn play_or_pause() {
   if @is_at_end { @clock = 0.0 }
   @is_playing = not @is_playing
@@ -58,7 +66,10 @@ pub fn set_shaded(is_on: Bool) { @is_shaded = is_on }
 fn move_clock(to: F64) {
   @clock = to
   @farthest_tick = max(@farthest_tick, @tick)
-  if @is_at_end { @is_playing = false }
+  if @is_at_end and @watched is some(replay) {
+    @is_playing = false
+    trophies.award(playbook.scenario, stars.earned_by(replay.frames))
+  }
 }
 
 task roll {

@@ -11,7 +11,6 @@ import ./pencil
 // A change that's made in many small steps, which Undo takes back together.
 pub type Adjustment = wait(leg: Int) | hold | nudge
 
-pub var scenario = Scenario.warm_up
 pub var selected = Mate.ana
 
 var history = undo.History<Plan>.new()
@@ -19,6 +18,10 @@ var adjusting: Adjustment? = none
 
 // If another tab saves a plan, Undo here mustn't wipe it out.
 live plans = storage.slot("plans", Map<Scenario, Plan>(), on.outside_change: forget_history())
+
+live opened = storage.slot("situation", Scenario.warm_up, area: :session)
+
+pub live scenario = @opened.value
 
 pub live play = Play {
   lineup: @scenario.lineup(),
@@ -33,7 +36,7 @@ pub live can_redo = @history.can_redo()
 pub fn open(chosen: Scenario) {
   if chosen == @scenario { return }
 
-  @scenario = chosen
+  @opened.set(chosen)
   forget_history()
   select(:ana)
 }
