@@ -1,4 +1,5 @@
 import icons { Icon }
+import widgets/dialog
 import widgets/tabs
 import widgets/toasts
 import widgets/tooltips
@@ -12,6 +13,7 @@ import ./panels/transport { Transport }
 import ./rules/scenarios { Scenario }
 import ./state/playback
 import ./state/playbook
+import ./state/sharing
 import ./state/trophies
 
 view Page() {
@@ -19,6 +21,9 @@ view Page() {
     <header>
       <h1><Icon name={icons.dog}/>"The Dog on the Field"</h1>
       <p class="muted tagline">"Ten seconds left. One last move. One very good boy."</p>
+      <button class="ghost end" aria-label="Share" on.click={sharing.copy_link()}>
+        <Icon name={icons.link}/><span class="wide-only">"Share"</span>
+      </button>
     </header>
     <tabs.Tabs
       id="situations"
@@ -43,6 +48,7 @@ view Page() {
         }
       </aside>
     </tabs.Panel>
+    <dialog.ConfirmDialog/>
     <toasts.ToastList/>
     <tooltips.Tooltips/>
   </main>

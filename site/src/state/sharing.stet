@@ -1,0 +1,51 @@
+// Sending a play as a link, and opening one.
+import browser { window }
+import router
+import widgets/dialog
+import widgets/toasts
+import ../rules/coach
+import ../rules/link { SharedPlay }
+import ./playback
+import ./playbook
+
+pub action copy_link() {
+  skip if running
+
+  code = link.encode(SharedPlay { scenario: playbook.scenario, plan: playbook.play.plan })
+  if await Clipboard.write("{window.location.origin}/?play={code}") {
+    toasts.show("A link to this play has been copied.", kind: :success)
+  } else {
+    toasts.show("This browser wouldn’t copy the link.", kind: :error)
+  }
+}
+
+task open_link {
+  code = router.query("play") else return
+
+  // Otherwise a reload would bring the link's play back over any changes.
+  router.replace("/")
+  if link.decode(code) is some(play) {
+    await receive(play)
+  } else {
+    toasts.show("That link’s play couldn’t be read.", kind: :error)
+  }
+}
+
+fn receive(play: SharedPlay) {
+  playback.go_to(play.scenario)
+  has_own_work = not [coach.opening_plan(play.scenario), play.plan].has(playbook.play.plan)
+  if has_own_work {
+    detail = "It will take the place of your own play for “{play.scenario.title}”."
+    if not await dialog.confirm(
+      "Open this shared play?",
+      detail,
+      accept: "Open it",
+      decline: "Keep mine",
+    ) {
+      return
+    }
+  }
+
+  playbook.set_plan(play.plan)
+  toasts.show("The shared play is on the field. Run it!")
+}
