@@ -6,25 +6,21 @@ import widgets/tooltips
 import ./field/field { Field }
 import ./panels/briefing { Briefing, StarRow }
 import ./panels/commentary { Commentary }
+import ./panels/help { Help }
 import ./panels/legend { Legend }
 import ./panels/orders { OrdersPanel }
 import ./panels/result { Result }
 import ./panels/transport { Transport }
 import ./rules/scenarios { Scenario }
+import ./state/commands
 import ./state/playback
 import ./state/playbook
 import ./state/sharing
 import ./state/trophies
 
 view Page() {
-  <main>
-    <header>
-      <h1><Icon name={icons.dog}/>"The Dog on the Field"</h1>
-      <p class="muted tagline">"Ten seconds left. One last move. One very good boy."</p>
-      <button class="ghost end" aria-label="Share" on.click={sharing.copy_link()}>
-        <Icon name={icons.link}/><span class="wide-only">"Share"</span>
-      </button>
-    </header>
+  <main on.keydown={commands.hear(event)}>
+    <Masthead/>
     <tabs.Tabs
       id="situations"
       class="situations"
@@ -48,10 +44,24 @@ view Page() {
         }
       </aside>
     </tabs.Panel>
+    if commands.shows_help { <Help on.close={commands.set_shows_help(false)}/> }
     <dialog.ConfirmDialog/>
     <toasts.ToastList/>
     <tooltips.Tooltips/>
   </main>
+}
+
+view Masthead() {
+  <header>
+    <h1><Icon name={icons.dog}/>"The Dog on the Field"</h1>
+    <p class="muted tagline">"Ten seconds left. One last move. One very good boy."</p>
+    <button class="ghost end" aria-label="Share" on.click={sharing.copy_link()}>
+      <Icon name={icons.link}/><span class="wide-only">"Share"</span>
+    </button>
+    <button class="ghost" aria-label="How to play" on.click={commands.set_shows_help(true)}>
+      <Icon name={icons.circle_question_mark}/><span class="wide-only">"How to play"</span>
+    </button>
+  </header>
 }
 
 view Stage() {

@@ -7,10 +7,7 @@ import ../state/playbook
 pub view Transport() {
   <div class="transport">
     // One button does both jobs, so that it keeps the focus.
-    <button
-      class="primary go"
-      on.click={if playback.watched is none { playback.run_play() } else { playback.leave() }}
-    >
+    <button class="primary go" on.click={playback.run_or_edit()}>
       if playback.watched is none {
         <Icon name={icons.play}/>"Run the play"
       } else {

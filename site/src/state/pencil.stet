@@ -15,6 +15,8 @@ data Stroke { pointer: Int, is_new_leg: Bool, points: List<Point> }
 
 var stroke: Stroke? = none
 
+pub live is_drawing = @stroke is not none
+
 // The play as it would be if the stroke ended now.
 pub live draft = match @stroke {
   some(held) => Play {

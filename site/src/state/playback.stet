@@ -30,7 +30,11 @@ pub live entries = @watched.map(replay => story.entries(replay.frames)) else []
 // Who could reach each patch of grass first, at this tick.
 pub live patches = @watched.map(replay => territory.survey(replay.frames[@tick]))
 
-pub fn run_play() {
+pub fn run_or_edit() {
+  if @watched is none { run_play() } else { leave() }
+}
+
+fn run_play() {
   pencil.cancel()
   @watched = Replay(playbook.play)
   @clock = 0.0
