@@ -1,7 +1,7 @@
 // How the defense moves. The defender nearest the ball closes it down, anyone who can cut out a
 // pass goes for it, and the rest do their jobs.
 import ./cast { Mate, Rival }
-import ./pitch { Point, distance, goal, toward }
+import ./pitch { Point, distance, goal, point, toward }
 import ./runner { Runner }
 import ./sight { Sight }
 
@@ -9,6 +9,7 @@ import ./sight { Sight }
 pub const zone_radius = 5.0
 
 const marking_gap = 2.2
+const spacing = 3.0
 const keeper_advance = 1.5
 const ticks_to_notice_a_kick = 9
 
@@ -29,18 +30,21 @@ pub fn advance(defenders: [Defender], sight: Sight) -> List<Defender> {
   presser = defenders
     .filter(it => it.job != :keep_goal)
     .min_by(it => distance(it.runner.at, sight.ball.at))?.name
-  defenders.map(it => Defender { ..it, runner: it.moved(sight, presser == it.name) })
+  defenders.map(it => Defender { ..it, runner: it.moved(defenders, sight, presser == it.name) })
 }
 
-fn Defender.moved(self, sight: Sight, is_pressing: Bool) -> Runner {
+fn Defender.moved(self, defenders: [Defender], sight: Sight, is_pressing: Bool) -> Runner {
+  var place = post(@job, sight)
+  if @job != :keep_goal { place += elbow_room(@runner.at, defenders) }
+
   var runner = @runner
   match sight.ticks_since_kick {
     none if is_pressing => runner.dash_through(pressing_point(runner, sight))
-    none => runner.settle_at(post(@job, sight))
+    none => runner.settle_at(place)
     some(ticks) if ticks < ticks_to_notice_a_kick => runner.coast()
     some(_) => match runner.meeting_point(sight.ball.forecast()) {
       some(spot) => runner.settle_at(spot)
-      none => runner.settle_at(post(@job, sight))
+      none => runner.settle_at(place)
     }
   }
 
@@ -50,6 +54,17 @@ fn Defender.moved(self, sight: Sight, is_pressing: Bool) -> Runner {
 // From far off, a defender aims between the ball and the goal, so as not to be run past.
 fn pressing_point(runner: Runner, sight: Sight) -> Point {
   toward(sight.ball.at, goal, distance(runner.at, sight.ball.at) / 2.0)
+}
+
+// A push away from any other defender who's too close, so that two don't stand on one spot.
+fn elbow_room(at: Point, defenders: [Defender]) -> Point {
+  var push = point(0.0, 0.0)
+  for other in defenders {
+    away = at - other.runner.at
+    push += away.normalize_or_zero() * (2.0 * max(spacing - away.length(), 0.0))
+  }
+
+  push
 }
 
 // Where a job says to stand.

@@ -1,5 +1,4 @@
 import ./ball { Motion }
-import ./pitch { point }
 
 // Ana has the ball at (22, 26), Ben is wherever the test says, and the others are far away.
 fn sight_with_ben(at: Point) -> Sight {
@@ -28,6 +27,20 @@ test "a marker stands between their opponent and the goal" {
 test "a defender who minds a space leans toward the ball, until an opponent comes in" {
   expect settles(:mind_space(point(22.0, 10.0)), point(5.0, 20.0)) == point(22.0, 12.5)
   expect settles(:mind_space(point(22.0, 10.0)), point(22.0, 6.0)) == point(22.0, 3.8)
+}
+
+test "two defenders who pick up one opponent stand apart" {
+  var defenders: List<Defender> = [
+    Defender(:hal, :mark(:ana), point(22.0, 24.0)),
+    Defender(:ivy, :mark(:ben), point(18.0, 9.0)),
+    Defender(:jo, :mind_space(point(24.0, 10.0)), point(24.0, 10.0)),
+  ]
+
+  for _ in 0..100 {
+    defenders = advance(defenders, sight_with_ben(point(22.0, 12.0)))
+  }
+
+  expect distance(defenders[1].runner.at, defenders[2].runner.at) > 2.0
 }
 
 test "the keeper stays by the goal" {
