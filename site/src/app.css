@@ -18,7 +18,7 @@ h1 :global(svg) { width: 1.2em; height: 1.2em; color: #c47f0e }
 .scene { position: relative }
 
 @media (min-width: 901px) {
-  aside { height: calc(100dvh - 112px); min-height: 480px; overflow-y: auto }
+  aside.replaying { height: calc(100dvh - 112px); min-height: 480px }
 }
 
 @media (max-width: 1100px) {
@@ -29,4 +29,13 @@ h1 :global(svg) { width: 1.2em; height: 1.2em; color: #c47f0e }
   main { max-width: 720px; padding: 10px }
   h1 { font-size: 1.15rem }
   .board { grid-template-columns: minmax(0, 1fr); gap: 12px }
+
+  /* The briefing goes above the field, so that the orders are just below it. */
+  aside { display: contents }
+  aside :global(.briefing) { order: -1 }
+}
+
+@media (max-width: 600px) {
+  header { gap: 0 }
+  .situations { display: grid; grid-template-columns: repeat(3, auto); gap: 0 6px }
 }

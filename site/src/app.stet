@@ -4,7 +4,7 @@ import widgets/tabs
 import widgets/toasts
 import widgets/tooltips
 import ./field/field { Field }
-import ./panels/briefing { Briefing, StarRow }
+import ./panels/briefing { Briefing, Presets, StarRow }
 import ./panels/commentary { Commentary }
 import ./panels/help { Help }
 import ./panels/legend { Legend }
@@ -35,10 +35,11 @@ view Page() {
     </tabs.Tabs>
     <tabs.Panel id="situations" class="board">
       <Stage/>
-      <aside>
+      <aside class.replaying={playback.watched is not none}>
         <Briefing/>
         if playback.watched is none {
           <OrdersPanel/>
+          <Presets/>
         } else {
           <Commentary/>
         }

@@ -1,4 +1,5 @@
-import test_tabs { css, open_tab, role }
+import test_tabs { css, open_tab }
+import ./steps { outcome, pick_tab }
 
 with test_tabs
 
@@ -17,6 +18,21 @@ test "the first screen has everyone in place, and the opening play's runs" {
 
 test "each situation has its own defense" {
   tab = open_tab("/")
-  tab.click(css("[role=tab]", showing: "The wall"))
+  pick_tab(tab, "The wall")
   expect tab.count(css(".zone")) == 4 and tab.count(css(".marking")) == 0
+}
+
+test "the page fits a phone" {
+  tab = open_tab("/")
+  tab.resize(360, 740)
+  expect not tab.overflows_horizontally(css("html"))
+  _ = outcome(tab)
+  expect not tab.overflows_horizontally(css("html"))
+}
+
+test "clicking about at random breaks nothing" {
+  set_time_limit(2m)
+  tab = open_tab("/")
+  tab.set_frame_rate(10)
+  tab.run_random_steps(80)
 }

@@ -47,7 +47,7 @@ view Thoughts(dog: Dog) {
 // The figures are larger than life, so the ball is drawn at a figure's edge and not over its
 // middle.
 fn ball_position(game: Game) -> Point {
-  if game.possession == :in_net { return game.ball.at + point(0.0, -1.1) }
+  if game.possession == :in_net { return game.ball.at.mix(pitch.goal, 0.25) + point(0.0, -1.1) }
   if game.is_held_by(:dog) {
     return game.dog.runner.at + game.dog.heading.normalize_or_zero() * 1.6
   }

@@ -6,3 +6,5 @@
 .route { fill: none; stroke: #fff; stroke-width: 0.24; stroke-linecap: round; stroke-linejoin: round }
 .route.jog { stroke-dasharray: 0.45 0.55 }
 .second text { fill: var(--team); font-size: 0.7px }
+
+.name-tag { fill: #ffe9b0; stroke: #2d6330; stroke-width: 0.2; paint-order: stroke; font-size: 0.8px }

@@ -11,6 +11,8 @@ import ./shapes { line_through, moved_to, turned_to }
 // `tick` is the moment that's being rehearsed.
 pub view Chalkboard(play: Play, selected: Mate, tick: Int) {
   live ball = play.lineup.start(:ana) + point(0.0, -1.4)
+  live name_tag = pitch.toward(play.lineup.dog, @ball, 0.8)
+    + point(0.0, if @ball.y < play.lineup.dog.y { -1.7 } else { 1.7 })
 
   for defender in play.lineup.defenders { <Duty defender={defender} play={play}/> }
   for mate in Mate.all {
@@ -29,6 +31,7 @@ pub view Chalkboard(play: Play, selected: Mate, tick: Int) {
     />
   }
   <Biscuit at={play.lineup.dog} heading={@ball - play.lineup.dog}/>
+  <text class="name-tag" transform={moved_to(@name_tag)}>"Biscuit"</text>
   <Ball at={@ball}/>
   <Ghosts play={play} tick={tick}/>
 }
@@ -77,8 +80,7 @@ view Run(mate: Mate, play: Play, is_selected: Bool) {
       />
       for second in stretch.whole_seconds() {
         <g class="second" transform={moved_to(play.position(mate, F64(second)))}>
-          <circle r="0.52"/>
-          <text>"{second}"</text>
+          <g class="figure"><circle r="0.52"/><text>"{second}"</text></g>
         </g>
       }
     }

@@ -1,3 +1,4 @@
+import widgets/toasts
 import ../rules/pitch { Point, point }
 import ../state/pencil
 import ../state/playback
@@ -13,6 +14,15 @@ live is_editing = playback.watched is none
 // An event has pixels on the screen, and the field may be drawn at any size.
 fn place_of(event: PointerEvent) -> Point {
   point(shapes.left, shapes.top) + point(event.x, event.y) * (shapes.width / max(event.width, 1.0))
+}
+
+// During a replay, a finger on the field is probably scrolling, and needs no hint.
+fn press(event: PointerEvent) {
+  if @is_editing {
+    pencil.press(event.id, place_of(event))
+  } else if not event.touch {
+    toasts.show("This is the replay. Press “Edit the play” to draw.", duration: 3s)
+  }
 }
 
 table arrow_step(key: Str) -> Point? {
@@ -31,9 +41,7 @@ pub view Field() {
     role="application"
     aria-label="The field"
     tabindex="0"
-    on.pointerdown={
-      if @is_editing and event.button == 0 { pencil.press(event.id, place_of(event)) }
-    }
+    on.pointerdown={if event.button == 0 { press(event) }}
     on.pointermove={pencil.move_to(event.id, place_of(event))}
     on.pointerup={pencil.lift(event.id)}
     on.pointercancel={pencil.cancel()}

@@ -21,15 +21,18 @@ pub view Lanes(decision: Decision) {
 pub view Lane(option: Option, rank: Int, tone: Tone) {
   live from = option.kick.motion.at
   live to = option.kick.target
-  live bow = (@to - @from).perpendicular() * (if option.pass is :lob(_) { 0.12 } else { 0.0 })
-  live middle = @from.mix(@to, 0.5) + @bow
-  live control = @middle + @bow
+  live bow = (@to - @from).perpendicular() * (if option.pass is :lob(_) { 0.24 } else { 0.0 })
+  live control = @from.mix(@to, 0.5) + @bow
   live tip = if option.pass is :shot(_) { @to } else { toward(@to, @control, 1.5) }
+
+  // Each rank's badge is farther along, so that two lanes side by side don't hide each other's.
+  live along = 0.34 + 0.12 * F64(rank)
+  live badge = @from.mix(@control, @along).mix(@control.mix(@to, @along), @along)
 
   <g class="lane {tone.name}">
     <path class="flight" d="M{pair(@from)} Q{pair(@control)} {pair(@tip)}"/>
     <path d={shapes.arrowhead} transform="{moved_to(@tip)} {turned_to(@to - @control)}"/>
-    <g transform={moved_to(@middle)}>
+    <g transform={moved_to(@badge)}>
       <g class="figure">
         <rect x="-0.6" y="-0.6" width="1.2" height="1.2" rx="0.3"/>
         <text>"{rank + 1}"</text>

@@ -1,11 +1,10 @@
-// What the situation is, and the stars that it offers.
+// What the situation is, the stars that it offers, and the plans that come with it.
 import icons { Icon }
 import widgets/toasts
 import ../rules/coach
 import ../rules/plan { Plan }
 import ../rules/scenarios
 import ../rules/stars { Star }
-import ../state/playback
 import ../state/playbook
 import ../state/trophies
 
@@ -17,13 +16,14 @@ pub view Briefing() {
     <ul>
       for star in Star.all { <li><StarIcon is_won={@won.has(star)}/>{star.label}</li> }
     </ul>
-    if playback.watched is none {
-      <div class="row">
-        <LoadButton label="Start over" plan={coach.opening_plan(playbook.scenario)}/>
-        <LoadButton label="Use the coach’s play" plan={coach.answer(playbook.scenario)}/>
-      </div>
-    }
   </section>
+}
+
+pub view Presets() {
+  <div class="row">
+    <LoadButton label="Start over" plan={coach.opening_plan(playbook.scenario)}/>
+    <LoadButton label="Use the coach’s play" plan={coach.answer(playbook.scenario)}/>
+  </div>
 }
 
 view LoadButton(label: Str, plan: Plan) {

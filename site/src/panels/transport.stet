@@ -17,7 +17,6 @@ pub view Transport() {
     if playback.watched is some(replay) {
       <ReplayControls last_tick={replay.last_tick()}/>
     } else {
-      <span class="muted">"Rehearse"</span>
       <Timeline label="Rehearsal time" last_tick={pitch.last_tick}/>
       <UndoButtons/>
     }
@@ -81,14 +80,17 @@ view ReplayControls(last_tick: Int) {
 view Timeline(label: Str, last_tick: Int) {
   live time = "{seconds_at(playback.tick).to_fixed(2)} s"
 
-  <input
-    type="range"
-    aria-label={label}
-    aria-valuetext={@time}
-    min="0"
-    max={last_tick}
-    value={playback.tick}
-    on.input={playback.seek(value)}
-  />
-  <span class="clock">{@time}</span>
+  <div class="timeline">
+    if playback.watched is none { <span class="muted">"Rehearse"</span> }
+    <input
+      type="range"
+      aria-label={label}
+      aria-valuetext={@time}
+      min="0"
+      max={last_tick}
+      value={playback.tick}
+      on.input={playback.seek(value)}
+    />
+    <span class="clock">{@time}</span>
+  </div>
 }

@@ -1,4 +1,4 @@
-// Who's in the park.
+// The two teams.
 import json { Json }
 
 pub table Mate | label: Str {
@@ -18,5 +18,3 @@ pub table Rival | label: Str {
   kit           | "Kit"
   lou           | "Lou"
 }
-
-pub const dog_name = "Biscuit"

@@ -17,7 +17,7 @@ pub table Scenario | title: Str {
 pub Scenario is Json
 
 pub table briefing(scenario: Scenario) -> Str {
-  :warm_up  => "This play is nearly ready. Run it to see what goes wrong, then drag from Dev to draw him a run toward the goal."
+  :warm_up  => "This play is nearly ready. Run it to see what goes wrong. Then edit it, and drag from Dev to draw him a run toward the goal."
   :good_boy => "Dev is wide open, and nobody ever thinks of the dog. Rank Ben first on Ana’s list, so that Biscuit bolts the wrong way."
   :corner   => "The box is crowded, and a marked player who stands still is seldom open. Time a late run into it."
   :shadows  => "Everyone has a marker, but a sprint is faster than they are. Be on the move when the pass is ready."

@@ -39,7 +39,7 @@ fn route_along(start: Point, stroke: [Point]) -> Route? {
   points += stroke.map(pitch.nearest_inside)
   if points.all(it => distance(it, start) < 0.5) { return none }
 
-  var tolerance = 0.2
+  var tolerance = 0.12
   loop {
     if Route.of(bends(points, tolerance).map(Spot.nearest)) is some(route) { return route }
     tolerance *= 2.0

@@ -56,6 +56,7 @@ test "the field can't be drawn on during a replay" {
   tab = open_tab("/")
   tab.click("Run the play")
   draw(tab, [(19.0, 20.0), (21.0, 10.0)])
+  expect tab.is_visible("This is the replay. Press “Edit the play” to draw.")
   tab.press_in("The field", "up")
   tab.click("Edit the play")
   expect route(tab, "Dev") is none and route(tab, "Ana") is none
