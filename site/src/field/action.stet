@@ -20,8 +20,15 @@ pub view Action(game: Game, look: Look?) {
   }
   for rank, race in look?.decision.refusals else [] key rank { <Interception race={race}/> }
   <Thoughts dog={game.dog}/>
-  <Biscuit at={game.dog.runner.at} heading={game.dog.heading} stride={stride(game.dog)}/>
-  <Ball at={ball_position(game)} height={game.ball.height}/>
+  <Biscuit
+    at={game.dog.runner.at}
+    heading={game.dog.heading}
+    stride={stride(game.dog)}
+    has_ball={game.is_held_by(:dog)}
+  />
+  if not game.is_held_by(:dog) {
+    <Ball at={ball_position(game)} height={game.ball.height}/>
+  }
 }
 
 // His legs follow the ground that he covers, so they stop when the replay does.
@@ -48,9 +55,6 @@ view Thoughts(dog: Dog) {
 // middle.
 fn ball_position(game: Game) -> Point {
   if game.possession == :in_net { return game.ball.at.mix(pitch.goal, 0.25) + point(0.0, -1.1) }
-  if game.is_held_by(:dog) {
-    return game.dog.runner.at + game.dog.heading.normalize_or_zero() * 1.6
-  }
 
   people =
     game.team + game.defenders.filter(it => game.is_held_by(:rival(it.name))).map(it => it.runner)

@@ -22,6 +22,8 @@
 
 @media (prefers-reduced-motion: no-preference) {
   .tail { animation: wag 0.22s ease-in-out infinite alternate }
+  .lap { transform-origin: 0 3px; animation: lap 2.2s linear infinite }
 }
 
+@keyframes lap { to { rotate: 1turn } }
 @keyframes wag { from { rotate: -24deg } to { rotate: 24deg } }
