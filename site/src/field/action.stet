@@ -58,8 +58,13 @@ fn ball_position(game: Game) -> Point {
 
   people =
     game.team + game.defenders.filter(it => game.is_held_by(:rival(it.name))).map(it => it.runner)
-  person = people.first_where(it => distance(it.at, game.ball.at) < 1.4) else return game.ball.at
-  outward = game.ball.at + game.ball.velocity * 0.001 - person.at
-  person.at
-    + (if outward.length() < 0.001 { point(0.0, -1.0) } else { outward.normalize_or_zero() }) * 1.4
+  person = people.first_where(it => distance(it.at, game.ball.at) < figures.ball_offset)
+    else return game.ball.at
+  if game.is_kick() {
+    return person.at + game.ball.velocity.normalize_or_zero() * figures.ball_offset
+  }
+
+  outward = game.ball.at - person.at
+  side = if outward.length() < 0.05 { point(0.0, -1.0) } else { outward.normalize_or_zero() }
+  person.at + side * figures.ball_offset
 }

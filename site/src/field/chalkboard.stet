@@ -10,7 +10,7 @@ import ./shapes { line_through, moved_to, turned_to }
 
 // `tick` is the moment that's being rehearsed.
 pub view Chalkboard(play: Play, selected: Mate, tick: Int) {
-  live ball = play.lineup.start(:ana) + point(0.0, -1.4)
+  live ball = play.lineup.start(:ana) + point(0.0, -figures.ball_offset)
   live name_tag = pitch.toward(play.lineup.dog, @ball, 0.8)
     + point(0.0, if @ball.y < play.lineup.dog.y { -1.7 } else { 1.7 })
 

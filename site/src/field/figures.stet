@@ -3,6 +3,9 @@ import ../rules/defense { Defender }
 import ../rules/pitch { Point, point }
 import ./shapes { moved_to, turned_to }
 
+// How far from a person's middle the ball is drawn, when it's at their feet.
+pub const ball_offset = 1.4
+
 pub type Shirt = mate | rival | keeper | rehearsing
 
 pub view Person(name: Str, shirt: Shirt, at: Point, is_ringed: Bool = false) {

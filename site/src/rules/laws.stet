@@ -25,6 +25,17 @@ pub proof fn keeps_the_ball_if_no_pass_is_open(game: Game, play: Play, passer: M
   claim game.after_look(play).is_held_by(:mate(passer))
 }
 
+// This is about a whole tick, so there's no other way for a ball to be kicked.
+pub proof fn every_kick_appears_open(game: Game, play: Play) {
+  require game.since <= game.tick and not game.is_over()
+
+  spec next = game.next(play)
+
+  claim if next.is_kick() {
+    next.possession is :in_flight(option) and appears_open(option.kick, next.defenders)
+  }
+}
+
 // Wherever the dog is and whatever he's doing, the holder does the same thing for the same reasons.
 pub proof fn never_anticipates_the_dog(game: Game, play: Play, dog: Dog) {
   spec here = game.after_look(play)

@@ -58,9 +58,13 @@ fn first_interception(path: [Motion], defenders: [Defender]) -> Race? {
   }
 
   for i, motion in path {
-    for defender in defenders {
-      race = race_to(motion.at, seconds_at(i + 1), defender)
-      if motion.is_playable() and race.shortfall <= 0.0 { return race }
+    invariant every defender in defenders { not gets_there(defender, path[..i]) }
+
+    if not motion.is_playable() { continue }
+    seconds = seconds_at(i + 1)
+    if defenders.first_where(it => it.runner.shortfall(motion.at, seconds) <= 0.0)
+        is some(defender) {
+      return race_to(motion.at, seconds, defender)
     }
   }
 

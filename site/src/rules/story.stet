@@ -19,7 +19,7 @@ pub data Entry { tick: Int, title: Text, verdicts: List<Verdict> = [], is_dog: B
 pub fn entries(frames: [Game]) -> List<Entry> {
   var told = List<Entry>()
   for tick, game in frames {
-    before = frames.get(tick - 1)
+    before: read Game? = frames.get(tick - 1)
     if before is some(earlier) and dog_news(earlier, game) is some(title) {
       told.push(Entry { tick, title, is_dog: true })
     }
