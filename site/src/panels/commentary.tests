@@ -28,6 +28,17 @@ test "the field shows the same choice for as long as the pass is on its way" {
   expect tab.count(css(".lane")) == 0
 }
 
+test "the cross is on the refused pass, as far along as the play-by-play says" {
+  tab = warm_up_at(6)
+  expect tab.is_visible("Hal could cut it out after 15 m.")
+
+  // The pass goes from (22, 26) toward (6.8, 13.2), and 15 m along that is (10.5, 16.3).
+  transform = tab.attribute(css(".interception g"), "transform") else ""
+  place = transform.replace("translate(", "").replace(")", "")
+  (x, y) = place.cut(',')
+  expect (x.to_float() else 0.0).is_near(10.5, 0.5) and (y?.to_float() else 0.0).is_near(16.3, 0.5)
+}
+
 test "the ending is announced, and a line goes back to its moment" {
   tab = warm_up_at(66)
   expect tab.texts(css(".result h2")) == ["Biscuit has it!"]

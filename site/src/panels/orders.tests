@@ -1,5 +1,5 @@
 import test_tabs { BrowserTab, css, open_tab, role }
-import ../steps { outcome, pick_tab, route }
+import ../steps { draw, outcome, pick_tab, route }
 
 with test_tabs
 
@@ -16,6 +16,16 @@ test "a leg's wait and pace change when it ends, and its dots on the field" {
   expect tab.texts(css("[data-name=Cleo] .second")) == ["2", "3", "4", "5"]
   tab.click("Remove leg 1")
   expect route(tab, "Cleo") is none and route(tab, "Ben") is not none
+}
+
+test "a second leg has its own timing, and can outlast the first" {
+  tab = open_tab("/")
+  pick_tab(tab, "Cleo")
+  draw(tab, [(17.0, 10.0)])
+  tab.type(css("[aria-label='Leg 2'] input"), "5")
+  expect tab.texts(css(".summary")) == ["13 m, there at 2.0 s", "13 m, there at 4.5 s"]
+  tab.click("Remove leg 1")
+  expect route(tab, "Cleo") == "M35,22 17,10"
 }
 
 test "passes are added at the bottom, each once, until there are four" {
