@@ -1,4 +1,5 @@
-import ./ball { Motion }
+import random
+import ./ball { Motion, Strike }
 import ./pitch { point }
 
 fn seeing(ball: Motion, ticks_since_kick: Int?) -> Sight {
@@ -47,4 +48,21 @@ test "a ball under his nose ends a charge, unless it's flying past" {
 test "he heads off a pass that he can get to" {
   near = Dog { ..Dog(point(14.0, 8.0), decoy.at), mood: :chasing }
   expect near.advance(seeing(decoy, 0)).mood is :charging(spot) and 12.0 < spot.x < 18.0
+}
+
+test "he gets any kick that he has time to spare for" (seed: u32, strike: Strike) {
+  // The kick takes a second or more, and he starts within 3 m of where it's aimed.
+  var rng = random.new(seed)
+  target = point(30.0 + 10.0 * rng.float(), 3.0 + 24.0 * rng.float())
+  kick = ball.aim(point(5.0 * rng.float(), 30.0 * rng.float()), strike, _ => target)
+  start = target + point(4.0 * rng.float() - 2.0, 4.0 * rng.float() - 2.0)
+
+  var dog = Dog { ..Dog(start, kick.motion.at), mood: :chasing }, motion = kick.motion
+  for ticks in 0..kick.ticks {
+    dog = dog.advance(seeing(motion, ticks))
+    motion = motion.next()
+    if dog.runner.can_touch(motion) { break }
+  }
+
+  expect dog.runner.can_touch(motion)
 }

@@ -4,6 +4,7 @@ import ./dog { Dog }
 import ./game { Game, Holder }
 import ./passing { appears_open }
 import ./play { Play }
+import ./story
 
 pub proof fn takes_the_first_open_pass(game: Game, play: Play, passer: Mate, rank: Size) {
   spec options = play.options(passer, game.tick)
@@ -63,4 +64,25 @@ pub proof fn opponents_cannot_read_the_plan(
 
   claim identical(one.next(its_play).defenders, other.next(other_play).defenders)
   claim identical(one.next(its_play).dog, other.next(other_play).dog)
+}
+
+// The frames begin as the dog sees a kick and bolts. For as long as that kick is on its way, he's
+// still after it at the next tick. So he doesn't sniff, and the play-by-play says no more of him.
+pub proof fn dog_stays_after_the_kick(frames: [Game], play: Play, now: Size) {
+  require 1 <= now < frames.size
+  require every i in 0..now {
+    not frames[i].is_over()
+      and frames[i].next(play) returns _
+      and identical(frames[i + 1], frames[i].next(play))
+  }
+
+  require story.dog_news(frames[0], frames[1]) == story.bolt_line
+  require every i in 1..now {
+    frames[i].possession is :in_flight(_) and frames[i].since < frames[i].tick
+  }
+
+  claim frames[now].dog.mood is :charging(_)
+  claim if now > 1 { story.dog_news(frames[now - 1], frames[now]) is none }
+
+  if now > 1 { dog_stays_after_the_kick(frames, play, now - 1) }
 }

@@ -5,6 +5,9 @@ import ./game { Game, Look }
 import ./passing { Option }
 import ./pitch { distance }
 
+pub const bolt_line = "Biscuit bolts for where the ball is going."
+pub const decoy_line = "Decoy! Biscuit finds only grass."
+
 pub table Ruling | label: Str {
   refused        | "Refused"
   chosen         | "Chosen"
@@ -37,11 +40,11 @@ fn gist(look: Look) -> (Mate, List<Rival>) {
   (look.passer, look.decision.refusals.map(it => it.rival))
 }
 
-fn dog_news(before: Game, after: Game) -> Text? {
+pub fn dog_news(before: Game, after: Game) -> Text? {
   match (before.dog.mood, after.dog.mood) {
     (:charging(_), :charging(_)) => none
-    (:charging(_), :sniffing(_)) => "Decoy! Biscuit finds only grass."
-    (_, :charging(_)) => "Biscuit bolts for where the ball is going."
+    (:charging(_), :sniffing(_)) => decoy_line
+    (_, :charging(_)) => bolt_line
     else => none
   }
 }

@@ -65,3 +65,30 @@ test "a pass that's cut out, and a move that runs out of time, are told as such"
   expect ending([kicked, cut_out]).detail.starts_with("It looked open to Ana, but Jo")
   expect ending([kicked, Game { ..kicked, tick: 200 }]).headline == "Full time"
 }
+
+test "he bolts once at most for a kick, and is only fooled after a teammate has taken it" (
+  seed: u32,
+) {
+  frames = game.play_out(any_play(seed))
+  news = entries(frames).filter(it => it.is_dog)
+
+  // The tick of the kick that he last bolted for. He acts on what he saw a tick ago.
+  var kicked_at: Int? = none
+  for frame in frames[1..] {
+    seen = frames[frame.tick - 1]
+    line = news.first_where(it => it.tick == frame.tick)?.title else ""
+    if line.starts_with("Biscuit bolts") {
+      expect seen.possession is :in_flight(_) and kicked_at != seen.since
+      kicked_at = seen.since
+    }
+
+    is_sniffing = frame.dog.mood is :sniffing(_)
+    expect line.starts_with("Decoy!") == (is_sniffing and seen.dog.mood is not :sniffing(_))
+    if is_sniffing {
+      // A change of possession that doesn't end the move is a teammate's.
+      expect kicked_at is some(tick) and seen.since > tick
+    }
+
+    if line.starts_with("Decoy!") { expect distance(seen.dog.runner.at, seen.ball.at) > 3.0 }
+  }
+}
