@@ -24,7 +24,13 @@ Plays and stars are saved in the browser, and Share copies a link to a play. Pre
 ## Where the brief is open
 
 - **What's a decoy pass?** Here it's a real pass to a teammate. Biscuit bolts for where it's going,
-  and misses the next kick. If he finds nothing there, he sniffs for a second.
+  and misses the next kick.
+- **When does Biscuit count as fooled?** Only once a teammate has taken the kick that he bolted for,
+  and he's at the place (within 1.5 m) with no ball there (none within 3 m of him, held or kicked).
+  Then he sniffs for a second under a "?", the play-by-play says "Decoy!", and a goal wins the decoy
+  star. While that kick is on its way, on the ground or in the air, he stays after it. If he's at the
+  place first he pulls up to meet it, and if it has gone by he goes on after it. The play-by-play
+  says that he bolts once at most for each kick.
 - **When does a defender "appear able" to intercept?** When they could get within reach of the ball,
   below head height, at some tick of its flight, given their momentum, reaction time and top speed.
   That's an estimate, so now and then a pass that appeared open is cut out.

@@ -39,7 +39,7 @@ fn stride(dog: Dog) -> F64 {
 // Shows where the dog is bolting for, or that he has got there and found nothing.
 view Thoughts(dog: Dog) {
   match dog.mood {
-    :charging(spot) => <g class="charge">
+    :charging(spot) | :lured(spot) => <g class="charge">
       <path d={line_through([spot, dog.runner.at])}/>
       <circle cx={spot.x} cy={spot.y} r="0.7"/>
     </g>

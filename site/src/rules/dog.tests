@@ -40,14 +40,36 @@ test "a decoy takes him to where it was going, though the ball has gone the othe
 
 test "a ball under his nose ends a charge, unless it's flying past" {
   lured = eager.advance(seeing(decoy, 0))
+  :charging(spot) = lured.mood else panic("he didn't bolt")
   expect lured.advance(held_at(point(32.5, 20.0))).mood == :chasing
-  expect lured.advance(held_at(point(33.5, 20.0))).mood is :charging(_)
-  expect lured.advance(seeing(Motion { ..decoy, at: point(32.5, 20.0) }, 0)).mood == lured.mood
+  expect lured.advance(held_at(point(33.5, 20.0))).mood == :lured(spot)
+  expect lured.advance(seeing(Motion { ..decoy, at: point(32.5, 20.0) }, 0)).mood == :lured(spot)
 }
 
 test "he heads off a pass that he can get to" {
   near = Dog { ..Dog(point(14.0, 8.0), decoy.at), mood: :chasing }
   expect near.advance(seeing(decoy, 0)).mood is :charging(spot) and 12.0 < spot.x < 18.0
+}
+
+const at_the_place = Dog { ..eager, mood: :charging(point(30.0, 21.0)) }
+
+test "at the place, he's fooled once the kick has been taken, even if it's passed on first time" {
+  expect at_the_place.advance(seeing(decoy, 7)).mood is :charging(_)
+  expect at_the_place.advance(held_at(decoy.at)).mood == :sniffing(20)
+  expect at_the_place.advance(seeing(decoy, 0)).mood == :sniffing(20)
+}
+
+test "he isn't fooled if the next kick brings the ball to the place" {
+  dog = Dog { ..eager, mood: each(at_the_place.mood, :lured(point(30.0, 21.0))) }
+  expect dog.advance(seeing(Motion { ..decoy, at: point(32.5, 20.0) }, 0)).mood is :charging(_)
+  expect dog.advance(seeing(Motion { ..decoy, at: point(33.5, 20.0) }, 0)).mood is :sniffing(_)
+}
+
+test "he goes on after a kick that has got past the place" {
+  gone_by = Motion { at: point(26.0, 21.0), velocity: point(-10.0, 0.0) }
+  dog = at_the_place.advance(seeing(gone_by, 7))
+  expect dog.mood is :charging(spot) and distance(spot, point(21.0, 21.0)) < 0.01
+  expect dog.runner.velocity.x < 0.0
 }
 
 test "he gets any kick that he has time to spare for" (seed: u32, strike: Strike) {

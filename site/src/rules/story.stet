@@ -42,9 +42,10 @@ fn gist(look: Look) -> (Mate, List<Rival>) {
 
 pub fn dog_news(before: Game, after: Game) -> Text? {
   match (before.dog.mood, after.dog.mood) {
-    (:charging(_), :charging(_)) => none
-    (:charging(_), :sniffing(_)) => decoy_line
+    (:charging(_), :charging(_)) if not before.is_kick() => none
     (_, :charging(_)) => bolt_line
+    (:sniffing(_), :sniffing(_)) => none
+    (_, :sniffing(_)) => decoy_line
     else => none
   }
 }

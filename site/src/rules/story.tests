@@ -1,3 +1,4 @@
+import ./dog { Dog }
 import ./pitch { Point, point }
 import ./plan { Orders, Plan }
 import ./play { Lineup, Play }
@@ -64,6 +65,13 @@ test "a pass that's cut out, and a move that runs out of time, are told as such"
   cut_out = Game { ..kicked, possession: :held(:rival(:jo)), tick: 1, look: none }
   expect ending([kicked, cut_out]).detail.starts_with("It looked open to Ana, but Jo")
   expect ending([kicked, Game { ..kicked, tick: 200 }]).headline == "Full time"
+}
+
+test "going straight from one kick to the next is a second bolt" {
+  kicked = drill(with_backups, [], far_corner)[0]
+  charging = Game { ..kicked, dog: Dog { ..kicked.dog, mood: :charging(far_corner) } }
+  expect dog_news(charging, Game { ..charging, tick: 1 }) == bolt_line
+  expect dog_news(Game { ..charging, tick: 1 }, Game { ..charging, tick: 2 }) is none
 }
 
 test "he bolts once at most for a kick, and is only fooled after a teammate has taken it" (
