@@ -41,7 +41,7 @@ Plays and stars are saved in the browser, and Share copies a link to a play. Pre
 ## The rules that it keeps
 
 These are **proved** for every plan and every state of the game, of calls that return. The claims are
-in `laws.stet`, `passing.stet` and `play.stet`, in site/src/rules/.
+in site/src/rules/, most of them in `laws.stet`.
 
 - Once a player has held the ball for their set time, they play the first listed pass that no
   defender appears able to intercept, and keep the ball if there's none. Every kick appears open.
@@ -50,16 +50,22 @@ in `laws.stet`, `passing.stet` and `play.stet`, in site/src/rules/.
 - The ball has one holder at most. That follows from its type, which has room for only one.
 - Neither the defense nor the dog can read the plan. In two games that look the same, they make the
   same next move, whatever the two plans say and whoever a pass is meant for.
+- While the kick that Biscuit bolted for is on its way, he never sniffs, and doesn't bolt for it again.
+- He starts to sniff when, and only when, that kick is no longer on its way and he's at the place with
+  no ball there.
+- A play wins the decoy star if and only if it's a goal and its play-by-play has a "Decoy!" line.
 
 These are **only tested**:
 
 - The estimate behind "appears able", the ball's flight, and how a kick is aimed. The proofs take
   those as given.
-- Runs and their timing, how the defense and the dog move, and who wins a contested ball.
+- Runs and their timing, how the defense and the dog move, and who wins a contested ball. That
+  includes which place Biscuit bolts for, and that he gets a kick that he's early for.
 - The shading. Picking the quickest runner for a patch is proved, but the times, the list of runners
   and the drawing are only tested.
 - That a play runs to its end without a panic, and that each situation's three stars can be won.
-- All that the page shows and does, including the play-by-play, saving, Undo and links.
+- All that the page shows and does, including the "?", the rest of the play-by-play, saving, Undo and
+  links.
 
 ## Other rules that you'd notice
 

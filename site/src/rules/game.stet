@@ -128,6 +128,8 @@ pub fn Game.after_look(self, play: Play) -> Game {
 
 // Every tick of the move, from the first to the one that ends it.
 pub fn play_out(play: Play) -> List<Game> {
+  claim result.first()?.dog.mood is some(:sitting(_))
+
   var game = Game(play), frames: List<Game> = [game]
   while not game.is_over() {
     game = game.next(play)

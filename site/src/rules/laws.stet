@@ -1,9 +1,11 @@
 // The rules of the brief, proved for every game and every plan.
 import ./cast { Mate }
 import ./dog { Dog }
-import ./game { Game, Holder }
+import ./game { Game, Holder, play_out }
 import ./passing { appears_open }
+import ./pitch { distance }
 import ./play { Play }
+import ./stars
 import ./story
 
 pub proof fn takes_the_first_open_pass(game: Game, play: Play, passer: Mate, rank: Size) {
@@ -85,4 +87,27 @@ pub proof fn dog_stays_after_the_kick(frames: [Game], play: Play, now: Size) {
   claim if now > 1 { story.dog_news(frames[now - 1], frames[now]) is none }
 
   if now > 1 { dog_stays_after_the_kick(frames, play, now - 1) }
+}
+
+// He starts to sniff just when he's at the place that he bolted for, that kick is no longer on its
+// way, and there's no ball there.
+pub proof fn dog_is_fooled_by_an_empty_place(game: Game, play: Play) {
+  require not game.is_over() and game.dog.mood is not :sniffing(_)
+
+  spec at = game.dog.runner.at
+  spec is_at_the_place =
+    game.dog.mood is :charging(spot) | :lured(spot) and distance(at, spot) <= 1.5
+  spec is_on_its_way =
+    game.dog.mood is :charging(_) and game.possession is :in_flight(_) and game.since < game.tick
+  spec is_ball_there = distance(at, game.ball.at) <= 3.0
+
+  claim (game.next(play).dog.mood is :sniffing(_))
+    == (is_at_the_place and not is_on_its_way and not is_ball_there)
+}
+
+pub proof fn decoy_star_goes_with_a_decoy_line(play: Play) {
+  spec frames = play_out(play)
+  spec is_goal = frames.last()?.possession == :in_net
+
+  claim stars.earned_by(frames).has(:decoy) == (is_goal and story.says_decoy(story.entries(frames)))
 }

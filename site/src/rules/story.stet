@@ -18,10 +18,22 @@ pub data Verdict { pass: Text, ruling: Ruling, reason: Text }
 
 pub data Entry { tick: Int, title: Text, verdicts: List<Verdict> = [], is_dog: Bool = false }
 
+pub spec fn says_decoy(told: [Entry]) -> Bool {
+  any entry in told { entry.is_dog and entry.title == decoy_line }
+}
+
 // A holder looks at every tick. A look is only told if it goes differently from the one before.
 pub fn entries(frames: [Game]) -> List<Entry> {
+  claim if frames.first()?.dog.mood is some(:sitting(_)) {
+    says_decoy(result) == frames.any(it => it.dog.mood is :sniffing(_))
+  }
+
   var told = List<Entry>()
   for tick, game in frames {
+    invariant if frames.first()?.dog.mood is some(:sitting(_)) {
+      says_decoy(told) == frames[..tick].any(it => it.dog.mood is :sniffing(_))
+    }
+
     before: read Game? = frames.get(tick - 1)
     if before is some(earlier) and dog_news(earlier, game) is some(title) {
       told.push(Entry { tick, title, is_dog: true })
