@@ -1,5 +1,6 @@
 // How a kicked ball moves, and how hard to kick it.
 import ./pitch { Point, distance, point, seconds_at, tick_seconds, toward }
+import ./terms
 
 // The park's grass is long, and takes this many meters a second off a rolling ball each second.
 const drag = 10.0
@@ -24,6 +25,8 @@ fn Motion.is_airborne(self) -> Bool { @height > 0.0 or @climb > 0.0 }
 
 // The ball one tick later.
 pub fn Motion.next(self) -> Motion {
+  claim identical(result, terms.a_tick_later(self))
+
   if @is_airborne() {
     at = @at + @velocity * tick_seconds
     climb = @climb - gravity * tick_seconds
@@ -57,8 +60,13 @@ pub data Kick { motion: Motion, ticks: Int, target: Point }
 
 // The ball at each tick after the kick, up to its target.
 pub fn Kick.path(self) -> List<Motion> {
+  claim result.size == max(@ticks, 0)
+  claim every i, motion in result { identical(motion, terms.ball_after(@motion, i + 1)) }
+
   var path = List<Motion>(), motion = @motion
   for _ in 0..@ticks {
+    invariant identical(motion, terms.ball_after(@motion, path.size))
+
     motion = motion.next()
     path.push(motion)
   }

@@ -42,6 +42,15 @@ test "a dog in the lane doesn't, and he gets the ball" {
   expect holders(frames).map(((_, holder)) => holder) == [:mate(:ana), :dog]
 }
 
+test "a pass that appeared open can still be cut out" {
+  first_time = Plan { ana: Orders { passes: [:ground(:ben)], hold: 0 } }
+  frames = drill(first_time, [Defender(:hal, :mark(:cleo), point(25.0, 9.0))], far_corner)
+
+  // Hal starts too near Ben, and Ana waits until he has come out toward her.
+  expect frames[frames.size - 2].possession is :in_flight(_)
+  expect holders(frames).map(((_, holder)) => holder) == [:mate(:ana), :rival(:hal)]
+}
+
 test "when a defender and the dog get there together, just the nearer has the ball" {
   hal = Defender(:hal, :mark(:ana), point(22.5, 24.0))
   for (dog_x, winner) in [(21.75, Holder.dog), (21.5, Holder.dog), (21.25, Holder.rival(:hal))] {

@@ -2,11 +2,11 @@
 import ./cast { Mate }
 import ./dog { Dog }
 import ./game { Game, Holder, play_out }
-import ./passing { appears_open }
 import ./pitch { distance }
 import ./play { Play }
 import ./stars
 import ./story
+import ./terms { appears_open }
 
 pub proof fn takes_the_first_open_pass(game: Game, play: Play, passer: Mate, rank: Size) {
   spec options = play.options(passer, game.tick)

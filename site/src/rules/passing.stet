@@ -4,6 +4,7 @@ import ./cast { Rival }
 import ./defense { Defender }
 import ./pitch { Point, seconds_at }
 import ./plan { Pass }
+import ./terms { appears_open, ball_after, could_meet }
 
 // A listed pass, and the kick that would play it right now.
 pub data Option { pass: Pass, kick: Kick }
@@ -17,14 +18,16 @@ pub data Decision { options: List<Option>, refusals: List<Race> }
 
 pub fn Decision.chosen(self) -> read Option? { @options.get(@refusals.size) }
 
-pub spec fn gets_there(defender: Defender, path: [Motion]) -> Bool {
-  any i in 0..path.size {
-    path[i].is_playable() and defender.runner.shortfall(path[i].at, seconds_at(i + 1)) <= 0.0
+// The race is one that the defender whom it names would win, to a spot that the kick passes.
+pub spec fn is_a_true_reason(race: Race, kick: Kick, defenders: [Defender]) -> Bool {
+  any defender in defenders {
+    defender.name == race.rival
+      and identical(race.from, defender.runner.at)
+      and any ticks in 1..=kick.ticks {
+        could_meet(defender.runner, kick, ticks)
+          and identical(race.spot, ball_after(kick.motion, ticks).at)
+      }
   }
-}
-
-pub spec fn appears_open(kick: Kick, defenders: [Defender]) -> Bool {
-  every defender in defenders { not gets_there(defender, kick.path()) }
 }
 
 pub fn decide(options: [Option], defenders: [Defender]) -> Decision {
@@ -32,33 +35,29 @@ pub fn decide(options: [Option], defenders: [Defender]) -> Decision {
 
   // A pass is only refused because of a defender who appears able to intercept it, and who is
   // named.
-  claim every i in 0..result.refusals.size {
-    any defender in defenders {
-      defender.name == result.refusals[i].rival and gets_there(defender, options[i].kick.path())
-    }
-  }
+  claim every i, race in result.refusals { is_a_true_reason(race, options[i].kick, defenders) }
 
   // Nobody plays a pass that a defender appears able to intercept.
   claim if result.chosen() is some(option) { appears_open(option.kick, defenders) }
 
   var refusals = List<Race>()
   for option in options {
-    refusals.push(first_interception(option.kick.path(), defenders) else break)
+    refusals.push(first_interception(option.kick, defenders) else break)
   }
 
   Decision { options, refusals }
 }
 
-fn first_interception(path: [Motion], defenders: [Defender]) -> Race? {
+fn first_interception(kick: Kick, defenders: [Defender]) -> Race? {
   claim match result {
-    some(race) => any defender in defenders {
-      defender.name == race.rival and gets_there(defender, path)
-    }
-    none => every defender in defenders { not gets_there(defender, path) }
+    some(race) => is_a_true_reason(race, kick, defenders)
+    none => appears_open(kick, defenders)
   }
 
-  for i, motion in path {
-    invariant every defender in defenders { not gets_there(defender, path[..i]) }
+  for i, motion in kick.path() {
+    invariant every defender in defenders {
+      every ticks in 1..=i { not could_meet(defender.runner, kick, ticks) }
+    }
 
     if not motion.is_playable() { continue }
     seconds = seconds_at(i + 1)

@@ -3,6 +3,7 @@
 // then they go straight there at top speed.
 import ./ball { Motion }
 import ./pitch { Point, distance, limited, point, seconds_at, tick_seconds, toward }
+import ./terms
 
 // `reaction` is in seconds, and `reach` is how far from the ball they can be and still play it.
 pub table Build | speed: F64 | acceleration: F64 | reaction: F64 | reach: F64 {
@@ -16,6 +17,8 @@ pub data Runner { build: Build, at: Point, velocity: Point = point(0.0, 0.0) }
 
 // How many meters short of a spot they'd be after this long. It's 0 or less if they can get there.
 pub fn Runner.shortfall(self, spot: Point, seconds: F64) -> F64 {
+  claim identical(result, terms.meters_short(self, spot, seconds))
+
   coasting = min(seconds, @build.reaction)
   gap = pitch.distance_to_line(spot, @at, @at + @velocity * coasting)
   gap - @build.reach - (seconds - coasting) * @build.speed
