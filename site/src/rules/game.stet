@@ -8,6 +8,7 @@ import ./pitch { Tick, distance }
 import ./play { Play }
 import ./runner { Runner }
 import ./sight { Sight, Team }
+import ./terms { is_in_reach }
 
 pub type Holder = mate(Mate) | rival(Rival) | dog
 
@@ -30,6 +31,8 @@ pub data Game {
 }
 
 pub fn Game.new(play: Play) -> Game {
+  claim result.tick == 0 and result.since == 0
+
   ball = Motion { at: play.lineup.start(:ana) }
   lined_up = Game {
     tick: 0,
@@ -50,12 +53,18 @@ pub fn Game.is_held_by(self, holder: Holder) -> Bool { @possession is :held(who)
 pub fn Game.is_kick(self) -> Bool { @possession is :in_flight(_) and @since == @tick }
 
 pub fn Game.is_over(self) -> Bool {
+  // The move goes on for as long as the team has the ball, or has kicked it, and ten seconds aren't
+  // up.
+  claim result != (@possession is :held(:mate(_)) | :in_flight(_) and @tick < 200)
+
   @tick >= pitch.last_tick or @possession is :in_net | :held(:dog) | :held(:rival(_))
 }
 
 // The game one tick later.
 pub fn Game.next(self, play: Play) -> Game {
   require @tick < pitch.last_tick
+
+  claim result.tick == @tick + 1 and (result.since == @since or result.since == result.tick)
 
   var game = Game {
     ..self,
@@ -102,8 +111,23 @@ fn Game.next_possession(self) -> Possession? {
 
 // Of the opponents who can touch the ball, the nearest. The dog wants it more, so he wins a tie.
 fn Game.challenger(self) -> Holder? {
+  claim match result {
+    some(:dog) => is_in_reach(@ball, @dog.runner)
+    some(:rival(name)) => any it in @defenders { it.name == name and is_in_reach(@ball, it.runner) }
+    some(:mate(_)) => false
+    none => not is_in_reach(@ball, @dog.runner)
+      and every it in @defenders { not is_in_reach(@ball, it.runner) }
+  }
+
   var opponents: List<(Holder, Runner)> = [(:dog, @dog.runner)]
-  for defender in @defenders { opponents.push((:rival(defender.name), defender.runner)) }
+  for done, defender in @defenders {
+    invariant opponents.size == done + 1 and identical(opponents[0], (Holder.dog, @dog.runner))
+    invariant every i in 0..done {
+      identical(opponents[i + 1], (Holder.rival(@defenders[i].name), @defenders[i].runner))
+    }
+
+    opponents.push((:rival(defender.name), defender.runner))
+  }
 
   opponents.retain(((_, runner)) => runner.can_touch(@ball))
   (holder, _) = try opponents.min_by(((_, runner)) => distance(runner.at, @ball.at))
@@ -126,12 +150,29 @@ pub fn Game.after_look(self, play: Play) -> Game {
   Game { ..looked, ball: option.kick.motion, possession: :in_flight(option), since: @tick }
 }
 
+// The frames are how this play goes, from its start up to some tick.
+pub spec fn follows(frames: [Game], play: Play) -> Bool {
+  frames.size >= 1
+    and Game(play) returns _
+    and identical(frames[0], Game(play))
+    and every i in 0..frames.size - 1 {
+      not frames[i].is_over()
+        and frames[i].next(play) returns _
+        and identical(frames[i + 1], frames[i].next(play))
+    }
+}
+
 // Every tick of the move, from the first to the one that ends it.
 pub fn play_out(play: Play) -> List<Game> {
   claim result.first()?.dog.mood is some(:sitting(_))
+  claim follows(result, play) and result[result.size - 1].is_over()
+  claim every tick, frame in result { frame.tick == tick and frame.since <= tick }
 
   var game = Game(play), frames: List<Game> = [game]
   while not game.is_over() {
+    invariant follows(frames, play) and identical(game, frames[frames.size - 1])
+    invariant every tick, frame in frames { frame.tick == tick and frame.since <= tick }
+
     game = game.next(play)
     frames.push(game)
   }

@@ -31,6 +31,16 @@ test "each player keeps the ball for their time, and an open shot scores" {
   expect frames.last()?.possession == :in_net
 }
 
+test "every hold that the slider offers is kept to the tick, by each player" {
+  (holder, hold) = (each(Mate.all), each(0..=50))
+  orders = Orders { passes: [:shot(:left)], hold }
+  play = Play { ..any_play(0), plan: Plan {}.with_orders(holder, orders) }
+  got_it = Game { ..Game(play), defenders: [], possession: :held(:mate(holder)), since: 7 }
+  for tick in 7..120 {
+    expect Game { ..got_it, tick }.after_look(play).is_kick() == ((tick - 7) * 50 >= hold * 100)
+  }
+}
+
 test "a defender in the lane sends the ball to the backup" {
   frames = drill(through_ben, [Defender(:hal, :mark(:ben), point(22.0, 12.0))], far_corner)
   expect holders(frames)[1] == (22, :mate(:cleo))

@@ -2,16 +2,18 @@
 import ./cast { Mate }
 import ./dog { Dog }
 import ./game { Game, Holder, play_out }
+import ./passing { is_a_true_reason }
 import ./pitch { distance }
 import ./play { Play }
 import ./stars
 import ./story
-import ./terms { appears_open }
+import ./terms { appears_open, is_ball_lost, is_time_up, next_holder }
 
 pub proof fn takes_the_first_open_pass(game: Game, play: Play, passer: Mate, rank: Size) {
   spec options = play.options(passer, game.tick)
 
-  require game.ready_passer(play) == passer
+  require game.possession == :held(:mate(passer))
+  require is_time_up(play.plan, passer, game.tick - game.since)
   require rank < options.size and appears_open(options[rank].kick, game.defenders)
   require every above in 0..rank { not appears_open(options[above].kick, game.defenders) }
 
@@ -36,6 +38,63 @@ pub proof fn every_kick_appears_open(game: Game, play: Play) {
 
   claim if next.is_kick() {
     next.possession is :in_flight(option) and appears_open(option.kick, next.defenders)
+  }
+}
+
+// The frame is right for a teammate who has had the ball from the tick `got_at`. Until their time
+// is up they keep it. From then on they play the first listed pass that appears open, if there is
+// one.
+spec fn holder_obeys(frame: Game, play: Play, holder: Mate, got_at: Int) -> Bool {
+  is_kept = frame.possession == :held(:mate(holder)) and frame.since == got_at
+  if not is_time_up(play.plan, holder, frame.tick - got_at) {
+    return is_kept and frame.look is none
+  }
+
+  look = frame.look else return false
+  (options, refusals) = (look.decision.options, look.decision.refusals)
+  look.passer == holder
+    and identical(options, play.options(holder, frame.tick))
+    and refusals.size <= options.size
+    and (every rank, race in refusals {
+      is_a_true_reason(race, options[rank].kick, frame.defenders)
+    })
+    and match options.get(refusals.size) {
+      none => is_kept
+      some(option) => appears_open(option.kick, frame.defenders)
+        and identical(frame.possession, :in_flight(option))
+        and identical(frame.ball, option.kick.motion)
+        and frame.since == frame.tick
+    }
+}
+
+// A teammate who has the ball obeys the rule. If none has it, nobody looks or kicks.
+spec fn tick_obeys(before: Game, after: Game, play: Play) -> Bool {
+  if next_holder(before) is some((holder, got_at)) and not is_ball_lost(before, after) {
+    holder_obeys(after, play, holder, got_at)
+  } else {
+    after.look is none
+      and if after.possession is :in_flight(_) {
+        identical(after.possession, before.possession) and after.since == before.since
+      }
+  }
+}
+
+pub proof fn every_tick_takes_the_first_open_pass(game: Game, play: Play) {
+  require not game.is_over()
+
+  claim tick_obeys(game, game.next(play), play)
+}
+
+pub proof fn the_first_frame_takes_the_first_open_pass(play: Play) {
+  claim holder_obeys(Game(play), play, :ana, 0)
+}
+
+pub proof fn every_move_takes_the_first_open_pass(play: Play) {
+  spec frames = play_out(play)
+
+  claim holder_obeys(frames[0], play, :ana, 0)
+  claim every i in 0..frames.size - 1 { tick_obeys(frames[i], frames[i + 1], play) } by {
+    every_tick_takes_the_first_open_pass(frames[i], play)
   }
 }
 

@@ -8,6 +8,7 @@ import ./plan { Corner, Plan }
 import ./runner { Runner }
 import ./runs
 import ./sight { Team }
+import ./terms
 
 // Where everyone starts. `starts` is in the order of `Mate.all`, and Ana has the ball.
 pub data Lineup { starts: [Point; 4], defenders: List<Defender>, dog: Point }
@@ -34,7 +35,7 @@ pub fn Play.team_at(self, tick: Int) -> Team {
 // A player's list, with the kick for each pass. Teammates know each other's runs, so a pass is
 // aimed at where its receiver will be.
 pub fn Play.options(self, passer: Mate, tick: Int) -> List<Option> {
-  claim result.map(option => option.pass) == @plan.orders(passer).passes
+  claim result.map(option => option.pass) == terms.orders_for(passer, @plan).passes
 
   from = @position(passer, seconds_at(tick))
   @plan.orders(passer).passes.map(pass => {

@@ -3,9 +3,59 @@
 // Don't merge them with the code that they look like.
 import vectors { Vec2 }
 import ./ball { Kick, Motion }
+import ./cast { Mate }
 import ./defense { Defender }
+import ./game { Game }
 import ./pitch { Point }
+import ./plan { Orders, Plan }
 import ./runner { Runner }
+
+pub spec fn orders_for(mate: Mate, plan: Plan) -> Orders {
+  match mate {
+    :ana => plan.ana
+    :ben => plan.ben
+    :cleo => plan.cleo
+    :dev => plan.dev
+  }
+}
+
+// A hold is in tenths of a second, and each of those is two ticks.
+pub spec fn is_time_up(plan: Plan, holder: Mate, ticks_held: Int) -> Bool {
+  ticks_held >= 2 * orders_for(holder, plan).hold
+}
+
+// The teammate who'll have the ball at the next tick unless an opponent gets to it, and the tick
+// from which they'll have had it.
+pub spec fn next_holder(game: Game) -> (Mate, Int)? {
+  match game.possession {
+    :held(:mate(mate)) => (mate, game.since)
+    :in_flight(option) if game.tick + 1 >= game.since + option.kick.ticks => match option.pass {
+      :ground(mate) | :lob(mate) => (mate, game.tick + 1)
+      :shot(_) => none
+    }
+    else => none
+  }
+}
+
+// Where a tick has taken the ball, before anyone plays it.
+pub spec fn moved_ball(before: Game, after: Game) -> Motion {
+  match before.possession {
+    :held(:mate(mate)) => at_rest(after.team[Int(mate)].at)
+    else => a_tick_later(before.ball)
+  }
+}
+
+// A defender or the dog gets to the ball in this tick.
+pub spec fn is_ball_lost(before: Game, after: Game) -> Bool {
+  ball = moved_ball(before, after)
+  is_in_reach(ball, after.dog.runner)
+    or any defender in after.defenders { is_in_reach(ball, defender.runner) }
+}
+
+pub spec fn is_in_reach(ball: Motion, runner: Runner) -> Bool {
+  ball.height <= 1.8
+    and meters_apart(runner.at, ball.at) <= if runner.build == :dog { 0.8 } else { 1.3 }
+}
 
 // No defender appears able to intercept the kick.
 pub spec fn appears_open(kick: Kick, defenders: [Defender]) -> Bool {
