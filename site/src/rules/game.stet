@@ -8,7 +8,7 @@ import ./pitch { Tick, distance }
 import ./play { Play }
 import ./runner { Runner }
 import ./sight { Sight, Team }
-import ./terms { is_in_reach }
+import ./terms { ball_winner, is_in_reach }
 
 pub type Holder = mate(Mate) | rival(Rival) | dog
 
@@ -111,6 +111,7 @@ fn Game.next_possession(self) -> Possession? {
 
 // Of the opponents who can touch the ball, the nearest. The dog wants it more, so he wins a tie.
 fn Game.challenger(self) -> Holder? {
+  claim result == ball_winner(@ball, @dog.runner, @defenders)
   claim match result {
     some(:dog) => is_in_reach(@ball, @dog.runner)
     some(:rival(name)) => any it in @defenders { it.name == name and is_in_reach(@ball, it.runner) }
@@ -121,10 +122,11 @@ fn Game.challenger(self) -> Holder? {
 
   var opponents: List<(Holder, Runner)> = [(:dog, @dog.runner)]
   for done, defender in @defenders {
-    invariant opponents.size == done + 1 and identical(opponents[0], (Holder.dog, @dog.runner))
-    invariant every i in 0..done {
-      identical(opponents[i + 1], (Holder.rival(@defenders[i].name), @defenders[i].runner))
-    }
+    invariant identical(
+      opponents,
+      [(Holder.dog, @dog.runner)]
+        + @defenders[..done].map(it => (Holder.rival(it.name), it.runner)),
+    )
 
     opponents.push((:rival(defender.name), defender.runner))
   }

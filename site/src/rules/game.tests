@@ -88,6 +88,23 @@ test "the ball never jumps, and whoever has it is beside it" (seed: u32) {
   }
 }
 
+test "wherever the dog starts, the move is the same until he gets to the ball" (
+  seed: u32,
+  start: Spot,
+) {
+  play = any_play(seed)
+  here = play_out(play)
+  elsewhere = play_out(Play { ..play, lineup: Lineup { ..play.lineup, dog: start.point() } })
+  for tick, one in here {
+    other = elsewhere[tick]
+    if tick > 0 and (one.dog.runner.can_touch(one.ball) or other.dog.runner.can_touch(other.ball)) {
+      break
+    }
+
+    expect other == Game { ..one, dog: other.dog }
+  }
+}
+
 test "opponents don't react to a run until it has begun" (seed: u32, runner: Mate, to: Spot) {
   play = any_play(seed)
   still = Orders { ..play.plan.orders(runner), legs: [] }

@@ -3,11 +3,13 @@ import ./cast { Mate }
 import ./dog { Dog }
 import ./game { Game, Holder, play_out }
 import ./passing { is_a_true_reason }
-import ./pitch { distance }
-import ./play { Play }
+import ./pitch { Point, Tick, distance }
+import ./play { Lineup, Play }
 import ./stars
 import ./story
-import ./terms { appears_open, is_ball_lost, is_time_up, next_holder }
+import ./terms {
+  appears_open, ball_winner, is_ball_lost, is_in_reach, is_time_up, moved_ball, next_holder,
+}
 
 pub proof fn takes_the_first_open_pass(game: Game, play: Play, passer: Mate, rank: Size) {
   spec options = play.options(passer, game.tick)
@@ -104,6 +106,85 @@ pub proof fn never_anticipates_the_dog(game: Game, play: Play, dog: Dog) {
   spec elsewhere = Game { ..game, dog }.after_look(play)
 
   claim identical(elsewhere, Game { ..here, dog })
+}
+
+spec fn with_dog_at(play: Play, start: Point) -> Play {
+  Play { ..play, lineup: Lineup { ..play.lineup, dog: start } }
+}
+
+// That covers the runs, the defenders, the ball, who has it, and the look with its reasons.
+spec fn only_the_dog_differs(one: Game, other: Game) -> Bool {
+  identical(other, Game { ..one, dog: other.dog })
+}
+
+spec fn dog_gets_there(before: Game, after: Game) -> Bool {
+  is_in_reach(moved_ball(before, after), after.dog.runner)
+}
+
+// A play says where the dog starts, so the runs and the aim could have depended on him.
+proof fn runs_and_kicks_ignore_the_dog(play: Play, start: Point, tick: Tick) {
+  claim identical(with_dog_at(play, start).team_at(tick), play.team_at(tick))
+  claim every mate: Mate {
+    identical(with_dog_at(play, start).options(mate, tick), play.options(mate, tick))
+  }
+}
+
+pub proof fn no_tick_anticipates_the_dog(one: Game, other: Game, play: Play, start: Point) {
+  require only_the_dog_differs(one, other) and not one.is_over()
+
+  spec here = one.next(play)
+  spec elsewhere = other.next(with_dog_at(play, start))
+
+  claim only_the_dog_differs(here, elsewhere)
+    or dog_gets_there(one, here)
+    or dog_gets_there(other, elsewhere)
+
+  runs_and_kicks_ignore_the_dog(play, start, one.tick + 1)
+}
+
+pub proof fn the_first_frame_ignores_the_dog(play: Play, start: Point) {
+  claim only_the_dog_differs(Game(play), Game(with_dog_at(play, start)))
+
+  runs_and_kicks_ignore_the_dog(play, start, 0)
+}
+
+// Start the dog anywhere else, and the move is the same until he gets to the ball, which ends it.
+pub proof fn no_move_anticipates_the_dog(play: Play, start: Point, now: Size) {
+  spec here = play_out(play)
+  spec elsewhere = play_out(with_dog_at(play, start))
+
+  require now < here.size and now < elsewhere.size
+
+  claim only_the_dog_differs(here[now], elsewhere[now])
+    or dog_ends_it(here, now)
+    or dog_ends_it(elsewhere, now)
+
+  if now == 0 {
+    the_first_frame_ignores_the_dog(play, start)
+  } else {
+    no_move_anticipates_the_dog(play, start, now - 1)
+    no_tick_anticipates_the_dog(here[now - 1], elsewhere[now - 1], play, start)
+    a_lost_ball_goes_to_the_nearest(here[now - 1], play)
+    a_lost_ball_goes_to_the_nearest(elsewhere[now - 1], with_dog_at(play, start))
+  }
+}
+
+spec fn dog_ends_it(frames: [Game], tick: Int) -> Bool {
+  0 < tick and tick == frames.size - 1 and dog_gets_there(frames[tick - 1], frames[tick])
+}
+
+// An opponent gets the ball when one can reach it, and at no other time. That ends the move.
+pub proof fn a_lost_ball_goes_to_the_nearest(game: Game, play: Play) {
+  require not game.is_over() and game.next(play) returns _
+
+  spec next = game.next(play)
+
+  claim is_ball_lost(game, next) == (next.possession is :held(:dog) | :held(:rival(_)))
+  claim if is_ball_lost(game, next) {
+    next.is_over()
+      and next.possession is :held(winner)
+      and ball_winner(moved_ball(game, next), next.dog.runner, next.defenders) == winner
+  }
 }
 
 pub proof fn one_holder_at_most(game: Game, one: Holder, other: Holder) {

@@ -5,7 +5,7 @@ import vectors { Vec2 }
 import ./ball { Kick, Motion }
 import ./cast { Mate }
 import ./defense { Defender }
-import ./game { Game }
+import ./game { Game, Holder }
 import ./pitch { Point }
 import ./plan { Orders, Plan }
 import ./runner { Runner }
@@ -50,6 +50,16 @@ pub spec fn is_ball_lost(before: Game, after: Game) -> Bool {
   ball = moved_ball(before, after)
   is_in_reach(ball, after.dog.runner)
     or any defender in after.defenders { is_in_reach(ball, defender.runner) }
+}
+
+// The nearest opponent who has the ball in reach. The dog wins a tie.
+pub spec fn ball_winner(ball: Motion, dog: Runner, defenders: [Defender]) -> Holder? {
+  opponents = [(Holder.dog, dog)] + defenders.map(it => (Holder.rival(it.name), it.runner))
+  in_reach = opponents.filter(it => is_in_reach(ball, it.1))
+  if in_reach.size > Size.max_items() { return none }  // Only a proof's list could be that long.
+
+  (holder, _) = try in_reach.min_by(it => meters_apart(it.1.at, ball.at))
+  holder
 }
 
 pub spec fn is_in_reach(ball: Motion, runner: Runner) -> Bool {
