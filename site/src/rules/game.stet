@@ -169,6 +169,7 @@ pub fn play_out(play: Play) -> List<Game> {
   claim result.first()?.dog.mood is some(:sitting(_))
   claim follows(result, play) and result[result.size - 1].is_over()
   claim every tick, frame in result { frame.tick == tick and frame.since <= tick }
+  claim every frame in result { identical(frame.team, play.team_at(frame.tick)) }
 
   var game = Game(play), frames: List<Game> = [game]
   while not game.is_over() {

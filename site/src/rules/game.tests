@@ -1,5 +1,5 @@
 import ./pitch { Point, point }
-import ./plan { Leg, Orders, Plan, Spot }
+import ./plan { Leg, Orders, Plan, Spot, Tenths }
 import ./play { Lineup }
 import ./samples { any_play }
 
@@ -114,6 +114,34 @@ test "opponents don't react to a run until it has begun" (seed: u32, runner: Mat
   for tick in 1..min(one.size, other.size) {
     // A pass that leads the runner gives the run away, as does the first step, at tick 31.
     if tick > 31 or one[tick - 1].ball != other[tick - 1].ball { break }
+    expect one[tick].defenders == other[tick].defenders and one[tick].dog == other[tick].dog
+  }
+}
+
+// Nobody sets off or kicks until this many tenths of a second have gone.
+fn hidden_for(tenths: Tenths, plan: Plan) -> Plan {
+  var hidden = plan
+  for mate in Mate.all {
+    var orders = copy plan.orders(mate)
+    orders.hold = max(orders.hold, tenths)
+    for edit leg in orders.legs { leg.wait = max(leg.wait, tenths) }
+    hidden = hidden.with_orders(mate, orders)
+  }
+
+  hidden
+}
+
+test "opponents can't tell two plans apart until one of them shows" (
+  seed: u32,
+  other_seed: u32,
+  tenths: Tenths,
+) {
+  play = any_play(seed)
+  one = play_out(Play { ..play, plan: hidden_for(tenths, play.plan) })
+  other = play_out(Play { ..play, plan: hidden_for(tenths, any_play(other_seed).plan) })
+
+  // The earliest kick is at tick 2 * tenths, and they can only answer it at the next.
+  for tick in 0..min(min(one.size, other.size), 2 * tenths + 1) {
     expect one[tick].defenders == other[tick].defenders and one[tick].dog == other[tick].dog
   }
 }

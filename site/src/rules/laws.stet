@@ -3,7 +3,8 @@ import ./cast { Mate }
 import ./dog { Dog }
 import ./game { Game, Holder, play_out }
 import ./passing { is_a_true_reason }
-import ./pitch { Point, Tick, distance }
+import ./pitch { Point, Tick, distance, seconds_at }
+import ./plan { Plan }
 import ./play { Lineup, Play }
 import ./stars
 import ./story
@@ -199,13 +200,69 @@ pub proof fn opponents_cannot_read_the_plan(
   other: Game,
   other_play: Play,
 ) {
-  require identical(one.team, other.team) and identical(one.ball, other.ball)
-  require identical(one.defenders, other.defenders) and identical(one.dog, other.dog)
-  require (one.possession is :in_flight(_)) == (other.possession is :in_flight(_))
-  require one.tick == other.tick and one.since == other.since and not one.is_over()
+  require identical(one.team, other.team) and balls_look_alike(one, other)
+  require opponents_match(one, other) and one.tick == other.tick and not one.is_over()
 
   claim identical(one.next(its_play).defenders, other.next(other_play).defenders)
   claim identical(one.next(its_play).dog, other.next(other_play).dog)
+}
+
+spec fn opponents_match(one: Game, other: Game) -> Bool {
+  identical(one.defenders, other.defenders) and identical(one.dog, other.dog)
+}
+
+pub proof fn opponents_line_up_without_the_plan(lineup: Lineup, plan: Plan, other_plan: Plan) {
+  claim opponents_match(Game(Play { lineup, plan }), Game(Play { lineup, plan: other_plan }))
+}
+
+// The two plays' runs have each teammate in the same place at this tick.
+spec fn places_match(one: Play, other: Play, tick: Int) -> Bool {
+  require -1 <= tick <= 200
+
+  every mate: Mate {
+    identical(one.position(mate, seconds_at(tick)), other.position(mate, seconds_at(tick)))
+  }
+}
+
+// This leaves out who a pass is meant for, where it's aimed, and all that the holder has weighed.
+spec fn balls_look_alike(one: Game, other: Game) -> Bool {
+  identical(one.ball, other.ball)
+    and (one.possession is :in_flight(_)) == (other.possession is :in_flight(_))
+    and if one.possession is :in_flight(_) { one.since == other.since }
+}
+
+// What's seen of a runner, which includes their speed, gives away nothing of where they'll go next.
+pub proof fn a_run_shows_only_its_past(one: Play, other: Play, tick: Tick) {
+  require places_match(one, other, tick - 1) and places_match(one, other, tick)
+
+  claim identical(one.team_at(tick), other.team_at(tick))
+}
+
+// The first frame's speeds come from the tick before it, when no run has begun.
+proof fn nobody_starts_early(play: Play, other_plan: Plan) {
+  claim places_match(play, Play { ..play, plan: other_plan }, -1)
+}
+
+// Take any two plans for one lineup. If the teammates have been in the same places so far, and the
+// ball has done the same, then so do the opponents, up to and including the tick when the plans
+// first part.
+pub proof fn opponents_never_read_ahead(play: Play, other_plan: Plan, now: Tick) {
+  spec other_play = Play { ..play, plan: other_plan }
+  spec one = play_out(play)
+  spec other = play_out(other_play)
+
+  require now < one.size and now < other.size
+  require every tick in 0..now { places_match(play, other_play, tick) }
+  require every tick in 0..now { balls_look_alike(one[tick], other[tick]) }
+
+  claim opponents_match(one[now], other[now])
+
+  if now > 0 {
+    opponents_never_read_ahead(play, other_plan, now - 1)
+    nobody_starts_early(play, other_plan)
+    a_run_shows_only_its_past(play, other_play, now - 1)
+    opponents_cannot_read_the_plan(one[now - 1], play, other[now - 1], other_play)
+  }
 }
 
 // The frames begin as the dog sees a kick and bolts. For as long as that kick is on its way, he's

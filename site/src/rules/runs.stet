@@ -3,6 +3,8 @@ import ./pitch { Point, distance, toward }
 import ./plan { Leg }
 
 pub fn position_at(start: Point, legs: [Leg], seconds: F64) -> Point {
+  claim if seconds <= 0.0 { identical(result, start) }
+
   var at = start, seconds_left = seconds
   for leg in legs {
     seconds_left -= F64(leg.wait) / 10.0
