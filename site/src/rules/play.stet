@@ -37,6 +37,17 @@ pub fn Play.team_at(self, tick: Int) -> Team {
 pub fn Play.options(self, passer: Mate, tick: Int) -> List<Option> {
   claim result.map(option => option.pass) == terms.orders_for(passer, @plan).passes
 
+  // Each kick leaves from the passer's feet, and a pass is aimed at where its receiver will be when
+  // it arrives.
+  claim every option in result {
+    identical(option.kick.motion.at, @position(passer, seconds_at(tick)))
+      and option.kick.ticks >= 1
+      and identical(option.kick.target, match option.pass {
+        :ground(mate) | :lob(mate) => @position(mate, seconds_at(tick + option.kick.ticks))
+        :shot(corner) => inside_post(corner)
+      })
+  }
+
   from = @position(passer, seconds_at(tick))
   @plan.orders(passer).passes.map(pass => {
     kick = match pass {

@@ -4,12 +4,21 @@ import ./play { Play }
 
 pub type Replay { pub readonly frames: List<Game> } where frames.size >= 1
 
-pub fn Replay.new(play: Play) -> Replay { Replay { frames: game.play_out(play) } }
+pub fn Replay.new(play: Play) -> Replay {
+  // The laws are about play_out, so this is what makes them true of the move that's watched.
+  claim identical(result.frames, game.play_out(play))
+
+  Replay { frames: game.play_out(play) }
+}
 
 pub fn Replay.last_tick(self) -> Int { @frames.size - 1 }
 
 // The game at a time between two ticks, with everyone part of the way to their next place.
 pub fn Replay.at(self, ticks: F64) -> Game {
+  // Between two ticks, the ball is still with whoever had it at the first.
+  spec earlier = @frames[ticks.floor().to_int_clamped(0, @frames.size - 1)]
+  claim identical(result.possession, earlier.possession)
+
   tick = ticks.floor().to_int_clamped(0, @last_tick())
   var game = @frames[tick]
   next = @frames.get(tick + 1) else return game

@@ -15,3 +15,23 @@ test "a quarter of the way through a tick, everything has made a quarter of its 
     expect distance(place, before[i] * 0.75 + after[i] * 0.25) < 1e-9
   }
 }
+
+test "the field shows the latest look for as long as its kick is on its way" (seed: u32) {
+  replay = Replay(any_play(seed))
+  var last_kick: Look? = none
+  for tick, frame in replay.frames {
+    if frame.look?.decision.chosen() is not none { last_kick = frame.look }
+    expect replay.look_at(tick)
+      == if frame.possession is :in_flight(_) { last_kick } else { frame.look }
+  }
+}
+
+test "a replay stops at each kick, and then at its end" (seed: u32) {
+  replay = Replay(any_play(seed))
+  var at = 0
+  for frame in replay.frames[1..] {
+    if frame.look?.decision.chosen() is none and not frame.is_over() { continue }
+    at = replay.next_stop(at)
+    expect at == frame.tick
+  }
+}

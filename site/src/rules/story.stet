@@ -74,6 +74,15 @@ fn title_of(look: Look) -> Text {
 }
 
 fn verdicts(look: Look, defenders: [Defender]) -> List<Verdict> {
+  // Each listed pass has a verdict, in its place. Just the ones that were refused say so, and just
+  // the one that was played says that.
+  claim result.size == look.decision.options.size
+  claim every rank, verdict in result {
+    verdict.pass == look.decision.options[rank].pass.label()
+      and (verdict.ruling == :refused) == (rank < look.decision.refusals.size)
+      and (verdict.ruling == :chosen) == (rank == look.decision.refusals.size)
+  }
+
   refusals = look.decision.refusals
   List.filled_by(look.decision.options.size, rank => {
     option = look.decision.options[rank]
