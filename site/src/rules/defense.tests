@@ -47,6 +47,17 @@ test "the keeper stays by the goal" {
   expect settles(:keep_goal, point(22.0, 12.0)) == point(22.0, 1.5)
 }
 
+test "the keeper doesn't come out, even as the nearest to the ball" {
+  sight = Sight {
+    ..sight_with_ben(point(5.0, 5.0)),
+    ball: Motion { at: point(each(14.0, 30.0), each(1.0, 6.0)) },
+  }
+
+  var defenders: List<Defender> = [Defender(:gus, :keep_goal, point(22.0, 1.5))]
+  for _ in 0..100 { defenders = advance(defenders, sight) }
+  expect distance(defenders[0].runner.at, goal).is_near(1.5, 0.01)
+}
+
 test "the nearest defender leaves their job to go for the ball" {
   sight = sight_with_ben(point(5.0, 5.0))
   var defenders: List<Defender> = [Defender(:hal, :mark(:ben), point(22.0, 20.0))]

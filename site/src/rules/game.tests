@@ -73,6 +73,36 @@ test "the whistle goes after ten seconds" {
   expect not Game { ..game, tick: 199 }.is_over() and Game { ..game, tick: 200 }.is_over()
 }
 
+test "a shot that gets there as the whistle goes is a goal, and one that's a tick later isn't" {
+  play = Play { ..any_play(0), plan: Plan {} }
+  kicked = drill(Plan { ana: Orders { passes: [:shot(:left)], hold: 0 } }, [], far_corner)[0]
+  :in_flight(shot) = kicked.possession else panic("Ana didn't shoot")
+  for late in 0..=1 {
+    last = Game { ..kicked, tick: 199, since: 200 - shot.kick.ticks + late }.next(play)
+    expect last.is_over() and (last.possession == :in_net) == (late == 0)
+  }
+}
+
+test "a goal ends on the line, inside the post that it was aimed at" (seed: u32) {
+  [.., before, last] = play_out(any_play(seed)) else panic("a move lasts for at least a tick")
+  if last.possession != :in_net { return }
+
+  :in_flight(shot) = before.possession else panic("nobody shot")
+  expect last.ball.at.y.abs() < 0.02 and 19.0 < last.ball.at.x < 25.0
+  expect shot.pass == :shot(if last.ball.at.x < 22.0 { :left } else { :right })
+}
+
+test "opponents stay on the pitch, and never pass their top speed" (seed: u32) {
+  frames = play_out(any_play(seed))
+  opponents = frames.map(game => game.defenders.map(it => it.runner) + [game.dog.runner])
+  for tick in 1..frames.size {
+    for i, runner in opponents[tick] {
+      expect 0.0 <= runner.at.x <= 44.0 and 0.0 <= runner.at.y <= 30.0
+      expect distance(opponents[tick - 1][i].at, runner.at) < runner.build.speed / 20.0 + 1e-9
+    }
+  }
+}
+
 test "the ball never jumps, and whoever has it is beside it" (seed: u32) {
   frames = play_out(any_play(seed))
   for i, game in frames[1..] {

@@ -302,6 +302,35 @@ pub proof fn dog_is_fooled_by_an_empty_place(game: Game, play: Play) {
     == (is_at_the_place and not is_on_its_way and not is_ball_there)
 }
 
+// Whether he's sitting, sniffing or bolting, a ball at someone's feet within 3 m gets his
+// attention.
+pub proof fn dog_notices_a_held_ball(game: Game, play: Play) {
+  require not game.is_over() and game.possession is :held(_)
+  require terms.meters_apart(game.dog.runner.at, game.ball.at) <= 3.0
+
+  claim game.next(play).dog.mood is :chasing
+}
+
+// A goal is a shot that has had its whole flight, with no opponent getting to it.
+pub proof fn only_a_shot_scores(game: Game, play: Play) {
+  require not game.is_over() and game.next(play) returns _
+
+  spec next = game.next(play)
+  spec has_shot_arrived = game.possession is :in_flight(option)
+    and option.pass is :shot(_)
+    and next.tick >= game.since + option.kick.ticks
+
+  claim (next.possession is :in_net) == (has_shot_arrived and not is_ball_lost(game, next))
+}
+
+pub proof fn every_star_takes_a_goal(frames: [Game]) {
+  claim if frames.last()?.possession is some(:in_net) {
+    stars.earned_by(frames).has(:goal)
+  } else {
+    stars.earned_by(frames).is_empty()
+  }
+}
+
 pub proof fn decoy_star_goes_with_a_decoy_line(play: Play) {
   spec frames = play_out(play)
   spec is_goal = frames.last()?.possession == :in_net

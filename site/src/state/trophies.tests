@@ -32,6 +32,19 @@ test "a goal earns just its own stars, and leads on to the next situation" {
   expect stars_listed(tab) == [] and tab.is_visible("Run the play")
 }
 
+test "a later goal with fewer stars takes none away" {
+  tab = open_tab("/")
+  pick_tab(tab, "Good boy")
+  tab.click("Use the coach’s play")
+  expect outcome(tab) == "Goal!"
+
+  tab.click("Edit the play")
+  tab.click("Start over")
+  tab.click("Remove Pass to Dev")
+  expect outcome(tab) == "Goal!" and tab.count(css(".result .won")) == 2
+  expect stars_listed(tab).size == 3
+}
+
 test "Undo brings back the play that the coach's replaced" {
   tab = open_tab("/")
   tab.type("Holds it first", "7")
