@@ -25,6 +25,8 @@ pub fn Runner.shortfall(self, spot: Point, seconds: F64) -> F64 {
 }
 
 pub fn Runner.milliseconds_to(self, spot: Point) -> Int {
+  claim result == terms.milliseconds_away(self, spot)
+
   if distance(@at, spot) <= @build.reach { return 0 }
 
   seconds = @build.reaction + max(@shortfall(spot, @build.reaction), 0.0) / @build.speed

@@ -89,16 +89,32 @@ pub spec fn could_meet(runner: Runner, kick: Kick, ticks: Int) -> Bool {
 pub spec fn meters_short(runner: Runner, spot: Point, seconds: F64) -> F64 {
   opaque
 
-  (reaction, top_speed, reach) = match runner.build {
+  (reaction, top_speed, reach) = abilities(runner)
+  unaware = min(seconds, reaction)
+  nearest = meters_from_stretch(spot, runner.at, runner.at + runner.velocity * unaware)
+  nearest - reach - (seconds - unaware) * top_speed
+}
+
+// A runner has a spot at once if it's within their reach. Otherwise they have to react, and then
+// run whatever is left.
+pub spec fn milliseconds_away(runner: Runner, spot: Point) -> Int {
+  opaque
+
+  (reaction, top_speed, reach) = abilities(runner)
+  if meters_apart(runner.at, spot) <= reach { return 0 }
+
+  seconds = reaction + max(meters_short(runner, spot, reaction), 0.0) / top_speed
+  (seconds * 1000.0).round().to_int_clamped(0, 60_000)
+}
+
+// A reaction time in seconds, a top speed in meters a second, and a reach in meters.
+spec fn abilities(runner: Runner) -> (F64, F64, F64) {
+  match runner.build {
     :teammate => (0.6, 6.5, 1.3)
     :defender => (0.6, 5.0, 1.3)
     :keeper => (0.35, 4.5, 1.3)
     :dog => (0.3, 9.0, 0.8)
   }
-
-  unaware = min(seconds, reaction)
-  nearest = meters_from_stretch(spot, runner.at, runner.at + runner.velocity * unaware)
-  nearest - reach - (seconds - unaware) * top_speed
 }
 
 spec fn meters_from_stretch(spot: Point, start: Point, end: Point) -> F64 {

@@ -1,3 +1,6 @@
+import ./defense { Defender }
+import ./plan { Plan }
+import ./play { Lineup, Play }
 import ./runner { Build }
 import ./samples { any_play }
 
@@ -17,6 +20,15 @@ test "a runner's momentum counts" {
   running = Runner { build: :teammate, at: point(0.0, 0.0), velocity: point(6.0, 0.0) }
   expect first_to(point(7.5, 0.0), [rival, standing(:team, :teammate, 0.0)]) == :defense
   expect first_to(point(7.5, 0.0), [rival, Contender { side: :team, runner: running }]) == :team
+}
+
+test "a patch that several can reach at once is the dog's, and then the defense's" {
+  here = point(10.5, 10.5)
+  defenders: List<Defender> = [Defender(:hal, :mark(:ana), here)]
+  for (dog, side) in [(here, Side.dog), (point(40.0, 0.0), Side.defense)] {
+    play = Play { lineup: Lineup { starts: [here; 4], defenders, dog }, plan: Plan {} }
+    expect survey(Game(play)).rows[10][10] == side
+  }
 }
 
 test "the strips paint every patch once, in its own color" (seed: u32) {
