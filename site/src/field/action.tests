@@ -13,6 +13,23 @@ test "one ball is drawn, with whoever holds it" with test_tabs {
   expect tab.count(css(".ball")) == 1 and tab.count(css(".lap .ball")) == 1
 }
 
+test "at every tick there's one ball, and a ring only around a teammate who holds it"
+    with test_tabs {
+  tab = open_tab("/")
+  tab.click("Run the play")
+  for tick in 0..=66 {
+    tab.type("Replay time", "{tick}")
+    holders: List<Text> = match tick {
+      0..=5 => ["Ana"]
+      26..=31 => ["Cleo"]
+      51..=65 => ["Dev"]  // Cleo's pass of 14.2 m takes 19 ticks.
+      else => []
+    }
+
+    expect tab.texts(css(".person:has(.ring)")) == holders and tab.count(css(".ball")) == 1
+  }
+}
+
 test "the dog's line ends where the decoy would have stopped" with test_tabs {
   tab = open_tab("/")
   pick_tab(tab, "Good boy")

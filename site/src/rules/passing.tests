@@ -41,3 +41,8 @@ test "the closest race is the one that's lost by least" {
   race = closest_race(to_ben.kick, [standing(:hal, 4.0, 10.0), standing(:ivy, 4.0, 15.0)])
   expect race is some(it) and it.rival == :ivy and it.shortfall.is_near(1.7, 1e-6)
 }
+
+test "a defender whom a lob clears isn't the one who comes closest to it" {
+  race = closest_race(over_to_ben.kick, [standing(:hal, 12.0, 20.0), standing(:ivy, 4.0, 14.0)])
+  expect race is some(it) and it.rival == :ivy and it.shortfall > 0.0
+}

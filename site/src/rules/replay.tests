@@ -14,6 +14,9 @@ test "a quarter of the way through a tick, everything has made a quarter of its 
   for i, place in places(replay.at(F64(tick) + 0.25)) {
     expect distance(place, before[i] * 0.75 + after[i] * 0.25) < 1e-9
   }
+
+  height = replay.frames[tick].ball.height * 0.75 + replay.frames[tick + 1].ball.height * 0.25
+  expect (replay.at(F64(tick) + 0.25).ball.height - height).abs() < 1e-9
 }
 
 test "the field shows the latest look for as long as its kick is on its way" (seed: u32) {

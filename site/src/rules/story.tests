@@ -52,6 +52,49 @@ test "every kick is told, and every refusal is covered by an entry that names th
   }
 }
 
+fn in_the_way(look: Look) -> List<Rival> { look.decision.refusals.map(it => it.rival) }
+
+test "a look gets a line just when it's the holder's first, or the defenders in the way change" (
+  seed: u32,
+) {
+  frames = game.play_out(any_play(seed))
+  var expected = List<Int>(), earlier: List<Rival>? = none
+  for frame in frames {
+    blockers = frame.look.map(in_the_way)
+    if blockers is not none and blockers != earlier { expected.push(frame.tick) }
+    earlier = if frame.is_kick() { none } else { blockers }
+  }
+
+  expect entries(frames).filter(it => not it.is_dog).map(it => it.tick) == expected
+}
+
+test "a chosen pass's reason is about where the defenders were at the kick" (seed: u32) {
+  frames = game.play_out(any_play(seed))
+  for entry in entries(frames) {
+    verdict = entry.verdicts.first_where(it => it.ruling == :chosen) else continue
+    :in_flight(option) = frames[entry.tick].possession else panic("the chosen pass wasn't played")
+    expect verdict.pass == option.pass.label()
+
+    race = passing.closest_race(option.kick, frames[entry.tick].defenders) else continue
+    expect race.shortfall > 0.0 and verdict.reason.starts_with(race.rival.label)
+    expect verdict.reason.ends_with(
+      if race.shortfall < 0.05 { " just short." } else { " {race.shortfall.to_fixed(1)} m short." }
+    )
+  }
+}
+
+test "an ending names the teammate who had the ball last" (seed: u32) {
+  frames = game.play_out(any_play(seed))
+  var last = Mate.ana
+  for frame in frames {
+    if frame.possession is :held(:mate(mate)) { last = mate }
+    if frame.look is some(look) { last = look.passer }
+  }
+
+  told = ending(frames)
+  expect told.headline == "Full time" or told.detail.contains(last.label)
+}
+
 test "each ending names who did what" {
   expect ending(drill(with_backups, [], far_corner)).detail == "Ben scores, with 8.55 s to spare."
   expect ending(drill(with_backups, [], point(22.0, 12.0))).detail.starts_with("Ana checked every")
