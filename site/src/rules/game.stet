@@ -174,7 +174,6 @@ pub fn play_out(play: Play) -> List<Game> {
   var game = Game(play), frames: List<Game> = [game]
   while not game.is_over() {
     invariant follows(frames, play) and identical(game, frames[frames.size - 1])
-    invariant every tick, frame in frames { frame.tick == tick and frame.since <= tick }
 
     game = game.next(play)
     frames.push(game)

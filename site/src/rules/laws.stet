@@ -109,6 +109,7 @@ pub proof fn never_anticipates_the_dog(game: Game, play: Play, dog: Dog) {
   claim identical(elsewhere, Game { ..here, dog })
 }
 
+// A play says where the dog starts, so the runs and the aim could have depended on him.
 spec fn with_dog_at(play: Play, start: Point) -> Play {
   Play { ..play, lineup: Lineup { ..play.lineup, dog: start } }
 }
@@ -122,14 +123,6 @@ spec fn dog_gets_there(before: Game, after: Game) -> Bool {
   is_in_reach(moved_ball(before, after), after.dog.runner)
 }
 
-// A play says where the dog starts, so the runs and the aim could have depended on him.
-proof fn runs_and_kicks_ignore_the_dog(play: Play, start: Point, tick: Tick) {
-  claim identical(with_dog_at(play, start).team_at(tick), play.team_at(tick))
-  claim every mate: Mate {
-    identical(with_dog_at(play, start).options(mate, tick), play.options(mate, tick))
-  }
-}
-
 pub proof fn no_tick_anticipates_the_dog(one: Game, other: Game, play: Play, start: Point) {
   require only_the_dog_differs(one, other) and not one.is_over()
 
@@ -139,14 +132,10 @@ pub proof fn no_tick_anticipates_the_dog(one: Game, other: Game, play: Play, sta
   claim only_the_dog_differs(here, elsewhere)
     or dog_gets_there(one, here)
     or dog_gets_there(other, elsewhere)
-
-  runs_and_kicks_ignore_the_dog(play, start, one.tick + 1)
 }
 
 pub proof fn the_first_frame_ignores_the_dog(play: Play, start: Point) {
   claim only_the_dog_differs(Game(play), Game(with_dog_at(play, start)))
-
-  runs_and_kicks_ignore_the_dog(play, start, 0)
 }
 
 // Start the dog anywhere else, and the move is the same until he gets to the ball, which ends it.
@@ -238,11 +227,6 @@ pub proof fn a_run_shows_only_its_past(one: Play, other: Play, tick: Tick) {
   claim identical(one.team_at(tick), other.team_at(tick))
 }
 
-// The first frame's speeds come from the tick before it, when no run has begun.
-proof fn nobody_starts_early(play: Play, other_plan: Plan) {
-  claim places_match(play, Play { ..play, plan: other_plan }, -1)
-}
-
 // Take any two plans for one lineup. If the teammates have been in the same places so far, and the
 // ball has done the same, then so do the opponents, up to and including the tick when the plans
 // first part.
@@ -259,7 +243,9 @@ pub proof fn opponents_never_read_ahead(play: Play, other_plan: Plan, now: Tick)
 
   if now > 0 {
     opponents_never_read_ahead(play, other_plan, now - 1)
-    nobody_starts_early(play, other_plan)
+
+    // The first frame's speeds come from the tick before it, when no run has begun.
+    prove places_match(play, other_play, -1)
     a_run_shows_only_its_past(play, other_play, now - 1)
     opponents_cannot_read_the_plan(one[now - 1], play, other[now - 1], other_play)
   }

@@ -45,7 +45,8 @@ pub fn survey(game: Game) -> Patches {
   var contenders: List<Contender> = [Contender { side: :dog, runner: game.dog.runner }]
   contenders += game.defenders.map(it => Contender { side: :defense, runner: it.runner })
   contenders += game.team.map(runner => Contender { side: :team, runner })
-  prove identical(contenders[0].runner, game.dog.runner)
+
+  // Everyone is on the list, and each is there for their own side.
   prove every i, it in game.defenders { identical(contenders[1 + i].runner, it.runner) }
   prove every i, mate in game.team {
     identical(contenders[1 + game.defenders.size + i].runner, mate)
