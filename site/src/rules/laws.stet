@@ -227,6 +227,22 @@ pub proof fn a_run_shows_only_its_past(one: Play, other: Play, tick: Tick) {
   claim identical(one.team_at(tick), other.team_at(tick))
 }
 
+// Nor does the ball give anything away. Except as it's kicked, it lies at its holder's feet or
+// carries on by itself.
+pub proof fn only_a_kick_turns_the_ball(game: Game, play: Play) {
+  require not game.is_over() and game.next(play) returns _
+
+  spec next = game.next(play)
+
+  claim if next.look?.decision.chosen() is none { identical(next.ball, moved_ball(game, next)) }
+}
+
+pub proof fn the_ball_starts_at_anas_feet(play: Play) {
+  claim if Game(play).look?.decision.chosen() is none {
+    identical(Game(play).ball, terms.at_rest(play.lineup.starts[0]))
+  }
+}
+
 // Take any two plans for one lineup. If the teammates have been in the same places so far, and the
 // ball has done the same, then so do the opponents, up to and including the tick when the plans
 // first part.
