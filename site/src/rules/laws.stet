@@ -70,12 +70,13 @@ spec fn holder_obeys(frame: Game, play: Play, holder: Mate, got_at: Int) -> Bool
     }
 }
 
-// A teammate who has the ball obeys the rule. If none has it, nobody looks or kicks.
+// The teammate who's due to have the ball obeys the rule. If none is, none gets it, looks or kicks.
 spec fn tick_obeys(before: Game, after: Game, play: Play) -> Bool {
   if next_holder(before) is some((holder, got_at)) and not is_ball_lost(before, after) {
     holder_obeys(after, play, holder, got_at)
   } else {
     after.look is none
+      and after.possession is not :held(:mate(_))
       and if after.possession is :in_flight(_) {
         identical(after.possession, before.possession) and after.since == before.since
       }
