@@ -40,32 +40,60 @@ Plays and stars are saved in the browser, and Share copies a link to a play. Pre
 
 ## The rules that it keeps
 
-These are **proved** for every plan and every state of the game, of calls that return. The claims are
-in site/src/rules/, most of them in `laws.stet`.
+These are **proved** for every plan and every lineup, of calls that return. The claims are in
+site/src/rules/, most of them in `laws.stet`. The brief's rules hold of the first frame, of every
+tick, and of the whole move that's replayed:
 
-- Once a player has held the ball for their set time, they play the first listed pass that no
-  defender appears able to intercept, and keep the ball if there's none. Every kick appears open.
-- Each refusal names a defender who does appear able to intercept that pass.
-- A player never anticipates the dog. Wherever he is, they make the same choice for the same reasons.
+- A player keeps the ball for their set time. From then on, at each tick when no opponent gets to the
+  ball, they play the first listed pass that no defender appears able to intercept, and keep the ball
+  if there's none. There's no other kick.
+- Each refusal has a defender who does appear able to intercept that pass, and a spot where they could.
+- A player never anticipates the dog. Wherever he starts and whatever he's doing, everyone else makes
+  the same moves for the same reasons, until he gets to the ball.
 - The ball has one holder at most. That follows from its type, which has room for only one.
-- Neither the defense nor the dog can read the plan. In two games that look the same, they make the
-  same next move, whatever the two plans say and whoever a pass is meant for.
+- Neither the defense nor the dog can read the plan. Under any two plans they start the same, and make
+  the same next move for as long as the teammates and the ball have done the same, whoever a pass is
+  meant for.
+
+Those claims take "appears able", the height limit, the ball's flight, a runner's reach and the
+holding time from `terms.stet`, which uses none of the game's functions or constants. So if you mean
+to change one of those, change it in both places.
+
+These are proved too:
+
+- A kick leaves from the passer, and a pass is aimed at where its receiver's run will have taken them.
+  Only that teammate gets it, and only when its flight is over. Only a kick turns the ball.
+- An opponent gets the ball when, and only when, one can reach it. It goes to the nearest, and the dog
+  wins a tie.
+- A goal is a shot that has had its whole flight with no opponent getting to it. The move ends at a
+  goal, a lost ball or ten seconds, and no sooner.
 - While the kick that Biscuit bolted for is on its way, he never sniffs, and doesn't bolt for it again.
 - He starts to sniff when, and only when, that kick is no longer on its way and he's at the place with
-  no ball there.
-- A play wins the decoy star if and only if it's a goal and its play-by-play has a "Decoy!" line.
+  no ball there. A held ball within 3 m always sets him chasing.
+- Every goal wins the first star, and no star is won without one. A play wins the decoy star if and
+  only if it's a goal and its play-by-play has a "Decoy!" line.
+- Each square meter goes to the side of a runner whom nobody in the park would beat to its middle, by
+  the same estimate, to the millisecond.
 
-These are **only tested**:
+The proofs stop there, and these are **only tested**:
 
-- The estimate behind "appears able", the ball's flight, and how a kick is aimed. The proofs take
-  those as given.
-- Runs and their timing, how the defense and the dog move, and who wins a contested ball. That
-  includes which place Biscuit bolts for, and that he gets a kick that he's early for.
-- The shading. Picking the quickest runner for a patch is proved, but the times, the list of runners
-  and the drawing are only tested.
+- That the estimate and the flight in `terms.stet` make sense. The code is proved to match them, and is
+  tested against figures worked by hand and the usual formulas.
+- How hard a ball is kicked and how long it takes, that it ends up where it's aimed, and that a shot is
+  aimed inside the posts.
+- Runs and their timing. The claims ask the game's own code where a run puts a player.
+- How the defense and the dog move. That includes which place Biscuit bolts for, and that he gets a
+  kick that he's early for.
+- The teamwork star, and the shading's ties and percentages.
 - That a play runs to its end without a panic, and that each situation's three stars can be won.
-- All that the page shows and does, including the "?", the rest of the play-by-play, saving, Undo and
-  links.
+- All that the page shows and does, including which play it runs, the drawn shading, the "?", the rest
+  of the play-by-play, saving, Undo and links.
+
+The tests' random plays reach every limit of a plan, have up to six defenders, and use the six real
+lineups half of the time.
+
+A plan's limits are **checked at run time**, as it's edited or read from storage or a link: its legs,
+spots, delays and passes, with no pass listed twice and none to oneself.
 
 ## Other rules that you'd notice
 
