@@ -1,5 +1,5 @@
 import test_tabs { css, open_tab }
-import ../steps { pick_tab }
+import ../steps { outcome, pick_tab }
 
 with test_tabs
 
@@ -42,4 +42,27 @@ test "saved text that can't be read gives the opening plan" {
   tab.store(:local, "plans", `[["warm_up",{"ana":{"hold":-4}}]]`)
   tab.reload()
   expect tab.count(css(".pass")) == 2
+}
+
+test "a play that the coach's replaced can be brought back after going on to the next situation" {
+  tab = open_tab("/")
+  tab.type("Holds it first", "7")
+  tab.click("Use the coach’s play")
+  expect outcome(tab) == "Goal!"
+  tab.click("Next: Good boy")
+  pick_tab(tab, "Warm-up")
+  expect tab.is_enabled("Undo")
+  tab.click("Undo")
+  expect tab.value("Holds it first") == "7"
+}
+
+test "another tab's work on another situation leaves Undo alone" {
+  (one, other) = (open_tab("/"), open_tab("/"))
+  one.type("Holds it first", "7")
+  one.click("Start over")
+  pick_tab(other, "Shadows")
+  other.type("Holds it first", "9")
+  expect one.is_enabled("Undo")
+  one.click("Undo")
+  expect one.value("Holds it first") == "7" and other.value("Holds it first") == "9"
 }
