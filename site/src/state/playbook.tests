@@ -1,3 +1,4 @@
+import random
 import test_tabs { css, open_tab }
 import ../steps { outcome, pick_tab }
 
@@ -65,4 +66,45 @@ test "another tab's work on another situation leaves Undo alone" {
   expect one.is_enabled("Undo")
   one.click("Undo")
   expect one.value("Holds it first") == "7" and other.value("Holds it first") == "9"
+}
+
+// The holds that a tab has given Ana in one situation, oldest first, and which of them is showing.
+data Versions { holds: List<Text>, at: Int = 0 }
+
+test "Undo and Redo reach every version of a play, until another tab changes that play" {
+  var rng = random.new(each(0..4))
+  tabs = [open_tab("/"), open_tab("/")]
+  titles = ["Shadows", "The wall"]
+  var known = List.filled(2, List.filled(2, Versions { holds: ["3"] }))
+  for fresh in 10..40 {
+    // One tab does most of the work, so that its history has time to grow.
+    (who, situation) = (if rng.below(5) == 0 { 1 } else { 0 }, rng.below(2))
+    tab = tabs[who]
+    pick_tab(tab, titles[1 - situation])
+    pick_tab(tab, titles[situation])
+
+    edit own = known[who][situation]
+    (has_older, has_newer) = (own.at > 0, own.at < own.holds.size - 1)
+    expect tab.is_enabled("Undo") == has_older and tab.is_enabled("Redo") == has_newer
+    match rng.below(3) {
+      0 if has_older => {
+        tab.click("Undo")
+        own.at -= 1
+      }
+      1 if has_newer => {
+        tab.click("Redo")
+        own.at += 1
+      }
+      else => {
+        tab.type("Holds it first", "{fresh}")
+        own.at += 1
+        own.holds.truncate(own.at)
+        own.holds.push("{fresh}")
+      }
+    }
+
+    hold = copy own.holds[own.at]
+    expect tab.value("Holds it first") == hold
+    known[1 - who][situation] = Versions { holds: [hold] }
+  }
 }
