@@ -105,7 +105,7 @@ spots, delays and passes, with no pass listed twice and none to oneself.
   it, and the dog wins a tie.
 - Biscuit sits for the first half second. A ball at someone's feet within 3 m always gets his attention.
 - Stars are won when a replay reaches its end, and add up over plays. The coach's play wins them too.
-- Undo starts afresh when you open another situation, or when another tab saves a play.
+- Each situation has its own Undo, which lasts until you reload or another tab changes that play.
 - A shared link asks before it replaces a play of your own.
 
 ## The code

@@ -11,33 +11,35 @@ import ./pencil
 // A change that's made in many small steps, which Undo takes back together.
 pub type Adjustment = wait(leg: Int) | hold | nudge
 
+// A situation's steps of Undo, and the plan that this tab left it with.
+data Trail { history: undo.History<Plan>, plan: Plan }
+
 pub var selected = Mate.ana
 
-var history = undo.History<Plan>.new()
+var trails = Map<Scenario, Trail>()
 var adjusting: Adjustment? = none
 
-// If another tab saves a plan, Undo here mustn't wipe it out.
-live plans = storage.slot("plans", Map<Scenario, Plan>(), on.outside_change: forget_history())
+live plans = storage.slot("plans", Map<Scenario, Plan>(), on.outside_change: forget_stale_trails())
 
 live opened = storage.slot("situation", Scenario.warm_up, area: :session)
 
 pub live scenario = @opened.value
 
-pub live play = Play {
-  lineup: @scenario.lineup(),
-  plan: @plans.value.get(@scenario) else coach.opening_plan(@scenario),
-}
+pub live play = Play { lineup: @scenario.lineup(), plan: plan_for(@scenario) }
 
 pub live orders = @play.plan.orders(@selected)
 pub live start = @play.lineup.start(@selected)
-pub live can_undo = @history.can_undo()
-pub live can_redo = @history.can_redo()
+pub live can_undo = @trails.get(@scenario)?.history.can_undo() else false
+pub live can_redo = @trails.get(@scenario)?.history.can_redo() else false
+
+fn plan_for(situation: Scenario) -> Plan {
+  @plans.value.get(situation) else coach.opening_plan(situation)
+}
 
 pub fn open(chosen: Scenario) {
   if chosen == @scenario { return }
 
   @opened.set(chosen)
-  forget_history()
   select(:ana)
 }
 
@@ -49,9 +51,12 @@ pub fn select(mate: Mate) {
 pub fn set_plan(changed: Plan, adjustment: Adjustment? = none) {
   if changed == @play.plan { return }
 
-  if adjustment is none or adjustment != @adjusting { @history.record(@play.plan) }
+  is_new_step = adjustment is none or adjustment != @adjusting
   @adjusting = adjustment
-  save(changed)
+  revise(it => {
+    if is_new_step { it.history.record(it.plan) }
+    it.plan = changed
+  })
 }
 
 pub fn set_orders(changed: Orders, adjustment: Adjustment? = none) {
@@ -66,18 +71,22 @@ pub fn change_orders(change: fn(edit Orders), adjustment: Adjustment? = none) {
 
 pub fn undo_change() {
   end_gestures()
-  var restored = copy @play.plan
-  if @history.undo(edit restored) { save(restored) }
+  if @can_undo { revise(it => _ = it.history.undo(edit it.plan)) }
 }
 
 pub fn redo_change() {
   end_gestures()
-  var restored = copy @play.plan
-  if @history.redo(edit restored) { save(restored) }
+  if @can_redo { revise(it => _ = it.history.redo(edit it.plan)) }
 }
 
-fn save(changed: Plan) {
+// Changes the open situation's trail, and saves the plan that it then has.
+fn revise(change: fn(edit Trail)) {
   situation = @scenario
+  fresh = Trail { history: undo.History<Plan>.new(), plan: @play.plan }
+  edit trail = @trails.get_or_insert(situation, fresh)
+  change(edit trail)
+
+  changed = copy trail.plan
   @plans.change(it => it[situation] = changed)
 }
 
@@ -86,7 +95,8 @@ fn end_gestures() {
   @adjusting = none
 }
 
-fn forget_history() {
-  @history.clear()
+// If another tab has changed a plan, Undo here mustn't wipe that out.
+fn forget_stale_trails() {
+  @trails.retain((situation, trail) => trail.plan == plan_for(situation))
   @adjusting = none
 }

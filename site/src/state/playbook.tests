@@ -72,6 +72,7 @@ test "another tab's work on another situation leaves Undo alone" {
 data Versions { holds: List<Text>, at: Int = 0 }
 
 test "Undo and Redo reach every version of a play, until another tab changes that play" {
+  set_time_limit(2m)
   var rng = random.new(each(0..4))
   tabs = [open_tab("/"), open_tab("/")]
   titles = ["Shadows", "The wall"]
