@@ -109,3 +109,13 @@ test "Undo and Redo reach every version of a play, until another tab changes tha
     known[1 - who][situation] = Versions { holds: [hold] }
   }
 }
+
+test "Undo goes back to the timing that was last run" {
+  tab = open_tab("/")
+  tab.type("Holds it first", "7")
+  _ = outcome(tab)
+  tab.click("Edit the play")
+  tab.type("Holds it first", "20")
+  tab.click("Undo")
+  expect tab.value("Holds it first") == "7"
+}
