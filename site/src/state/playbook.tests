@@ -1,6 +1,6 @@
 import random
-import test_tabs { css, open_tab }
-import ../steps { outcome, pick_tab }
+import test_tabs { BrowserTab, css, open_tab }
+import ../steps { outcome, pick_tab, route }
 
 with test_tabs
 
@@ -118,4 +118,34 @@ test "Undo goes back to the timing that was last run" {
   tab.type("Holds it first", "20")
   tab.click("Undo")
   expect tab.value("Holds it first") == "7"
+}
+
+// Each of these is a change that's made in small steps.
+type Tweak = hold | wait | nudge
+
+fn cleos_orders(tab: BrowserTab) -> (Text, Text, Text?) {
+  (tab.value("Holds it first"), tab.value("Waits first"), route(tab, "Cleo"))
+}
+
+test "Undo stops at every play that was run, whatever was changed before and after" {
+  tab = open_tab("/")
+  pick_tab(tab, "Cleo")
+  var tried: List<(Text, Text, Text?)> = [cleos_orders(tab)]
+  for i, tweak in [each(Tweak.all), each(Tweak.all)] {
+    match tweak {
+      :hold => tab.type("Holds it first", "{10 + i}")
+      :wait => tab.type("Waits first", "{10 + i}")
+      :nudge => tab.press_in("The field", "up")
+    }
+
+    tried.push(cleos_orders(tab))
+
+    // The keys run it and come back without a click on anything else.
+    for _ in 0..2 { tab.press("r") }
+  }
+
+  for orders in reverse tried {
+    expect cleos_orders(tab) == orders
+    tab.press("ctrl+z")
+  }
 }
