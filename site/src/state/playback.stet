@@ -5,7 +5,6 @@ import ../rules/scenarios { Scenario }
 import ../rules/stars
 import ../rules/story
 import ../rules/territory
-import ./pencil
 import ./playbook
 import ./trophies
 
@@ -35,7 +34,7 @@ pub fn run_or_edit() {
 }
 
 fn run_play() {
-  pencil.cancel()
+  playbook.end_gestures()
   @watched = Replay(playbook.play)
   @clock = 0.0
   @farthest_tick = 0

@@ -90,7 +90,8 @@ fn revise(change: fn(edit Trail)) {
   @plans.change(it => it[situation] = changed)
 }
 
-fn end_gestures() {
+// Drops any stroke, and makes the next change a step of Undo by itself.
+pub fn end_gestures() {
   pencil.cancel()
   @adjusting = none
 }
