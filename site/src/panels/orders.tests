@@ -58,3 +58,16 @@ test "a player holds the ball for as long as they're told" {
   _ = outcome(tab)
   expect tab.texts(css(".entry .time"))[0] == "0.90 s"
 }
+
+test "no fifth pass can be picked, if Undo fills the list while the menu is open" {
+  tab = open_tab("/")
+  for pass in ["Shoot left", "Shoot right"] {
+    tab.click("Add a backup")
+    tab.click(pass)
+  }
+
+  tab.click("Remove Shoot right")
+  tab.click("Add a backup")
+  tab.press("ctrl+z")
+  expect listed(tab).size == 4 and tab.is_disabled("Lob to Dev")
+}
