@@ -1,4 +1,7 @@
+import json
 import test_tabs { BrowserTab, css, open_tab, role }
+import ../rules/plan { Orders, Plan }
+import ../rules/scenarios { Scenario }
 import ../steps { draw, outcome, pick_tab, route }
 
 with test_tabs
@@ -70,4 +73,21 @@ test "no fifth pass can be picked, if Undo fills the list while the menu is open
   tab.click("Add a backup")
   tab.press("ctrl+z")
   expect listed(tab).size == 4 and tab.is_disabled("Lob to Dev")
+}
+
+test "an open menu offers just what can be added, however long another tab makes the list" {
+  size = each(0..=4)
+  passes = plan.passes_for(:ana)
+  var saved = Map<Scenario, Plan>()
+  saved[:warm_up] = Plan { ana: Orders { passes: copy passes[..size] } }
+
+  tab = open_tab("/")
+  tab.click("Add a backup")
+  tab.store(:local, "plans", json.encode(saved))
+  labels = passes.map(it => it.label())
+  offered = tab.texts(role(:menuitem)).filter(it => tab.is_enabled(role(:menuitem, it)))
+  expect offered == labels[if size < 4 { size } else { labels.size }..]
+
+  tab.click(role(:menuitem, offered.first() else return))
+  expect listed(tab) == labels[..size + 1]
 }
