@@ -77,6 +77,7 @@ view LegRow(index: Int, leg: Leg, stretch: Stretch) {
 view PassOrders() {
   live passes = playbook.orders.passes
   live unlisted = plan.passes_for(playbook.selected).filter(it => not @passes.has(it))
+  live is_full = @passes.size == plan.max_passes
 
   <h3>"Passes " <small class="muted">"The first that looks open is played."</small></h3>
   if @passes.is_empty() {
@@ -92,10 +93,14 @@ view PassOrders() {
   >
     view row(pass) { <PassRow pass={pass} rank={@passes.find(pass) else 0}/> }
   </Sortable>
-  <menus.Menu class="add" disabled={@passes.size == plan.max_passes}>
+  <menus.Menu class="add" disabled={@is_full}>
     view label() { <Icon name={icons.plus}/> {add_label(@passes.size)} }
     for pass in @unlisted key pass.label() {
-      <menus.MenuItem on.click={playbook.change_orders(it => it.passes.push(pass))}>
+      // Undo or another tab can fill the list while the menu is open.
+      <menus.MenuItem
+        disabled={@is_full}
+        on.click={playbook.change_orders(it => it.passes.push(pass))}
+      >
         {pass.label()}
       </menus.MenuItem>
     }
