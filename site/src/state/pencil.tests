@@ -67,3 +67,13 @@ test "the arrow keys draw a run" {
   for key in ["up", "up", "left"] { tab.press_in("The field", key) }
   expect route(tab, "Ana") == "M22,26 21,24"
 }
+
+test "the keys can turn a corner, and add legs until there are three" {
+  tab = open_tab("/")
+  for key in ["up", "up", "shift+left", "left"] { tab.press_in("The field", key) }
+  expect route(tab, "Ana") == "M22,26 22,24 20,24"
+
+  for key in ["enter", "up", "enter", "up", "enter"] { tab.press_in("The field", key) }
+  expect tab.count(css(".leg")) == 3
+  expect tab.is_visible("A run has 3 legs at most. Drag from Ana to redraw it.")
+}
