@@ -1,3 +1,4 @@
+import random
 import test_tabs { css, open_blank_tab, open_tab }
 import ../steps { draw, outcome, route }
 
@@ -76,4 +77,35 @@ test "the keys can turn a corner, and add legs until there are three" {
   for key in ["enter", "up", "enter", "up", "enter"] { tab.press_in("The field", key) }
   expect tab.count(css(".leg")) == 3
   expect tab.is_visible("A run has 3 legs at most. Drag from Ana to redraw it.")
+}
+
+test "the keys draw the same run as the pointer, whatever its legs and corners" {
+  var rng = random.new(each(0..4))
+  (by_pointer, by_keys) = (open_tab("/"), open_tab("/", browser: "keyboard"))
+  var x = 22.0, y = 26.0
+  for _ in 0..1 + rng.below(max_legs) {
+    by_keys.press_in("The field", "enter")
+
+    // The run climbs in stairs, and each leg's first stair takes it clear of Ana.
+    var corners = List<(F64, F64)>()
+    for corner in 0..1 + rng.below(3) {
+      side = if rng.below(2) == 0 { "left" } else { "right" }
+      way = if corner % 2 == 0 { "up" } else { side }
+      meters = if corner == 0 { 3 } else { 1 + rng.below(2) }
+      for meter in 0..meters {
+        by_keys.press(if corner > 0 and meter == 0 { "shift+{way}" } else { way })
+      }
+
+      if way == "up" {
+        y -= F64(meters)
+      } else {
+        x += F64(if way == "left" { -meters } else { meters })
+      }
+
+      corners.push((x, y))
+    }
+
+    draw(by_pointer, corners)
+    expect by_keys.stored(:local, "plans") == by_pointer.stored(:local, "plans")
+  }
 }
