@@ -14,7 +14,9 @@ only been tried in Chromium.
 ## How to use it
 
 1. **Draw the runs.** Drag from a teammate. Tap or drag on the grass to add a leg, and give each leg
-   a wait and a pace. The Rehearse slider shows where your team will be at any moment.
+   a wait and a pace. The Rehearse slider shows where your team will be at any moment. With the
+   field in focus, the arrow keys move the end of the run, Shift and an arrow turns a corner, and
+   Enter adds a leg.
 2. **Rank the passes.** Give each player up to four passes, lobs and shots, and drag them into order.
 3. **Run the play.** The replay shades each square meter by who could reach it first. The
    play-by-play says why each pass was chosen or refused, and each of its lines goes to that moment.

@@ -33,6 +33,15 @@ table arrow_step(key: Str) -> Point? {
   else         => none
 }
 
+fn draw_by_key(event: KeyEvent) {
+  if arrow_step(event.key) is some(step) {
+    event.prevent_default()
+    if event.shift { pencil.turn(step) } else { pencil.nudge(step) }
+  } else if event.key == "Enter" {
+    pencil.begin_leg()
+  }
+}
+
 pub view Field() {
   <svg
     class="field"
@@ -45,12 +54,7 @@ pub view Field() {
     on.pointermove={pencil.move_to(event.id, place_of(event))}
     on.pointerup={pencil.lift(event.id)}
     on.pointercancel={pencil.cancel()}
-    on.keydown={
-      if @is_editing and arrow_step(event.key) is some(step) {
-        event.prevent_default()
-        pencil.nudge(step)
-      }
-    }
+    on.keydown={if @is_editing { draw_by_key(event) }}
   >
     <park.Grass/>
     if playback.is_shaded and playback.patches is some(patches) { <Shading patches={patches}/> }

@@ -10,7 +10,7 @@ pub view Help(on.close) {
     </header>
     <div class="topics">
       <Topic title="Draw the runs">
-        "Drag from a teammate to sketch their run, and tap or drag on the grass to add a leg. With the field in focus, the arrow keys draw too. Everyone keeps to their run, with or without the ball."
+        "Drag from a teammate to sketch their run, and tap or drag on the grass to add a leg. With the field in focus, the arrow keys move the end of the run, Shift and an arrow turns a corner, and Enter adds a leg. Everyone keeps to their run, with or without the ball."
       </Topic>
       <Topic title="Rank the passes">
         "Whoever has the ball plays the first pass on their list that no defender appears able to cut out, and keeps looking until there is one. A pass leads a runner. A lob clears heads, but is slow."

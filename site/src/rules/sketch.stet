@@ -32,6 +32,23 @@ pub fn nudged(orders: Orders, start: Point, step: Point) -> Orders {
   moved
 }
 
+// Leaves a corner where the run ends, and goes on from it. A full route has its end moved instead.
+pub fn turned(orders: Orders, start: Point, step: Point) -> Orders {
+  var longer = orders
+  if edit longer.legs.last() is some(leg) and leg.route.size < plan.max_bends {
+    leg.route.push(Spot.nearest(end_of(orders, start)))
+  }
+
+  nudged(longer, start, step)
+}
+
+// Adds a leg that goes nowhere until it's nudged.
+pub fn with_new_leg(orders: Orders, start: Point) -> Orders {
+  require orders.legs.size < plan.max_legs
+
+  Orders { ..orders, legs: orders.legs + [Leg { route: [Spot.nearest(end_of(orders, start))] }] }
+}
+
 // Smooths away the hand's wobbles, and as much more as it takes to fit a route. Returns none for a
 // stroke that goes nowhere.
 fn route_along(start: Point, stroke: [Point]) -> Route? {

@@ -33,3 +33,9 @@ test "a long scribble still makes a run, which ends where it does" {
   scribble = List.filled_by(500, i => point(F64(i % 2) * 40.0, F64(i) / 20.0))
   expect end_of(redrawn(Orders {}, start, scribble), start) == point(40.0, 25.0)
 }
+
+test "corners are left until the route is full, and then its end moves" {
+  var orders = Orders {}
+  for _ in 0..45 { orders = turned(orders, start, point(0.5, 0.0)) }
+  expect orders.legs.map(it => it.route.size) == [40] and end_of(orders, start) == point(32.5, 20.0)
+}

@@ -44,10 +44,14 @@ pub fn press(pointer: Int, at: Point) {
   } else if playbook.orders.legs.size < max_legs {
     @stroke = Stroke { pointer, is_new_leg: true, points: [at] }
   } else {
-    toasts.show(
-      "A run has {max_legs} legs at most. Drag from {playbook.selected.label} to redraw it."
-    )
+    refuse_leg()
   }
+}
+
+fn refuse_leg() {
+  toasts.show(
+    "A run has {max_legs} legs at most. Drag from {playbook.selected.label} to redraw it."
+  )
 }
 
 pub fn move_to(pointer: Int, at: Point) {
@@ -73,4 +77,16 @@ pub fn cancel() { @stroke = none }
 
 pub fn nudge(step: Point) {
   playbook.set_orders(sketch.nudged(playbook.orders, playbook.start, step), adjustment: :nudge)
+}
+
+pub fn turn(step: Point) {
+  playbook.set_orders(sketch.turned(playbook.orders, playbook.start, step), adjustment: :nudge)
+}
+
+pub fn begin_leg() {
+  if playbook.orders.legs.size < max_legs {
+    playbook.set_orders(sketch.with_new_leg(playbook.orders, playbook.start))
+  } else {
+    refuse_leg()
+  }
 }

@@ -1,6 +1,6 @@
 import random
 import test_tabs { css, open_blank_tab, open_tab }
-import ../steps { draw, outcome, route }
+import ../steps { draw, outcome, pick_tab, route }
 
 with test_tabs
 
@@ -82,7 +82,10 @@ test "the keys can turn a corner, and add legs until there are three" {
 test "the keys draw the same run as the pointer, whatever its legs and corners" {
   var rng = random.new(each(0..4))
   (by_pointer, by_keys) = (open_tab("/"), open_tab("/", browser: "keyboard"))
-  var x = 22.0, y = 26.0
+
+  // There's no teammate ahead of Ana here, for the pointer to pick up.
+  for tab in [by_pointer, by_keys] { pick_tab(tab, "The wall") }
+  var x = 22.0, y = 24.0
   for _ in 0..1 + rng.below(max_legs) {
     by_keys.press_in("The field", "enter")
 
