@@ -112,3 +112,20 @@ test "the keys draw the same run as the pointer, whatever its legs and corners" 
     expect by_keys.stored(:local, "plans") == by_pointer.stored(:local, "plans")
   }
 }
+
+test "Alt and Left, which is the browser's Back, draws nothing" {
+  tab = open_tab("/")
+  tab.press_in("The field", "alt+left")
+  expect route(tab, "Ana") is none
+}
+
+test "a stroke goes on when another pointer, such as a palm, is canceled" {
+  tab = open_blank_tab()
+  tab.add_touch_screen()
+  tab.visit("/")
+  tab.finger_down("The field", 19.0, 20.0)
+  tab.finger_move("The field", 22.0, 8.0)
+  tab.fire_event("The field", "pointercancel")
+  tab.finger_up()
+  expect route(tab, "Dev") == "M19,20 22,8"
+}
