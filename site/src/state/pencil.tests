@@ -113,19 +113,22 @@ test "the keys draw the same run as the pointer, whatever its legs and corners" 
   }
 }
 
-test "Alt and Left, which is the browser's Back, draws nothing" {
+test "no key draws with Alt, Ctrl or Command, as in Alt and Left, which is the browser's Back" {
   tab = open_tab("/")
-  tab.press_in("The field", "alt+left")
-  expect route(tab, "Ana") is none
+  held = each("alt", "ctrl", "meta")
+  for key in ["left", "right", "up", "down", "shift+up", "enter"] {
+    tab.press_in("The field", "{held}+{key}")
+    expect route(tab, "Ana") is none
+  }
 }
 
-test "a stroke goes on when another pointer, such as a palm, is canceled" {
+test "a stroke goes on whatever another pointer does, such as a palm that's canceled" {
   tab = open_blank_tab()
   tab.add_touch_screen()
   tab.visit("/")
   tab.finger_down("The field", 19.0, 20.0)
   tab.finger_move("The field", 22.0, 8.0)
-  tab.fire_event("The field", "pointercancel")
+  tab.fire_event("The field", each("pointerdown", "pointermove", "pointerup", "pointercancel"))
   tab.finger_up()
   expect route(tab, "Dev") == "M19,20 22,8"
 }
