@@ -34,6 +34,8 @@ table arrow_step(key: Str) -> Point? {
 }
 
 fn draw_by_key(event: KeyEvent) {
+  if event.alt or event.ctrl or event.meta { return }
+
   if arrow_step(event.key) is some(step) {
     event.prevent_default()
     if event.shift { pencil.turn(step) } else { pencil.nudge(step) }
@@ -53,7 +55,7 @@ pub view Field() {
     on.pointerdown={if event.button == 0 { press(event) }}
     on.pointermove={pencil.move_to(event.id, place_of(event))}
     on.pointerup={pencil.lift(event.id)}
-    on.pointercancel={pencil.cancel()}
+    on.pointercancel={pencil.interrupt(event.id)}
     on.keydown={if @is_editing { draw_by_key(event) }}
   >
     <park.Grass/>

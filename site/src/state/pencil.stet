@@ -73,6 +73,10 @@ pub fn lift(pointer: Int) {
   }
 }
 
+pub fn interrupt(pointer: Int) {
+  if @stroke?.pointer == pointer { cancel() }
+}
+
 pub fn cancel() { @stroke = none }
 
 pub fn nudge(step: Point) {
