@@ -39,3 +39,8 @@ test "corners are left until the route is full, and then its end moves" {
   for _ in 0..45 { orders = turned(orders, start, point(0.5, 0.0)) }
   expect orders.legs.map(it => it.route.size) == [40] and end_of(orders, start) == point(32.5, 20.0)
 }
+
+test "a run that checks back along its own line, and goes again, keeps both turns" {
+  stroke = [point(10.0, 12.0), point(10.0, 18.0), point(10.0, 6.0)]
+  expect routes(redrawn(Orders {}, start, stroke)) == [[(100, 120), (100, 180), (100, 60)]]
+}
