@@ -1,3 +1,4 @@
+import random
 import ./pitch { point }
 
 const start = point(10.0, 20.0)
@@ -43,4 +44,22 @@ test "corners are left until the route is full, and then its end moves" {
 test "a run that checks back along its own line, and goes again, keeps both turns" {
   stroke = [point(10.0, 12.0), point(10.0, 18.0), point(10.0, 6.0)]
   expect routes(redrawn(Orders {}, start, stroke)) == [[(100, 120), (100, 180), (100, 60)]]
+}
+
+fn meters_along(points: [Point]) -> F64 {
+  List.filled_by(points.size - 1, i => distance(points[i], points[i + 1])).sum()
+}
+
+// A run is timed by its length, so smoothing mustn't cut any of it out.
+test "a run is as long as the stroke that drew it" (seed: u32, is_on_one_line: Bool) {
+  var rng = random.new(seed)
+  way = point(F64(rng.below(3)), F64(rng.below(3) - 1))
+  stroke = List.filled_by(1 + rng.below(8), _ => if is_on_one_line {
+    start + way * F64(rng.below(15) - 5)
+  } else {
+    point(F64(rng.below(45)), F64(rng.below(31)))
+  })
+
+  spots = redrawn(Orders {}, start, stroke).legs.flat_map(leg => leg.route.map(it => it.point()))
+  expect meters_along([start] + spots).is_near(meters_along([start] + stroke), 0.25)
 }
