@@ -66,7 +66,16 @@ fn route_along(start: Point, stroke: [Point]) -> Route? {
 // The points after the first that a line can't do without, by Douglas and Peucker's method.
 fn bends(points: [Point], tolerance: F64) -> List<Point> {
   [first, .., last] = points else return []
-  strays = points.map(it => distance_to_line(it, first, last))
+  (way, length) = ((last - first).normalize_or_zero(), distance(first, last))
+
+  // A point strays by leaving the line, or by falling back along it.
+  var strays = List<F64>(), farthest = 0.0
+  for at in points {
+    along = (at - first).dot(way).clamp(0.0, length)
+    farthest = max(farthest, along)
+    strays.push(max(distance_to_line(at, first, last), farthest - along))
+  }
+
   worst = strays.max() else 0.0
   if worst <= tolerance { return [last] }
 
