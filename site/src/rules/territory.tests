@@ -22,6 +22,13 @@ test "a runner's momentum counts" {
   expect first_to(point(7.5, 0.0), [rival, Contender { side: :team, runner: running }]) == :team
 }
 
+test "the grass just ahead of a sprinter is theirs" {
+  // She's 0.2 m out of reach at 6.5 m/s, which takes 0.03 s. The dog needs 0.3 + 2.2 / 9 = 0.54 s.
+  sprinter = Runner { build: :teammate, at: point(0.0, 0.0), velocity: point(6.5, 0.0) }
+  pair = [standing(:dog, :dog, 4.5), Contender { side: :team, runner: sprinter }]
+  expect first_to(point(1.5, 0.0), pair) == :team
+}
+
 test "a patch that several can reach at once is the dog's, and then the defense's" {
   here = point(10.5, 10.5)
   defenders: List<Defender> = [Defender(:hal, :mark(:ana), here)]
