@@ -1,3 +1,5 @@
+import random
+
 const standing = Runner { build: :defender, at: point(10.0, 10.0) }
 
 test "a standing defender has only their reach until they've reacted" {
@@ -25,4 +27,17 @@ test "a runner settles at a spot, and never passes their top speed" {
   }
 
   expect distance(runner.at, point(20.0, 10.0)) < 0.05
+}
+
+// The shading goes by the time, and passes by the shortfall, so the two have to agree.
+test "a runner's time to a spot is when they stop being short of it" (seed: u32, build: Build) {
+  var rng = random.new(seed)
+  way = point(rng.float() - 0.5, rng.float() - 0.5).normalize_or_zero()
+  runner = Runner { build, at: point(20.0, 15.0), velocity: way * (build.speed * rng.float()) }
+  spread = if rng.below(2) == 0 { 8.0 } else { 80.0 }
+  spot = runner.at + point(rng.float() - 0.5, rng.float() - 0.5) * spread
+
+  time = runner.milliseconds_to(spot)
+  expect runner.shortfall(spot, F64(time + 1) / 1000.0) <= 0.0
+  expect time == 0 or runner.shortfall(spot, F64(time - 1) / 1000.0) > 0.0
 }
