@@ -27,10 +27,20 @@ pub fn Runner.shortfall(self, spot: Point, seconds: F64) -> F64 {
 pub fn Runner.milliseconds_to(self, spot: Point) -> Int {
   claim result == terms.milliseconds_away(self, spot)
 
-  if distance(@at, spot) <= @build.reach { return 0 }
+  left = @shortfall(spot, @build.reaction)
+  if left > 0.0 {
+    seconds = @build.reaction + left / @build.speed
+    return (seconds * 1000.0).round().to_int_clamped(0, 60_000)
+  }
 
-  seconds = @build.reaction + max(@shortfall(spot, @build.reaction), 0.0) / @build.speed
-  (seconds * 1000.0).round().to_int_clamped(0, 60_000)
+  // The spot is on their way, so they get there before they've reacted.
+  for time in 0..1000 {
+    invariant terms.first_in_reach(self, spot, time) == terms.first_in_reach(self, spot, 0)
+
+    if @shortfall(spot, F64(time) / 1000.0) <= 0.0 { return time }
+  }
+
+  panic("nobody takes a second to react")
 }
 
 pub fn Runner.can_touch(self, ball: Motion) -> Bool {

@@ -95,16 +95,24 @@ pub spec fn meters_short(runner: Runner, spot: Point, seconds: F64) -> F64 {
   nearest - reach - (seconds - unaware) * top_speed
 }
 
-// A runner has a spot at once if it's within their reach. Otherwise they have to react, and then
-// run whatever is left.
+// If a runner is still short of a spot once they've reacted, they run whatever is left. Otherwise
+// they have it at the first millisecond when they aren't short of it.
 pub spec fn milliseconds_away(runner: Runner, spot: Point) -> Int {
   opaque
 
-  (reaction, top_speed, reach) = abilities(runner)
-  if meters_apart(runner.at, spot) <= reach { return 0 }
+  (reaction, top_speed, _) = abilities(runner)
+  left = meters_short(runner, spot, reaction)
+  if left > 0.0 {
+    return ((reaction + left / top_speed) * 1000.0).round().to_int_clamped(0, 60_000)
+  }
 
-  seconds = reaction + max(meters_short(runner, spot, reaction), 0.0) / top_speed
-  (seconds * 1000.0).round().to_int_clamped(0, 60_000)
+  first_in_reach(runner, spot, 0)
+}
+
+// The search starts at the millisecond `time`. Everyone has reacted within a second.
+pub spec fn first_in_reach(runner: Runner, spot: Point, time: Size) -> Int {
+  if time >= 1000 or meters_short(runner, spot, F64(time) / 1000.0) <= 0.0 { return time }
+  first_in_reach(runner, spot, time + 1)
 }
 
 // A reaction time in seconds, a top speed in meters a second, and a reach in meters.

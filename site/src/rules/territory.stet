@@ -73,7 +73,7 @@ fn middle_of(column: Int, row: Int) -> Point { point(F64(column) + 0.5, F64(row)
 fn first_to(spot: Point, contenders: [Contender]) -> Side {
   claim any winner in contenders {
     winner.side == result and every other in contenders {
-      winner.runner.milliseconds_to(spot) <= other.runner.milliseconds_to(spot)
+      milliseconds_away(winner.runner, spot) <= milliseconds_away(other.runner, spot)
     }
   }
 
