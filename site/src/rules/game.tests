@@ -2,6 +2,7 @@ import ./pitch { Point, point }
 import ./plan { Leg, Orders, Plan, Spot, Tenths }
 import ./play { Lineup }
 import ./samples { any_play }
+import ./scenarios { Scenario }
 
 const far_corner = point(44.0, 0.0)
 
@@ -59,6 +60,21 @@ test "a pass that appeared open can still be cut out" {
   // Hal starts too near Ben, and Ana waits until he has come out toward her.
   expect frames[frames.size - 2].possession is :in_flight(_)
   expect holders(frames).map(((_, holder)) => holder) == [:mate(:ana), :rival(:hal)]
+}
+
+test "the wall comes out to two teammates who tap the ball back and forth" {
+  plan = Plan {
+    ana: Orders {
+      legs: [Leg { route: [Spot { x: 180, y: 260 }] }],
+      passes: [:ground(:dev)],
+      hold: 0,
+    },
+    dev: Orders { passes: [:ground(:ana)], hold: 0 },
+  }
+
+  // The nearest starts 10 m away, and can run 5 m in a second. This is after three seconds.
+  game = play_out(Play { lineup: Scenario.the_wall.lineup(), plan })[60]
+  expect game.defenders.any(it => distance(it.runner.at, game.ball.at) < 5.0)
 }
 
 test "when a defender and the dog get there together, just the nearer has the ball" {
