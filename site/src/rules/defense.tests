@@ -1,3 +1,4 @@
+import random
 import ./ball { Motion }
 
 // Ana has the ball at (22, 26), Ben is wherever the test says, and the others are far away.
@@ -71,4 +72,27 @@ test "a defender takes a moment to notice a pass, and then steps toward its path
   hal = Defender(:hal, :mark(:ben), point(24.0, 5.0))
   expect advance([hal], Sight { ..sight, ticks_since_kick: 8 })[0].runner.at.x == 24.0
   expect advance([hal], Sight { ..sight, ticks_since_kick: 9 })[0].runner.at.x < 24.0
+}
+
+test "everyone does their job, whatever the rhythm of the passes" (seed: u32) {
+  var rng = random.new(seed)
+  (hold, flight) = (rng.below(8), 1 + rng.below(20))
+  var defenders: List<Defender> = [
+    Defender(:gus, :keep_goal, point(25.0, 3.0)),
+    Defender(:hal, :mark(:ana), point(22.0, 17.0)),
+    Defender(:ivy, :mark(:ben), point(14.0, 5.0)),
+  ]
+
+  // The passes are so short that the ball stays where it is.
+  var sight = sight_with_ben(point(22.0, 12.0)), has_closed_down = false
+  for tick in 0..160 {
+    beat = tick % (flight + hold)
+    sight.ticks_since_kick = if beat < flight { beat } else { none }
+    defenders = advance(defenders, sight)
+    if distance(defenders[1].runner.at, sight.ball.at) < 2.5 { has_closed_down = true }
+  }
+
+  expect has_closed_down
+  expect distance(defenders[0].runner.at, point(22.0, 1.5)) < 1.0
+  expect distance(defenders[2].runner.at, point(22.0, 9.8)) < 1.0
 }
