@@ -105,6 +105,8 @@ spots, delays and passes, with no pass listed twice and none to oneself.
 - Only a shot scores, and it has to reach the line by the whistle.
 - The move ends as soon as a defender or the dog can touch the ball. If several can, the nearest gets
   it, and the dog wins a tie.
+- A kick surprises the defenders, who run straight on for up to 0.45 s. Then they can't be surprised
+  again for 0.3 s, so quick passing doesn't stop them from defending.
 - Biscuit sits for the first half second. A ball at someone's feet within 3 m always gets his attention.
 - Stars are won when a replay reaches its end, and add up over plays. The coach's play wins them too.
 - Each situation has its own Undo, which lasts until you reload or another tab changes that play.

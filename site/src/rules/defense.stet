@@ -12,10 +12,20 @@ const marking_gap = 2.2
 const spacing = 3.0
 const keeper_advance = 1.5
 const ticks_to_notice_a_kick = 9
+const ticks_to_recover = 6
 
 pub type Job = keep_goal | mark(Mate) | mind_space(Point)
 
-pub data Defender { key name: Rival, job: Job, runner: Runner }
+// A kick surprises a defender, who runs straight on for a moment. They can't be surprised again
+// until they've recovered, or a string of quick passes would keep them from ever defending.
+pub type Attention = watching(ticks: Int) | surprised(ticks: Int)
+
+pub data Defender {
+  key name: Rival,
+  job: Job,
+  runner: Runner,
+  attention: Attention = :watching(ticks_to_recover),
+}
 
 pub fn Defender.new(name: Rival, job: Job, at: Point) -> Defender {
   Defender {
@@ -30,7 +40,19 @@ pub fn advance(defenders: [Defender], sight: Sight) -> List<Defender> {
   presser = defenders
     .filter(it => it.job != :keep_goal)
     .min_by(it => distance(it.runner.at, sight.ball.at))?.name
-  defenders.map(it => Defender { ..it, runner: it.moved(defenders, sight, presser == it.name) })
+  defenders.map(it => {
+    updated = Defender { ..it, attention: it.attention.next(sight) }
+    Defender { ..updated, runner: updated.moved(defenders, sight, presser == it.name) }
+  })
+}
+
+fn Attention.next(self, sight: Sight) -> Attention {
+  match (self, sight.ticks_since_kick) {
+    (:watching(ticks), some(0)) if ticks >= ticks_to_recover => :surprised(1)
+    (:watching(ticks), _) => :watching(min(ticks + 1, ticks_to_recover))
+    (:surprised(ticks), some(_)) if ticks < ticks_to_notice_a_kick => :surprised(ticks + 1)
+    (:surprised(_), _) => :watching(1)
+  }
 }
 
 fn Defender.moved(self, defenders: [Defender], sight: Sight, is_pressing: Bool) -> Runner {
@@ -38,14 +60,14 @@ fn Defender.moved(self, defenders: [Defender], sight: Sight, is_pressing: Bool) 
   if @job != :keep_goal { place += elbow_room(@runner.at, defenders) }
 
   var runner = @runner
-  match sight.ticks_since_kick {
-    none if is_pressing => runner.dash_through(pressing_point(runner, sight))
-    none => runner.settle_at(place)
-    some(ticks) if ticks < ticks_to_notice_a_kick => runner.coast()
-    some(_) => match runner.meeting_point(sight.ball.forecast()) {
-      some(spot) => runner.settle_at(spot)
-      none => runner.settle_at(place)
-    }
+  if @attention is :surprised(_) {
+    runner.coast()
+  } else if sight.ticks_since_kick is some(ticks) and ticks >= ticks_to_notice_a_kick {
+    runner.settle_at(runner.meeting_point(sight.ball.forecast()) else place)
+  } else if is_pressing {
+    runner.dash_through(pressing_point(runner, sight))
+  } else {
+    runner.settle_at(place)
   }
 
   runner

@@ -69,9 +69,13 @@ test "the nearest defender leaves their job to go for the ball" {
 test "a defender takes a moment to notice a pass, and then steps toward its path" {
   kick = ball.aim(point(22.0, 26.0), :rolled, _ => point(22.0, 2.0))
   sight = Sight { ..sight_with_ben(point(40.0, 5.0)), ball: kick.motion }
-  hal = Defender(:hal, :mark(:ben), point(24.0, 5.0))
-  expect advance([hal], Sight { ..sight, ticks_since_kick: 8 })[0].runner.at.x == 24.0
-  expect advance([hal], Sight { ..sight, ticks_since_kick: 9 })[0].runner.at.x < 24.0
+  var defenders: List<Defender> = [Defender(:hal, :mark(:ben), point(24.0, 5.0))]
+  for ticks in 0..=8 {
+    defenders = advance(defenders, Sight { ..sight, ticks_since_kick: ticks })
+  }
+
+  expect defenders[0].runner.at.x == 24.0
+  expect advance(defenders, Sight { ..sight, ticks_since_kick: 9 })[0].runner.at.x < 24.0
 }
 
 test "everyone does their job, whatever the rhythm of the passes" (seed: u32) {

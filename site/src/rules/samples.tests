@@ -123,7 +123,7 @@ test "the random plays reach every limit of a plan, every size of defense and ev
   for scenario in Scenario.all { expect plays.any(it => it.lineup == scenario.lineup()) }
 }
 
-// A pass is cut out in about one play of 3,000, so game.tests has that ending by hand.
+// A pass is cut out in about one play of 1,000, so game.tests has that ending by hand.
 test "the random plays have each common ending, win every star, and kick after long holds" {
   moves = first_plays().map(game.play_out)
   for headline in ["Goal!", "Biscuit has it!", "Tackled", "Full time"] {
