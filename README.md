@@ -11,6 +11,26 @@ only been tried in Chromium.
     stet prove
     stet test           # many of the page tests need Chromium
 
+## Questions for the owner
+
+The brief doesn't settle these. Each says what the page does today.
+
+- **Should a replaced play outlast a reload?** "Start over" and "Use the coach's play" replace your
+  play without asking, and only Undo brings it back, so a reload loses it. They could ask first, as a
+  link does, or the page could save the replaced play.
+- **Should a fast ball be able to slip past an opponent?** Reach is tested 20 times a second, and a
+  hard kick can cross someone's reach between two ticks. It slips past Biscuit in about 1 random play
+  of 200, usually at the edge of his reach, but now and then right through him. Testing the whole
+  path would stop that, and would change how some saved plays end.
+- **Should a shot along the goal line score?** The posts don't stop a ball, so one from on the line,
+  outside them, goes in if the keeper can't get to it. It could be refused for having no angle.
+- **Is the saving safe enough?** The six plays are saved as one value. If it can't be read, all six go
+  back to their opening plays without a word, though the browser keeps the old text. A browser that's
+  killed can also lose a minute of changes. Saving each play as a record would mend both, but the
+  plays that people have saved would have to be moved.
+- **Does your host take long addresses?** The largest play's link is about 13 KB, and many hosts stop
+  at 8 KB. The play could go after a "#", which isn't sent to the host.
+
 ## How to use it
 
 1. **Draw the runs.** Drag from a teammate. Tap or drag on the grass to add a leg, and give each leg
@@ -65,8 +85,8 @@ These are proved too:
 
 - A kick leaves from the passer, and a pass is aimed at where its receiver's run will have taken them.
   Only that teammate gets it, and only when its flight is over. Only a kick turns the ball.
-- An opponent gets the ball when, and only when, one can reach it. It goes to the nearest, and the dog
-  wins a tie.
+- An opponent gets the ball when, and only when, it's within their reach at a tick. It goes to the
+  nearest, and the dog wins a tie. Nothing is said of the ball's path between two ticks.
 - A goal is a shot that has had its whole flight with no opponent getting to it. The move ends at a
   goal, a lost ball or ten seconds, and no sooner.
 - While the kick that Biscuit bolted for is on its way, he never sniffs, and doesn't bolt for it again.
@@ -74,18 +94,19 @@ These are proved too:
   no ball there. A held ball within 3 m always sets him chasing.
 - Every goal wins the first star, and no star is won without one. A play wins the decoy star if and
   only if it's a goal and its play-by-play has a "Decoy!" line.
-- Each square meter goes to the side of a runner whom nobody in the park would beat to its middle, by
-  the same estimate, to the millisecond.
+- Each square meter goes to the side of a runner whom nobody in the park would beat to its middle, to
+  the millisecond, by the times in `terms.stet`.
 
 The proofs stop there, and these are **only tested**:
 
 - That the estimate and the flight in `terms.stet` make sense. The code is proved to match them, and is
   tested against figures worked by hand and the usual formulas.
+- That the shading's times agree with the estimate that judges passes.
 - How hard a ball is kicked and how long it takes, that it ends up where it's aimed, and that a shot is
   aimed inside the posts.
 - Runs and their timing. The claims ask the game's own code where a run puts a player.
-- How the defense and the dog move. That includes which place Biscuit bolts for, and that he gets a
-  kick that he's early for.
+- How the defense and the dog move. That includes that defenders do their jobs however quick the
+  passing is, which place Biscuit bolts for, and that he gets a kick that he's early for.
 - The teamwork star, and the shading's ties and percentages.
 - That a play runs to its end without a panic, and that each situation's three stars can be won.
 - All that the page shows and does, including which play it runs, the drawn shading, the "?", the rest
@@ -103,8 +124,8 @@ spots, delays and passes, with no pass listed twice and none to oneself.
   will be. Only that teammate takes it. Nobody collides, and there's no offside.
 - A player has the same list each time that they get the ball.
 - Only a shot scores, and it has to reach the line by the whistle.
-- The move ends as soon as a defender or the dog can touch the ball. If several can, the nearest gets
-  it, and the dog wins a tie.
+- The move ends at the first tick when a defender or the dog can touch the ball. If several can, the
+  nearest gets it, and the dog wins a tie.
 - A kick surprises the defenders, who run straight on for up to 0.45 s. Then they can't be surprised
   again for 0.3 s, so quick passing doesn't stop them from defending.
 - Biscuit sits for the first half second. A ball at someone's feet within 3 m always gets his attention.
