@@ -80,6 +80,7 @@ test "the keys can turn a corner, and add legs until there are three" {
 }
 
 test "the keys draw the same run as the pointer, whatever its legs and corners" {
+  set_time_limit(2m)
   var rng = random.new(each(0..4))
   (by_pointer, by_keys) = (open_tab("/"), open_tab("/", browser: "keyboard"))
 

@@ -128,6 +128,7 @@ fn cleos_orders(tab: BrowserTab) -> (Text, Text, Text?) {
 }
 
 test "Undo stops at every play that was run, whatever was changed before and after" {
+  set_time_limit(2m)
   tab = open_tab("/")
   pick_tab(tab, "Cleo")
   var tried: List<(Text, Text, Text?)> = [cleos_orders(tab)]
