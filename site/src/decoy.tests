@@ -68,3 +68,13 @@ test "a real decoy is told once, puzzles him, and wins its star" {
   tab.type("Replay time", "60")
   expect tab.count(css(".charge")) == 0 and tab.texts(css(".puzzled")) == ["?"]
 }
+
+test "a pass that runs through him between two ticks is his" {
+  tab = situation("Good boy")
+  tab.drag(css(".pass .name", text: "Pass to Ben"), css(".pass .name", text: "Pass to Dev"))
+  pick_tab(tab, "Ben")
+  tab.type("Holds it first", "5")
+  expect outcome(tab) == "Biscuit has it!" and tab.value("Replay time") == "43"
+  expect tab.is_visible("Ben checked every defender, and never thought of the dog.")
+  expect tab.count(css(".won")) == 0
+}

@@ -1,6 +1,7 @@
 import ./game { Game }
 import ./play { Play }
 import ./stars
+import ./pitch
 
 fn tried(scenario: Scenario, plan: Plan) -> List<Game> {
   game.play_out(Play { lineup: scenario.lineup(), plan })
@@ -33,4 +34,30 @@ test "a goal with no decoy earns one star" {
   frames =
     game.play_out(Play { lineup: play.Lineup { ..lineup, starts }, plan: Plan { ana: striker } })
   expect stars.earned_by(frames) == [:goal]
+}
+
+// The second lesson, with "Pass to Ben" moved to the top of Ana's list.
+fn through_ben(hold: Tenths, passes: Passes = [:ground(:dev)]) -> List<Game> {
+  ana = Orders { passes: [:ground(:ben), :ground(:dev)] }
+  tried(:good_boy, Plan { ..opening_plan(:good_boy), ana, ben: Orders { passes, hold } })
+}
+
+test "the dog gets Ben's pass if it comes within his reach, at a tick or between two" {
+  (hold, last_tick) = each((0, 36), (5, 43), (6, 44))
+  frames = through_ben(hold)
+  expect frames.last()?.possession == :held(:dog) and frames.last()?.tick == last_tick
+  expect stars.earned_by(frames) == []
+}
+
+test "Ben's pass gets by if it stays a meter from the dog" {
+  frames = through_ben(7)
+  expect frames.last()?.tick == 83 and stars.earned_by(frames) == [:goal, :decoy]
+}
+
+test "Ben's lob goes right over the dog" {
+  frames = through_ben(1, [:lob(:dev)])
+  expect frames.any(
+    it => it.ball.height > 4.0 and pitch.distance(it.ball.at, it.dog.runner.at) < 0.8
+  )
+  expect frames.last()?.possession == :in_net and frames.last()?.tick == 77
 }
