@@ -8,7 +8,7 @@ import ./pitch { Tick, distance }
 import ./play { Play }
 import ./runner { Runner }
 import ./sight { Sight, Team }
-import ./terms { ball_winner, is_in_reach }
+import ./terms { is_in_reach }
 
 pub type Holder = mate(Mate) | rival(Rival) | dog
 
@@ -111,7 +111,6 @@ fn Game.next_possession(self) -> Possession? {
 
 // Of the opponents who can touch the ball, the nearest. The dog wants it more, so he wins a tie.
 fn Game.challenger(self) -> Holder? {
-  claim result == ball_winner(@ball, @dog.runner, @defenders)
   claim match result {
     some(:dog) => is_in_reach(@ball, @dog.runner)
     some(:rival(name)) => any it in @defenders { it.name == name and is_in_reach(@ball, it.runner) }

@@ -1,3 +1,4 @@
+import random
 import ./pitch { Point, point }
 import ./plan { Leg, Orders, Plan, Spot, Tenths }
 import ./play { Lineup }
@@ -81,6 +82,60 @@ test "when a defender and the dog get there together, just the nearer has the ba
   hal = Defender(:hal, :mark(:ana), point(22.5, 24.0))
   for (dog_x, winner) in [(21.75, Holder.dog), (21.5, Holder.dog), (21.25, Holder.rival(:hal))] {
     expect drill(Plan {}, [hal], point(dog_x, 24.0))[0].challenger() == winner
+  }
+}
+
+// The least distance between the dog and the ball from one frame to the next, found by looking at
+// them a thousand times on the way. It's none if the ball is never his to play.
+fn dogs_gap(before: Game, after: Game) -> F64? {
+  // A teammate may have kicked the ball again, so `after` doesn't say where it had got to.
+  ball = match before.possession {
+    :held(:mate(mate)) => Motion { at: after.team[Int(mate)].at }
+    else => before.ball.next()
+  }
+
+  if ball.height > 1.8 { return none }
+  if before.possession is :held(_) or before.ball.height > 1.8 {
+    return distance(after.dog.runner.at, ball.at)
+  }
+
+  List
+    .filled_by(1001, step => {
+      part = F64(step) / 1000.0
+      distance(
+        before.dog.runner.at.mix(after.dog.runner.at, part),
+        before.ball.at.mix(ball.at, part),
+      )
+    })
+    .min()
+}
+
+fn near(edit rng: random.Rng, at: Point, most: F64) -> Point {
+  at + point(rng.float() - 0.5, rng.float() - 0.5) * (2.0 * most)
+}
+
+test "no low kick gets through the dog's reach, and he gets no ball that stays out of it" (
+  seed: u32,
+) {
+  var rng = random.new(seed)
+  play = any_play(seed)
+  for frame in play_out(play).filter(it => not it.is_over()) {
+    // He and one defender are put down beside the ball, wherever the move has taken it.
+    var before = copy frame
+    before.dog.runner.at = near(edit rng, frame.ball.at, 1.5)
+    before.dog.runner.velocity = near(edit rng, point(0.0, 0.0), 6.0)
+    before.defenders = [Defender(:hal, :mark(:ana), near(edit rng, frame.ball.at, 2.5))]
+
+    after = before.next(play)
+    gap = dogs_gap(before, after) else 99.0
+    hals_gap = distance(after.defenders[0].runner.at, after.ball.at)
+
+    // The looks are under 3 mm apart, so the true gap may be up to 2 mm less.
+    match after.possession {
+      :held(:dog) => expect gap - 0.002 <= min(0.8, hals_gap)
+      :held(:rival(_)) => expect hals_gap <= 1.3 and gap > min(0.8, hals_gap)
+      else => expect gap > 0.8
+    }
   }
 }
 

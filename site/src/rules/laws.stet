@@ -9,7 +9,8 @@ import ./play { Lineup, Play }
 import ./stars
 import ./story
 import ./terms {
-  appears_open, ball_winner, is_ball_lost, is_in_reach, is_time_up, moved_ball, next_holder,
+  appears_open, ball_winner, dog_gets_there, is_ball_lost, is_in_reach, is_time_up, moved_ball,
+  next_holder,
 }
 
 pub proof fn takes_the_first_open_pass(game: Game, play: Play, passer: Mate, rank: Size) {
@@ -120,10 +121,6 @@ spec fn only_the_dog_differs(one: Game, other: Game) -> Bool {
   identical(other, Game { ..one, dog: other.dog })
 }
 
-spec fn dog_gets_there(before: Game, after: Game) -> Bool {
-  is_in_reach(moved_ball(before, after), after.dog.runner)
-}
-
 pub proof fn no_tick_anticipates_the_dog(one: Game, other: Game, play: Play, start: Point) {
   require only_the_dog_differs(one, other) and not one.is_over()
 
@@ -172,9 +169,22 @@ pub proof fn a_lost_ball_goes_to_the_nearest(game: Game, play: Play) {
 
   claim is_ball_lost(game, next) == (next.possession is :held(:dog) | :held(:rival(_)))
   claim if is_ball_lost(game, next) {
-    next.is_over()
-      and next.possession is :held(winner)
-      and ball_winner(moved_ball(game, next), next.dog.runner, next.defenders) == winner
+    next.is_over() and next.possession is :held(winner) and ball_winner(game, next) == winner
+  }
+}
+
+// Whoever is given the ball did get to it, and the dog only misses out to a defender who did too.
+pub proof fn the_ball_goes_to_one_who_got_there(game: Game, play: Play) {
+  require not game.is_over() and game.next(play) returns _
+
+  spec next = game.next(play)
+
+  claim match next.possession {
+    :held(:dog) => dog_gets_there(game, next)
+    :held(:rival(name)) => any it in next.defenders {
+      it.name == name and is_in_reach(moved_ball(game, next), it.runner)
+    }
+    else => not dog_gets_there(game, next)
   }
 }
 

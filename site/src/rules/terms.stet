@@ -47,24 +47,45 @@ pub spec fn moved_ball(before: Game, after: Game) -> Motion {
 
 // A defender or the dog gets to the ball in this tick.
 pub spec fn is_ball_lost(before: Game, after: Game) -> Bool {
-  ball = moved_ball(before, after)
-  is_in_reach(ball, after.dog.runner)
-    or any defender in after.defenders { is_in_reach(ball, defender.runner) }
+  dog_gets_there(before, after)
+    or any defender in after.defenders { is_in_reach(moved_ball(before, after), defender.runner) }
 }
 
-// The nearest opponent who has the ball in reach. The dog wins a tie.
-pub spec fn ball_winner(ball: Motion, dog: Runner, defenders: [Defender]) -> Holder? {
-  opponents = [(Holder.dog, dog)] + defenders.map(it => (Holder.rival(it.name), it.runner))
-  in_reach = opponents.filter(it => is_in_reach(ball, it.1))
-  if in_reach.size > Size.max_items() { return none }  // Only a proof's list could be that long.
+pub spec fn dog_gets_there(before: Game, after: Game) -> Bool {
+  moved_ball(before, after).height <= 1.8
+    and dogs_least_distance(before, after) <= reach_of(after.dog.runner)
+}
 
-  (holder, _) = try in_reach.min_by(it => meters_apart(it.1.at, ball.at))
-  holder
+// The way from one tick to the next counts for a kicked ball that's low at both. If he and the ball
+// each go straight and steadily, then the ball goes straight as he sees it, too.
+spec fn dogs_least_distance(before: Game, after: Game) -> F64 {
+  ball = moved_ball(before, after)
+  at_the_tick = meters_apart(after.dog.runner.at, ball.at)
+  if before.possession is :in_flight(_) and before.ball.height <= 1.8 and ball.height <= 1.8 {
+    (from, to) = (before.ball.at - before.dog.runner.at, ball.at - after.dog.runner.at)
+    min(at_the_tick, meters_from_stretch(still, from, to))
+  } else {
+    at_the_tick
+  }
+}
+
+// The nearest opponent who gets to the ball in this tick. The dog wins a tie.
+pub spec fn ball_winner(before: Game, after: Game) -> Holder? {
+  ball = moved_ball(before, after)
+  in_reach = after.defenders.filter(it => is_in_reach(ball, it.runner))
+  nearest = in_reach.min_by(it => meters_apart(it.runner.at, ball.at))
+    else return if dog_gets_there(before, after) { :dog } else { none }
+
+  is_dog_as_near = dogs_least_distance(before, after) <= meters_apart(nearest.runner.at, ball.at)
+  if dog_gets_there(before, after) and is_dog_as_near { :dog } else { :rival(nearest.name) }
 }
 
 pub spec fn is_in_reach(ball: Motion, runner: Runner) -> Bool {
-  ball.height <= 1.8
-    and meters_apart(runner.at, ball.at) <= if runner.build == :dog { 0.8 } else { 1.3 }
+  ball.height <= 1.8 and meters_apart(runner.at, ball.at) <= reach_of(runner)
+}
+
+spec fn reach_of(runner: Runner) -> F64 {
+  if runner.build == :dog { 0.8 } else { 1.3 }
 }
 
 // No defender appears able to intercept the kick.
