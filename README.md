@@ -18,10 +18,6 @@ The brief doesn't settle these. Each says what the page does today.
 - **Should a replaced play outlast a reload?** "Start over" and "Use the coach's play" replace your
   play without asking, and only Undo brings it back, so a reload loses it. They could ask first, as a
   link does, or the page could save the replaced play.
-- **Should a fast ball be able to slip past an opponent?** Reach is tested 20 times a second, and a
-  hard kick can cross someone's reach between two ticks. It slips past Biscuit in about 1 random play
-  of 200, usually at the edge of his reach, but now and then right through him. Testing the whole
-  path would stop that, and would change how some saved plays end.
 - **Should a shot along the goal line score?** The posts don't stop a ball, so one from on the line,
   outside them, goes in if the keeper can't get to it. It could be refused for having no angle.
 - **Is the saving safe enough?** The six plays are saved as one value. If it can't be read, all six go
@@ -85,8 +81,9 @@ These are proved too:
 
 - A kick leaves from the passer, and a pass is aimed at where its receiver's run will have taken them.
   Only that teammate gets it, and only when its flight is over. Only a kick turns the ball.
-- An opponent gets the ball when, and only when, it's within their reach at a tick. It goes to the
-  nearest, and the dog wins a tie. Nothing is said of the ball's path between two ticks.
+- The ball is lost when, and only when, it's within an opponent's reach at a tick, or it's a low kick
+  that has come within Biscuit's since the tick before. It goes to the nearest of those who got to it,
+  going by Biscuit's least distance, and he wins a tie.
 - A goal is a shot that has had its whole flight with no opponent getting to it. The move ends at a
   goal, a lost ball or ten seconds, and no sooner.
 - While the kick that Biscuit bolted for is on its way, he never sniffs, and doesn't bolt for it again.
@@ -101,6 +98,8 @@ The proofs stop there, and these are **only tested**:
 
 - That the estimate and the flight in `terms.stet` make sense. The code is proved to match them, and is
   tested against figures worked by hand and the usual formulas.
+- That the formula there for Biscuit's least distance is right. It's compared with a thousand looks
+  along each stretch.
 - That the shading's times agree with the estimate that judges passes.
 - How hard a ball is kicked and how long it takes, that it ends up where it's aimed, and that a shot is
   aimed inside the posts.
@@ -124,8 +123,13 @@ spots, delays and passes, with no pass listed twice and none to oneself.
   will be. Only that teammate takes it. Nobody collides, and there's no offside.
 - A player has the same list each time that they get the ball.
 - Only a shot scores, and it has to reach the line by the whistle.
-- The move ends at the first tick when a defender or the dog can touch the ball. If several can, the
-  nearest gets it, and the dog wins a tie.
+- The move ends at the first tick when a defender or the dog gets to the ball, even if it would reach
+  a teammate or the goal then. If several do, the nearest has it, and the dog wins a tie.
+- Biscuit gets a kicked ball that comes within 0.8 m of him between two ticks, as well as at one, and
+  is as near as his least distance. He and the ball are each taken to go straight and steadily from
+  tick to tick, and a stretch counts only if the ball is at or below head height (1.8 m) at both ends.
+- A ball at someone's feet is tested only at ticks, 20 times a second. So are defenders, since that's
+  how passes are judged, and a hard kick can cross the edge of a defender's reach between two.
 - A kick surprises the defenders, who run straight on for up to 0.45 s. Then they can't be surprised
   again for 0.3 s, so quick passing doesn't stop them from defending.
 - Biscuit sits for the first half second. A ball at someone's feet within 3 m always gets his attention.

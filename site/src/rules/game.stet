@@ -4,11 +4,10 @@ import ./cast { Mate, Rival }
 import ./defense { Defender }
 import ./dog { Dog }
 import ./passing { Decision, Option }
-import ./pitch { Tick, distance }
+import ./pitch { Tick, distance, point }
 import ./play { Play }
-import ./runner { Runner }
 import ./sight { Sight, Team }
-import ./terms { is_in_reach }
+import ./terms { ball_winner, moved_ball }
 
 pub type Holder = mate(Mate) | rival(Rival) | dog
 
@@ -76,7 +75,7 @@ pub fn Game.next(self, play: Play) -> Game {
   }
 
   game.move_ball()
-  if game.next_possession() is some(possession) {
+  if game.next_possession(self) is some(possession) {
     game.possession = possession
     game.since = game.tick
   }
@@ -99,40 +98,40 @@ fn Game.move_ball(edit self) {
   }
 }
 
-// Returns none if the possession stays as it is. An opponent who can touch the ball gets it, even
+// Returns none if the possession stays as it is. An opponent who gets to the ball has it, even
 // as it reaches a teammate or the goal line.
-fn Game.next_possession(self) -> Possession? {
-  if @challenger() is some(holder) { return :held(holder) }
+fn Game.next_possession(self, before: Game) -> Possession? {
+  if @challenger(before) is some(holder) { return :held(holder) }
 
   :in_flight(option) = @possession else return none
   if @tick - @since < option.kick.ticks { return none }
   if option.pass.receiver() is some(mate) { :held(:mate(mate)) } else { :in_net }
 }
 
-// Of the opponents who can touch the ball, the nearest. The dog wants it more, so he wins a tie.
-fn Game.challenger(self) -> Holder? {
-  claim match result {
-    some(:dog) => is_in_reach(@ball, @dog.runner)
-    some(:rival(name)) => any it in @defenders { it.name == name and is_in_reach(@ball, it.runner) }
-    some(:mate(_)) => false
-    none => not is_in_reach(@ball, @dog.runner)
-      and every it in @defenders { not is_in_reach(@ball, it.runner) }
-  }
+// Of the opponents who get to the ball, the nearest. The dog wants it more, so he wins a tie.
+fn Game.challenger(self, before: Game) -> Holder? {
+  claim if identical(@ball, moved_ball(before, self)) { result == ball_winner(before, self) }
 
-  var opponents: List<(Holder, Runner)> = [(:dog, @dog.runner)]
-  for done, defender in @defenders {
-    invariant identical(
-      opponents,
-      [(Holder.dog, @dog.runner)]
-        + @defenders[..done].map(it => (Holder.rival(it.name), it.runner)),
-    )
+  dogs_gap = @dogs_gap(before)
+  is_dog_there = @ball.is_playable() and dogs_gap <= @dog.runner.build.reach
+  in_reach = @defenders.filter(it => it.runner.can_touch(@ball))
+  nearest = in_reach.min_by(it => distance(it.runner.at, @ball.at))
+    else return if is_dog_there { :dog } else { none }
 
-    opponents.push((:rival(defender.name), defender.runner))
-  }
+  is_dog_as_near = dogs_gap <= distance(nearest.runner.at, @ball.at)
+  if is_dog_there and is_dog_as_near { :dog } else { :rival(nearest.name) }
+}
 
-  opponents.retain(((_, runner)) => runner.can_touch(@ball))
-  (holder, _) = try opponents.min_by(((_, runner)) => distance(runner.at, @ball.at))
-  holder
+// How near the dog has come to the ball. A kick can cross his reach between two ticks, so while
+// it's low, all of its way from the tick before counts.
+fn Game.dogs_gap(self, before: Game) -> F64 {
+  gap = distance(@dog.runner.at, @ball.at)
+  is_low = before.ball.is_playable() and @ball.is_playable()
+  if before.possession is not :in_flight(_) or not is_low { return gap }
+
+  // They both move, so this is the ball's path as he sees it.
+  (from, to) = (before.ball.at - before.dog.runner.at, @ball.at - @dog.runner.at)
+  min(gap, pitch.distance_to_line(point(0.0, 0.0), from, to))
 }
 
 // The teammate who has the ball, once they've kept it for as long as the plan says.

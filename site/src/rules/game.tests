@@ -1,6 +1,6 @@
 import random
 import ./pitch { Point, point }
-import ./plan { Leg, Orders, Plan, Spot, Tenths }
+import ./plan { Leg, Orders, Pass, Plan, Spot, Tenths }
 import ./play { Lineup }
 import ./samples { any_play }
 import ./scenarios { Scenario }
@@ -81,8 +81,50 @@ test "the wall comes out to two teammates who tap the ball back and forth" {
 test "when a defender and the dog get there together, just the nearer has the ball" {
   hal = Defender(:hal, :mark(:ana), point(22.5, 24.0))
   for (dog_x, winner) in [(21.75, Holder.dog), (21.5, Holder.dog), (21.25, Holder.rival(:hal))] {
-    expect drill(Plan {}, [hal], point(dog_x, 24.0))[0].challenger() == winner
+    game = drill(Plan {}, [hal], point(dog_x, 24.0))[0]
+    expect game.challenger(game) == winner
   }
+}
+
+// Ana has just shot, and the ball is at the origin, 1 m short of where it will be at the next tick.
+// The dog sits half a meter to the side of its path, and is 0.71 m from both ends.
+fn passing_the_dog() -> (Game, Game) {
+  kicked = drill(Plan { ana: Orders { passes: [:shot(:left)], hold: 0 } }, [], point(0.5, 0.5))[0]
+  before = Game { ..kicked, ball: Motion { at: point(0.0, 0.0) } }
+  (before, Game { ..before, tick: 1, ball: Motion { at: point(1.0, 0.0) } })
+}
+
+test "against a defender, the dog goes by his least distance, and wins a tie" {
+  (before, after) = passing_the_dog()
+  for (hals_gap, winner) in [(0.625, Holder.dog), (0.5, Holder.dog), (0.375, Holder.rival(:hal))] {
+    hal = Defender(:hal, :mark(:ana), point(1.0, hals_gap))
+    expect Game { ..after, defenders: [hal] }.challenger(before) == winner
+  }
+}
+
+test "the way between two ticks counts only for a kicked ball that's low at both" {
+  (first_height, last_height, is_kicked) = (each(1.8, 1.81), each(1.8, 1.81), each(true, false))
+  var (before, after) = passing_the_dog()
+  before.ball = Motion { at: point(-1.0, 0.0), height: first_height }
+  after.ball = Motion { at: point(2.0, 0.0), height: last_height }
+  if not is_kicked { before.possession = :held(:mate(:ana)) }
+
+  is_his = is_kicked and first_height == 1.8 and last_height == 1.8
+  expect after.challenger(before) == if is_his { some(Holder.dog) } else { none }
+}
+
+test "a kick that passes the dog is his, even as it reaches a teammate or the goal" {
+  plan = Plan { ana: Orders { passes: [each(Pass.ground(:ben), Pass.shot(:left))], hold: 0 } }
+  frames = drill(plan, [], point(44.0, 30.0))
+  arrival = frames.find_where(it => it.possession is not :in_flight(_)) else panic("it never came")
+  var before = copy frames[arrival - 1]
+
+  // He sits 0.79 m to the side of the middle of its last stretch.
+  way = frames[arrival].ball.at - before.ball.at
+  aside = before.ball.at + way / 2.0 + point(-way.y, way.x).normalize_or_zero() * 0.79
+  before.dog = Dog(aside, aside)
+  after = before.next(Play { ..any_play(0), plan })
+  expect after.possession == :held(:dog) and not after.dog.runner.can_touch(after.ball)
 }
 
 // The least distance between the dog and the ball from one frame to the next, found by looking at
@@ -174,7 +216,7 @@ test "opponents stay on the pitch, and never pass their top speed" (seed: u32) {
   }
 }
 
-test "the ball never jumps, and whoever has it is beside it" (seed: u32) {
+test "the ball never jumps, and whoever has it has come within reach of it" (seed: u32) {
   frames = play_out(any_play(seed))
   for i, game in frames[1..] {
     expect distance(frames[i].ball.at, game.ball.at) < 2.0
@@ -182,7 +224,10 @@ test "the ball never jumps, and whoever has it is beside it" (seed: u32) {
     runner = match holder {
       :mate(mate) => game.team[Int(mate)]
       :rival(name) => game.defenders[Int(name)].runner
-      :dog => game.dog.runner
+      :dog => {
+        expect dogs_gap(frames[i], game) is some(gap) and gap - 0.002 <= 0.8
+        continue
+      }
     }
 
     expect runner.can_touch(game.ball)
@@ -198,9 +243,7 @@ test "wherever the dog starts, the move is the same until he gets to the ball" (
   elsewhere = play_out(Play { ..play, lineup: Lineup { ..play.lineup, dog: start.point() } })
   for tick, one in here {
     other = elsewhere[tick]
-    if tick > 0 and (one.dog.runner.can_touch(one.ball) or other.dog.runner.can_touch(other.ball)) {
-      break
-    }
+    if one.is_held_by(:dog) or other.is_held_by(:dog) { break }
 
     expect other == Game { ..one, dog: other.dog }
   }
