@@ -1,5 +1,7 @@
 // Steps that the page tests share.
 import test_tabs { BrowserTab, css }
+import ./rules/link
+import ./rules/plan { Plan }
 
 // Presses at the first place, and lets go at the last. They're in meters.
 pub fn draw(tab: BrowserTab, places: [(F64, F64)]) {
@@ -24,4 +26,11 @@ pub fn outcome(tab: BrowserTab) -> Text {
   tab.click("Run the play")
   tab.type("Replay time", tab.attribute("Replay time", "max") else "")
   tab.texts(css(".result h2"))[0]
+}
+
+// The whole play that's on the board, as Share gives it.
+pub fn plan_shown(tab: BrowserTab) -> Plan {
+  tab.click("Share")
+  (_, code) = (tab.copied() else "").cut('=')
+  link.decode(code else "")?.plan else panic("Share gave no play")
 }
