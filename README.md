@@ -15,9 +15,6 @@ only been tried in Chromium.
 
 The brief doesn't settle these. Each says what the page does today.
 
-- **Should a replaced play outlast a reload?** "Start over" and "Use the coach's play" replace your
-  play without asking, and only Undo brings it back, so a reload loses it. They could ask first, as a
-  link does, or the page could save the replaced play.
 - **Should a shot along the goal line score?** The posts don't stop a ball, so one from on the line,
   outside them, goes in if the keeper can't get to it. It could be refused for having no angle.
 - **Is the saving safe enough?** The six plays are saved as one value. If it can't be read, all six go
@@ -135,6 +132,8 @@ spots, delays and passes, with no pass listed twice and none to oneself.
 - Biscuit sits for the first half second. A ball at someone's feet within 3 m always gets his attention.
 - Stars are won when a replay reaches its end, and add up over plays. The coach's play wins them too.
 - Each situation has its own Undo, which lasts until you reload or another tab changes that play.
+- "Start over" and "Use the coach's play" ask first, unless the board has that situation's opening
+  play or the coach's. Declining, or Escape, changes nothing. After a yes, Undo brings your play back.
 - A shared link asks before it replaces a play of your own.
 
 ## The code

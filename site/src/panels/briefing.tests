@@ -93,3 +93,11 @@ test "a button asks just when the play is your own, and only a yes changes it or
   tab.reload()
   expect plan_shown(tab) == had
 }
+
+test "the page's keys do nothing behind the question" {
+  tab = open_tab("/")
+  tab.type("Holds it first", "10")
+  tab.click("Start over")
+  for key in ["ctrl+z", "r", "escape"] { tab.press(key) }
+  expect tab.value("Holds it first") == "10" and tab.is_focused("Start over")
+}

@@ -1,6 +1,7 @@
 // The situation that's open, its plan, and the player whose orders are being written.
 import storage
 import extra/undo
+import widgets/dialog
 import ../rules/cast { Mate }
 import ../rules/coach
 import ../rules/plan { Orders, Plan }
@@ -48,7 +49,19 @@ pub fn select(mate: Mate) {
   @selected = mate
 }
 
-pub fn set_plan(changed: Plan, adjustment: Adjustment? = none) {
+// This is the only way to put a whole play on the board. It asks first, unless the play that's
+// there is one of the `expendable`. Returns false if the answer is no.
+pub fn replace_plan(offered: Plan, expendable: [Plan], question: Str, accept: Str) -> Bool {
+  if not expendable.has(@play.plan) {
+    detail = "It will take the place of your own play for “{@scenario.title}”."
+    if not await dialog.confirm(question, detail, accept, decline: "Keep mine") { return false }
+  }
+
+  set_plan(offered)
+  true
+}
+
+fn set_plan(changed: Plan, adjustment: Adjustment? = none) {
   if changed == @play.plan { return }
 
   is_new_step = adjustment is none or adjustment != @adjusting

@@ -49,6 +49,7 @@ test "a play that the coach's replaced can be brought back after going on to the
   tab = open_tab("/")
   tab.type("Holds it first", "7")
   tab.click("Use the coach’s play")
+  tab.click("Replace it")
   expect outcome(tab) == "Goal!"
   tab.click("Next: Good boy")
   pick_tab(tab, "Warm-up")
@@ -61,6 +62,7 @@ test "another tab's work on another situation leaves Undo alone" {
   (one, other) = (open_tab("/"), open_tab("/"))
   one.type("Holds it first", "7")
   one.click("Start over")
+  one.click("Replace it")
   pick_tab(other, "Shadows")
   other.type("Holds it first", "9")
   expect one.is_enabled("Undo")

@@ -1,7 +1,6 @@
 // Sending a play as a link, and opening one.
 import browser { window }
 import router
-import widgets/dialog
 import widgets/toasts
 import ../rules/coach
 import ../rules/link { SharedPlay }
@@ -33,19 +32,8 @@ task open_link {
 
 fn receive(play: SharedPlay) {
   playback.go_to(play.scenario)
-  has_own_work = not [coach.opening_plan(play.scenario), play.plan].has(playbook.play.plan)
-  if has_own_work {
-    detail = "It will take the place of your own play for “{play.scenario.title}”."
-    if not await dialog.confirm(
-      "Open this shared play?",
-      detail,
-      accept: "Open it",
-      decline: "Keep mine",
-    ) {
-      return
-    }
+  expendable = [coach.opening_plan(play.scenario), play.plan]
+  if await playbook.replace_plan(play.plan, expendable, "Open this shared play?", "Open it") {
+    toasts.show("The shared play is on the field. Run it!")
   }
-
-  playbook.set_plan(play.plan)
-  toasts.show("The shared play is on the field. Run it!")
 }

@@ -49,6 +49,7 @@ test "Undo brings back the play that the coach's replaced" {
   tab = open_tab("/")
   tab.type("Holds it first", "7")
   tab.click("Use the coach’s play")
+  tab.click("Replace it")
   tab.click("Undo")
   expect tab.value("Holds it first") == "7"
 }
