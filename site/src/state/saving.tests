@@ -1,0 +1,86 @@
+import json
+import test_tabs { BrowserTab, css, open_blank_tab, open_tab }
+import ../rules/coach
+import ../rules/plan { Orders, Plan }
+import ../rules/scenarios { Scenario }
+import ../steps { pick_tab, plan_shown }
+
+with test_tabs
+
+// A play that's easy to tell from any other: Ana's hold is 2.0 s in the first situation, 2.1 s in
+// the next, and so on, and Ben's is a second more.
+fn own_plan(situation: Scenario) -> Plan {
+  ana = Orders { passes: [:ground(:ben)], hold: 20 + Int(situation) }
+  Plan { ..coach.answer(situation), ana, ben: Orders { hold: 30 + Int(situation) } }
+}
+
+// What the page used to keep under "plans".
+fn old_text(situations: [Scenario]) -> Text {
+  json.encode(Map.of(situations, it => (it, own_plan(it))))
+}
+
+fn opened_with(text: Str) -> BrowserTab {
+  tab = open_blank_tab()
+  tab.store(:local, "plans", text)
+  tab.visit("/")
+  tab
+}
+
+fn plan_in(tab: BrowserTab, situation: Scenario) -> Plan {
+  pick_tab(tab, situation.title)
+  plan_shown(tab)
+}
+
+fn errors(tab: BrowserTab) -> List<Text> { tab.texts(css("[data-kind=error]")) }
+
+fn error_for(situation: Scenario) -> Text {
+  "Your saved play for “{situation.title}” couldn’t be read, so it has its opening play."
+}
+
+fn stored_texts(tab: BrowserTab) -> List<Text> {
+  tab.stored_keys(:local).filter_map(key => tab.stored(:local, key))
+}
+
+// Replaces `sound` wherever it's stored, and returns the text that held it.
+fn damage(tab: BrowserTab, sound: Str, damaged: Str) -> Text {
+  key = tab.stored_keys(:local).first_where(it => tab.stored(:local, it)?.contains(sound) == true)
+    else panic("that isn't stored")
+  text = (tab.stored(:local, key) else "").replace(sound, damaged)
+  tab.store(:local, key, text)
+  text
+}
+
+test "a damaged play costs just its own situation, and its text is kept" {
+  tab = opened_with(old_text([:good_boy, :warm_up]))
+  tab.store(:local, "stars", `[["shadows","goal"]]`)
+  is_saved_again = each(false, true)
+  if is_saved_again {
+    pick_tab(tab, "Ben")
+    tab.type("Holds it first", "50")
+  }
+
+  damaged = damage(tab, if is_saved_again { `"hold":50` } else { `"hold":30` }, `"hold":51`)
+  tab.reload()
+  expect errors(tab) == [error_for(:warm_up)]
+  expect plan_in(tab, :good_boy) == own_plan(:good_boy)
+  expect plan_in(tab, :warm_up) == coach.opening_plan(:warm_up)
+  expect tab.texts(css("[role=tab]:has(.won)")) == ["Shadows"]
+
+  for hold in ["7", "8"] { tab.type("Holds it first", hold) }
+  tab.reload()
+  expect tab.value("Holds it first") == "8" and errors(tab) == []
+  expect stored_texts(tab).has(damaged) and plan_in(tab, :good_boy) == own_plan(:good_boy)
+}
+
+test "six old plays carry over, and none comes back over a later change" {
+  tab = opened_with(old_text(Scenario.all))
+  for situation in Scenario.all { expect plan_in(tab, situation) == own_plan(situation) }
+  pick_tab(tab, "The corner")
+  tab.click("Start over")
+  tab.click("Replace it")
+  tab.reload()
+  expect errors(tab) == []
+  for it in Scenario.all {
+    expect plan_in(tab, it) == if it == :corner { coach.opening_plan(it) } else { own_plan(it) }
+  }
+}
