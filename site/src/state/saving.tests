@@ -1,6 +1,7 @@
 import json
 import test_tabs { BrowserTab, css, open_blank_tab, open_tab }
 import ../rules/coach
+import ../rules/link { SharedPlay }
 import ../rules/plan { Orders, Plan }
 import ../rules/scenarios { Scenario }
 import ../steps { pick_tab, plan_shown }
@@ -83,4 +84,51 @@ test "six old plays carry over, and none comes back over a later change" {
   for it in Scenario.all {
     expect plan_in(tab, it) == if it == :corner { coach.opening_plan(it) } else { own_plan(it) }
   }
+}
+
+// A hold that's out of range, of the wrong type, missing, not JSON, or that ends its play early.
+const bad_holds = ["-1", `"3"`, "", "3x", "3}}", "3}]"]
+
+test "whichever play is damaged and however, it's named and the other five stay" {
+  set_time_limit(3m)
+  (hurt, is_old) = (each(Scenario.all), each(true, false))
+  tab = opened_with(old_text(if is_old { Scenario.all } else { [] }))
+  if not is_old {
+    for scenario in Scenario.all {
+      tab.visit("/?play={link.encode(SharedPlay { scenario, plan: own_plan(scenario) })}")
+    }
+  }
+
+  damaged = damage(tab, `"hold":` + "{30 + Int(hurt)}", `"hold":` + bad_holds[Int(hurt)])
+  tab.reload()
+  expect errors(tab) == [error_for(hurt)]
+  for it in Scenario.all {
+    expect plan_in(tab, it) == if it == hurt { coach.opening_plan(it) } else { own_plan(it) }
+    tab.type("Holds it first", "7")
+  }
+
+  expect stored_texts(tab).has(damaged)
+}
+
+fn snapshot(tab: BrowserTab) -> List<(Text, Text?)> {
+  tab.stored_keys(:local).map(key => (key, tab.stored(:local, key)))
+}
+
+test "two tabs that save different situations at the same instant both keep their plays" {
+  (one, other) = (opened_with(old_text(Scenario.all)), open_tab("/"))
+  pick_tab(other, "Shadows")
+  before = snapshot(one)
+  one.type("Holds it first", "7")
+  written = snapshot(one).filter(it => not before.has(it))
+
+  // A browser has no lock, so the other tab can save before the first one's write gets there.
+  for (key, _) in written {
+    one.store(:local, key, before.first_where(it => it.0 == key)?.1)
+  }
+
+  other.type("Holds it first", "9")
+  for (key, text) in written { one.store(:local, key, text) }
+
+  for tab in [one, other] { tab.reload() }
+  expect one.value("Holds it first") == "7" and other.value("Holds it first") == "9"
 }
