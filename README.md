@@ -17,10 +17,6 @@ The brief doesn't settle these. Each says what the page does today.
 
 - **Should a shot along the goal line score?** The posts don't stop a ball, so one from on the line,
   outside them, goes in if the keeper can't get to it. It could be refused for having no angle.
-- **Is the saving safe enough?** The six plays are saved as one value. If it can't be read, all six go
-  back to their opening plays without a word, though the browser keeps the old text. A browser that's
-  killed can also lose a minute of changes. Saving each play as a record would mend both, but the
-  plays that people have saved would have to be moved.
 - **Does your host take long addresses?** The largest play's link is about 13 KB, and many hosts stop
   at 8 KB. The play could go after a "#", which isn't sent to the host.
 
@@ -135,6 +131,13 @@ spots, delays and passes, with no pass listed twice and none to oneself.
 - "Start over" and "Use the coach's play" ask first, unless the board has that situation's opening
   play or the coach's. Declining, or Escape, changes nothing. After a yes, Undo brings your play back.
 - A shared link asks before it replaces a play of your own.
+- Each situation's play is saved by itself, so saving one never changes another, from any tab. **A
+  browser that's killed can still lose the last minute of changes,** to plays and to stars.
+- A saved play that can't be read costs only its own situation, which shows its opening play. A message
+  names it at each visit until you change that play. The browser keeps the text, even after later saves.
+- Plays from when all six were saved as one text carry over, each one that can be read, until that
+  situation is next changed. So do those in a text that the old page gave up on and set aside. If a
+  text is too damaged to tell which plays it had, the page says so at each visit until the next save.
 
 ## The code
 

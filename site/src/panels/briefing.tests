@@ -1,5 +1,4 @@
 import test_tabs { BrowserTab, open_tab, role }
-import ../rules/cast { Mate }
 import ../rules/coach
 import ../rules/link { SharedPlay }
 import ../rules/plan { Orders, Plan }

@@ -1,7 +1,6 @@
 import json
 import test_tabs { BrowserTab, css, open_tab, role }
 import ../rules/plan { Orders, Plan }
-import ../rules/scenarios { Scenario }
 import ../steps { draw, outcome, pick_tab, route }
 
 with test_tabs
@@ -78,12 +77,11 @@ test "no fifth pass can be picked, if Undo fills the list while the menu is open
 test "an open menu offers just what can be added, however long another tab makes the list" {
   size = each(0..=4)
   passes = plan.passes_for(:ana)
-  var saved = Map<Scenario, Plan>()
-  saved[:warm_up] = Plan { ana: Orders { passes: copy passes[..size] } }
+  saved = Plan { ana: Orders { passes: copy passes[..size] } }
 
   tab = open_tab("/")
   tab.click("Add a backup")
-  tab.store(:local, "plans", json.encode(saved))
+  tab.store(:local, "play/warm_up", json.encode(saved))
   labels = passes.map(it => it.label())
   offered = tab.texts(role(:menuitem)).filter(it => tab.is_enabled(role(:menuitem, it)))
   expect offered == labels[if size < 4 { size } else { labels.size }..]

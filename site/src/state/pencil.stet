@@ -55,11 +55,12 @@ fn refuse_leg() {
 }
 
 pub fn move_to(pointer: Int, at: Point) {
+  start = copy playbook.start
   if edit @stroke is some(held) and held.pointer == pointer {
     // A tap that slips a little still only selects its player.
     has_moved = match held.points.last() {
       some(last) => distance(last, at) >= 0.3
-      none => distance(playbook.start, at) > grab_radius + 0.5
+      none => distance(start, at) > grab_radius + 0.5
     }
 
     if has_moved { held.points.push(at) }

@@ -110,7 +110,8 @@ test "the keys draw the same run as the pointer, whatever its legs and corners" 
     }
 
     draw(by_pointer, corners)
-    expect by_keys.stored(:local, "plans") == by_pointer.stored(:local, "plans")
+    saved = by_keys.stored(:local, "play/the_wall")
+    expect saved is not none and saved == by_pointer.stored(:local, "play/the_wall")
   }
 }
 

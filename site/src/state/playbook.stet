@@ -3,11 +3,11 @@ import storage
 import extra/undo
 import widgets/dialog
 import ../rules/cast { Mate }
-import ../rules/coach
 import ../rules/plan { Orders, Plan }
 import ../rules/play { Play }
 import ../rules/scenarios { Scenario }
 import ./pencil
+import ./saving
 
 // A change that's made in many small steps, which Undo takes back together.
 pub type Adjustment = wait(leg: Int) | hold | nudge
@@ -20,22 +20,18 @@ pub var selected = Mate.ana
 var trails = Map<Scenario, Trail>()
 var adjusting: Adjustment? = none
 
-live plans = storage.slot("plans", Map<Scenario, Plan>(), on.outside_change: forget_stale_trails())
+live plays = saving.saved_plays(on.outside_change: forget_stale_trails())
 
 live opened = storage.slot("situation", Scenario.warm_up, area: :session)
 
 pub live scenario = @opened.value
 
-pub live play = Play { lineup: @scenario.lineup(), plan: plan_for(@scenario) }
+pub live play = Play { lineup: @scenario.lineup(), plan: @plays.plan_for(@scenario) }
 
 pub live orders = @play.plan.orders(@selected)
 pub live start = @play.lineup.start(@selected)
 pub live can_undo = @trails.get(@scenario)?.history.can_undo() else false
 pub live can_redo = @trails.get(@scenario)?.history.can_redo() else false
-
-fn plan_for(situation: Scenario) -> Plan {
-  @plans.value.get(situation) else coach.opening_plan(situation)
-}
 
 pub fn open(chosen: Scenario) {
   if chosen == @scenario { return }
@@ -100,7 +96,7 @@ fn revise(change: fn(edit Trail)) {
   change(edit trail)
 
   changed = copy trail.plan
-  @plans.change(it => it[situation] = changed)
+  @plays.save(situation, changed)
 }
 
 // Drops any stroke, and makes the next change a step of Undo by itself.
@@ -111,6 +107,6 @@ pub fn end_gestures() {
 
 // If another tab has changed a plan, Undo here mustn't wipe that out.
 fn forget_stale_trails() {
-  @trails.retain((situation, trail) => trail.plan == plan_for(situation))
+  @trails.retain((situation, trail) => trail.plan == @plays.plan_for(situation))
   @adjusting = none
 }

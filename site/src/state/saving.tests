@@ -1,5 +1,5 @@
 import json
-import test_tabs { BrowserTab, css, open_blank_tab, open_tab }
+import test_tabs { BrowserTab, css, open_blank_tab, open_tab, wait }
 import ../rules/coach
 import ../rules/link { SharedPlay }
 import ../rules/plan { Orders, Plan }
@@ -32,7 +32,9 @@ fn plan_in(tab: BrowserTab, situation: Scenario) -> Plan {
   plan_shown(tab)
 }
 
-fn errors(tab: BrowserTab) -> List<Text> { tab.texts(css("[data-kind=error]")) }
+fn errors(tab: BrowserTab) -> List<Text> {
+  tab.texts(css("[data-kind=error]")).map(it => it.replace(" ×", ""))
+}
 
 fn error_for(situation: Scenario) -> Text {
   "Your saved play for “{situation.title}” couldn’t be read, so it has its opening play."
@@ -74,11 +76,12 @@ test "a damaged play costs just its own situation, and its text is kept" {
 }
 
 test "six old plays carry over, and none comes back over a later change" {
-  tab = opened_with(old_text(Scenario.all))
+  (tab, other) = (opened_with(old_text(Scenario.all)), open_tab("/"))
   for situation in Scenario.all { expect plan_in(tab, situation) == own_plan(situation) }
   pick_tab(tab, "The corner")
   tab.click("Start over")
   tab.click("Replace it")
+  expect plan_in(other, :corner) == coach.opening_plan(:corner)
   tab.reload()
   expect errors(tab) == []
   for it in Scenario.all {
@@ -131,4 +134,87 @@ test "two tabs that save different situations at the same instant both keep thei
 
   for tab in [one, other] { tab.reload() }
   expect one.value("Holds it first") == "7" and other.value("Holds it first") == "9"
+}
+
+test "if none of the old text can be read, the page says so until the next save, and keeps it" {
+  text = each("woof", "", old_text(Scenario.all)[..5])
+  tab = opened_with(text)
+  for _ in 0..2 {
+    expect errors(tab)
+      == ["Your saved plays couldn’t be read, so each situation has its opening play."]
+    tab.reload()
+  }
+
+  tab.type("Holds it first", "7")
+  tab.reload()
+  expect errors(tab) == [] and tab.value("Holds it first") == "7" and stored_texts(tab).has(text)
+}
+
+test "old text that's cut short gives what it can, and the page says that the rest is lost" {
+  whole = old_text([:warm_up, :good_boy, :corner])
+  tab = opened_with(whole[..whole.size / 2])
+  expect tab.value("Holds it first") == "20"
+  expect errors(tab) == [
+    "Some of your saved plays couldn’t be read, so their situations have their opening plays.",
+    error_for(:good_boy),
+  ]
+}
+
+test "an open tab keeps the play that it has, and saving it keeps each damaged text" {
+  tab = open_tab("/")
+  var damaged = List<Text>()
+  for hold in ["7", "8"] {
+    tab.type("Holds it first", hold)
+    damaged.push(damage(tab, `"hold":` + hold, `"hold":9` + hold))
+    expect tab.value("Holds it first") == hold and errors(tab) == []
+  }
+
+  tab.type("Holds it first", "9")
+  expect damaged.all(text => stored_texts(tab).has(text))
+}
+
+test "an open tab reports another tab's save if it can't read it" {
+  tab = opened_with(old_text([:warm_up]))
+  tab.store(:local, "play/warm_up", "woof")
+  expect errors(tab) == [error_for(:warm_up)] and tab.value("Holds it first") == "3"
+  tab.type("Holds it first", "7")
+  expect errors(tab) == [error_for(:warm_up)]
+}
+
+test "a link that takes the place of an unreadable play doesn't hush it up" {
+  tab = open_blank_tab()
+  tab.store(:local, "plans", `[["corner",{"ana":{"hold":51}}]]`)
+  tab.visit("/?play={link.encode(SharedPlay { scenario: :corner, plan: own_plan(:corner) })}")
+  wait(1m)
+  expect tab.value("Holds it first") == "22" and errors(tab) == [error_for(:corner)]
+}
+
+test "a tab that still has the old page can't save over a later change" {
+  tab = opened_with("[]")
+  tab.type("Holds it first", "7")
+  tab.store(:local, "plans", old_text(Scenario.all))
+  expect tab.value("Holds it first") == "7" and tab.is_enabled("Undo")
+  expect plan_in(tab, :shadows) == own_plan(:shadows)
+}
+
+test "sound plays that the old page set aside with a damaged one carry over too" {
+  tab = opened_with(old_text([:good_boy, :corner, :warm_up]))
+  damaged = damage(tab, `"hold":30`, `"hold":51`)
+
+  // This is what the old page does at its next save, which here is of The corner.
+  tab.store(:local, "plans.unread", damaged)
+  tab.store(:local, "plans", `[["corner",{}]]`)
+  tab.reload()
+  expect errors(tab) == [error_for(:warm_up)]
+  expect plan_in(tab, :good_boy) == own_plan(:good_boy) and plan_in(tab, :corner) == Plan {}
+}
+
+test "with no room to save, old plays still show, and a change says that it wasn't saved" {
+  tab = opened_with(old_text([:warm_up]))
+  tab.set_storage_full(true)
+  tab.reload()
+  expect tab.value("Holds it first") == "20"
+  tab.type("Holds it first", "7")
+  expect tab.value("Holds it first") == "7"
+  expect tab.is_visible("Your changes couldn't be saved on this device.")
 }
