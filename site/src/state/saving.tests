@@ -1,5 +1,5 @@
 import json
-import test_tabs { BrowserTab, css, open_blank_tab, open_tab, wait }
+import test_tabs { BrowserTab, css, open_blank_tab, open_tab, role, wait }
 import ../rules/coach
 import ../rules/link { SharedPlay }
 import ../rules/plan { Orders, Plan }
@@ -217,4 +217,20 @@ test "with no room to save, old plays still show, and a change says that it wasn
   tab.type("Holds it first", "7")
   expect tab.value("Holds it first") == "7"
   expect tab.is_visible("Your changes couldn't be saved on this device.")
+}
+
+// A frozen tab can miss a save like this.
+fn missing_a_save() -> BrowserTab {
+  tab = open_tab("/")
+  tab.store(:local, "play/warm_up", json.encode(own_plan(:warm_up)), is_heard: false)
+  tab
+}
+
+test "a tab that missed another's save asks before the coach's play replaces it" {
+  tab = missing_a_save()
+  tab.click("Use the coach’s play")
+  expect tab.count(role(:dialog)) == 1
+  tab.click("Keep mine")
+  tab.reload()
+  expect plan_shown(tab) == own_plan(:warm_up)
 }
