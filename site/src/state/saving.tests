@@ -234,3 +234,26 @@ test "a tab that missed another's save asks before the coach's play replaces it"
   tab.reload()
   expect plan_shown(tab) == own_plan(:warm_up)
 }
+
+type Change = slide | draw | undo | redo
+
+test "a change to a play that's out of date shows the newer play, and doesn't save over it" {
+  tab = open_tab("/")
+  for tenths in ["7", "8"] {
+    tab.type("Holds it first", tenths)
+    pick_tab(tab, "Ben")
+  }
+
+  tab.click("Undo")
+  tab.store(:local, "play/warm_up", json.encode(own_plan(:warm_up)), is_heard: false)
+  match each(Change.all) {
+    :slide => tab.type("Holds it first", "9")
+    :draw => tab.press_in("The field", "up")
+    :undo => tab.click("Undo")
+    :redo => tab.click("Redo")
+  }
+
+  expect plan_shown(tab) == own_plan(:warm_up) and tab.is_disabled("Undo")
+  tab.reload()
+  expect plan_shown(tab) == own_plan(:warm_up)
+}
