@@ -133,6 +133,7 @@ spots, delays and passes, with no pass listed twice and none to oneself.
 - A shared link asks before it replaces a play of your own.
 - Each situation's play is saved by itself, so saving one never changes another, from any tab. **A
   browser that's killed can still lose the last minute of changes,** to plays and to stars.
+- A tab that has missed another's save shows that play at your next change, and drops the change.
 - A saved play that can't be read costs only its own situation, which shows its opening play. A message
   names it at each visit until you change that play. The browser keeps the text, even after later saves.
 - Plays from when all six were saved as one text carry over, each one that can be read, until that

@@ -48,6 +48,7 @@ pub fn select(mate: Mate) {
 // This is the only way to put a whole play on the board. It asks first, unless the play that's
 // there is one of the `expendable`. Returns false if the answer is no.
 pub fn replace_plan(offered: Plan, expendable: [Plan], question: Str, accept: Str) -> Bool {
+  @plays.catch_up()
   if not expendable.has(@play.plan) {
     detail = "It will take the place of your own play for “{@scenario.title}”."
     if not await dialog.confirm(question, detail, accept, decline: "Keep mine") { return false }
@@ -90,6 +91,11 @@ pub fn redo_change() {
 
 // Changes the open situation's trail, and saves the plan that it then has.
 fn revise(change: fn(edit Trail)) {
+  // A change to a plan that's out of date would wipe out the newer one.
+  drawn = copy @play.plan
+  @plays.catch_up()
+  if @play.plan != drawn { return }
+
   situation = @scenario
   fresh = Trail { history: undo.History<Plan>.new(), plan: @play.plan }
   edit trail = @trails.get_or_insert(situation, fresh)

@@ -61,6 +61,17 @@ pub helper saved_plays(on.outside_change) {
     }
   }
 
+  // Takes in any save that this tab has missed, as it may while it's frozen.
+  pub fn catch_up() {
+    @warm_up.read_again()
+    @good_boy.read_again()
+    @corner.read_again()
+    @shadows.read_again()
+    @the_wall.read_again()
+    @the_bus.read_again()
+    @old_slot.read_again()
+  }
+
   fn hear_old_page() {
     @old_plays = read_old_plays()
     on.outside_change()

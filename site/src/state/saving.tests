@@ -217,6 +217,11 @@ test "with no room to save, old plays still show, and a change says that it wasn
   tab.type("Holds it first", "7")
   expect tab.value("Holds it first") == "7"
   expect tab.is_visible("Your changes couldn't be saved on this device.")
+
+  tab.set_storage_full(false)
+  tab.click("Remove Pass to Ben")
+  tab.reload()
+  expect tab.value("Holds it first") == "7" and tab.count(css(".pass")) == 0
 }
 
 // A frozen tab can miss a save like this.
