@@ -1,15 +1,22 @@
-import test_tabs { open_tab }
-import ../steps { outcome, pick_tab }
+import json
+import test_tabs { BrowserTab, open_blank_tab, open_tab }
+import ../rules/plan { Leg, Orders, Plan, Spot }
+import ../steps { outcome, pick_tab, plan_shown }
+import ../rules/cast { Mate }
 
 with test_tabs
+
+// The link that Share copies, without the site's name.
+fn shared_by(tab: BrowserTab) -> Text {
+  tab.click("Share")
+  tab.copied()?.strip_prefix("https://page.test") else panic("that's no link to this site")
+}
 
 fn link_from_a_friend() -> Text {
   friend = open_tab("/", browser: "friend")
   pick_tab(friend, "The wall")
   friend.click("Use the coach’s play")
-  friend.click("Share")
-  (_, query) = (friend.copied() else "").cut('?')
-  "/?{query else ""}"
+  shared_by(friend)
 }
 
 test "a friend's play comes out the same, and can then be changed for good" {
@@ -37,4 +44,31 @@ test "a link asks before it replaces someone's own play" {
 test "a damaged link says so" {
   tab = open_tab("/?play=woof")
   expect tab.is_visible("That link’s play couldn’t be read.")
+}
+
+fn largest_plan() -> Plan {
+  route = List.filled_by(40, i => Spot { x: 100 + 8 * i, y: 100 + 150 * (i % 2) })
+  legs = List.filled(3, Leg { route, wait: 50 })
+  var largest = Plan {}
+  for mate in Mate.all {
+    passes = copy plan.passes_for(mate)[..4]
+    largest = largest.with_orders(mate, Orders { legs, passes, hold: 50 })
+  }
+
+  largest
+}
+
+fn link_to(shared: Plan) -> Text {
+  friend = open_blank_tab(browser: "friend")
+  friend.store(:local, "play/warm_up", json.encode(shared))
+  friend.visit("/")
+  shared_by(friend)
+}
+
+test "the largest play's link sends none of it to the host, and opens that play" {
+  address = link_to(largest_plan())
+  (sent, _) = address.cut('#')
+  expect sent.size == 1 and sent == "/" and address.size > 12_000
+  tab = open_tab(address)
+  expect tab.address() == "/" and plan_shown(tab) == largest_plan()
 }
