@@ -1,6 +1,8 @@
 import json
-import test_tabs { BrowserTab, open_blank_tab, open_tab }
+import test_tabs { BrowserTab, css, open_blank_tab, open_tab }
 import ../rules/plan { Leg, Orders, Plan, Spot }
+import ../rules/samples { any_play }
+import ../rules/scenarios { Scenario }
 import ../steps { outcome, pick_tab, plan_shown }
 import ../rules/cast { Mate }
 
@@ -71,4 +73,17 @@ test "the largest play's link sends none of it to the host, and opens that play"
   expect sent.size == 1 and sent == "/" and address.size > 12_000
   tab = open_tab(address)
   expect tab.address() == "/" and plan_shown(tab) == largest_plan()
+}
+
+test "whatever the play, and however it came, the host gets only the page's own address" {
+  set_time_limit(2m)
+  scenario = each(Scenario.all)
+  shared = SharedPlay { scenario, plan: any_play(u32(Int(scenario))).plan }
+  tab = open_tab("/?from=a-friend&play={link.encode(shared)}")
+  address = shared_by(tab)
+  expect address.cut('#').0 == "/"
+
+  fresh = open_tab(address, browser: "fresh")
+  expect fresh.has_text(css(".situations [aria-selected=true]"), scenario.title)
+  expect plan_shown(fresh) == shared.plan
 }
