@@ -17,8 +17,6 @@ The brief doesn't settle these. Each says what the page does today.
 
 - **Should a shot along the goal line score?** The posts don't stop a ball, so one from on the line,
   outside them, goes in if the keeper can't get to it. It could be refused for having no angle.
-- **Does your host take long addresses?** The largest play's link is about 13 KB, and many hosts stop
-  at 8 KB. The play could go after a "#", which isn't sent to the host.
 
 ## How to use it
 
@@ -130,7 +128,9 @@ spots, delays and passes, with no pass listed twice and none to oneself.
 - Each situation has its own Undo, which lasts until you reload or another tab changes that play.
 - "Start over" and "Use the coach's play" ask first, unless the board has that situation's opening
   play or the coach's. Declining, or Escape, changes nothing. After a yes, Undo brings your play back.
-- A shared link asks before it replaces a play of your own.
+- A link has its play after a "#", so none of it goes to the host. Opened, or pasted into a tab that
+  has the page, it asks before it replaces a play of your own, says so if its play can't be read, and
+  leaves the address clean. Older links, with "?play=", open too.
 - Each situation's play is saved by itself, so saving one never changes another, from any tab. **A
   browser that's killed can still lose the last minute of changes,** to plays and to stars.
 - A tab that has missed another's save shows that play at your next change, and drops the change.

@@ -1,5 +1,5 @@
 import json
-import test_tabs { BrowserTab, css, open_blank_tab, open_tab }
+import test_tabs { BrowserTab, css, open_blank_tab, open_tab, role }
 import ../rules/plan { Leg, Orders, Plan, Spot }
 import ../rules/samples { any_play }
 import ../rules/scenarios { Scenario }
@@ -86,4 +86,68 @@ test "whatever the play, and however it came, the host gets only the page's own 
   fresh = open_tab(address, browser: "fresh")
   expect fresh.has_text(css(".situations [aria-selected=true]"), scenario.title)
   expect plan_shown(fresh) == shared.plan
+}
+
+fn with_own_play() -> BrowserTab {
+  tab = open_tab("/")
+  tab.type("Holds it first", "7")
+  tab
+}
+
+test "a link that's pasted into an open tab asks first, each time, and leaves the address clean" {
+  (address, tab) = (link_to(largest_plan()), with_own_play())
+  tab.visit(address)
+  expect tab.is_visible("Open this shared play?") and tab.address() == "/"
+  tab.click("Keep mine")
+
+  // Undo doesn't outlast a load, so this is still the same page.
+  expect tab.value("Holds it first") == "7" and tab.is_enabled("Undo")
+  tab.visit(address)
+  tab.press("escape")
+  tab.reload()
+  expect tab.value("Holds it first") == "7" and tab.count(role(:dialog)) == 0
+
+  tab.visit(address)
+  tab.click("Open it")
+  expect plan_shown(tab) == largest_plan()
+  tab.click("Undo")
+  tab.back()
+  expect tab.value("Holds it first") == "7" and tab.count(role(:dialog)) == 0
+}
+
+test "a link that's pasted over a question takes its place, and the old one changes nothing" {
+  (first, second, tab) = (link_to(largest_plan()), link_from_a_friend(), with_own_play())
+  if each(true, false) { tab.visit(first) } else { tab.click("Start over") }
+  expect tab.count(role(:dialog)) == 1
+  tab.visit(second)
+  expect tab.count(role(:dialog)) == 0 and plan_shown(tab) == coach.answer(:the_wall)
+  pick_tab(tab, "Warm-up")
+  expect tab.value("Holds it first") == "7"
+}
+
+test "a link that's cut in half says so, and changes nothing" {
+  (address, tab) = (link_from_a_friend(), with_own_play())
+  saved = tab.stored_keys(:local)
+  for reader in [tab, open_blank_tab()] {
+    reader.visit(address[..address.size / 2])
+    expect reader.is_visible("That link’s play couldn’t be read.") and reader.address() == "/"
+    expect reader.value("Holds it first") == "7" and reader.stored_keys(:local) == saved
+  }
+}
+
+// Share made this before plays went after the "#". It's Shadows, with Ana's hold at 0.7 s.
+const old_link = "/?play=eyJzY2VuYXJpbyI6InNoYWRvd3MiLCJwbGFuIjp7ImFuYSI6eyJsZWdzIjpbXSwicGFzc2VzIjpbXSwiaG9sZCI6N30sImJlbiI6eyJsZWdzIjpbXSwicGFzc2VzIjpbXSwiaG9sZCI6M30sImNsZW8iOnsibGVncyI6W10sInBhc3NlcyI6W10sImhvbGQiOjN9LCJkZXYiOnsibGVncyI6W10sInBhc3NlcyI6W10sImhvbGQiOjN9fX0"
+
+test "a link with its play in the query still opens" {
+  tab = open_tab(old_link)
+  expect tab.has_text(css(".situations [aria-selected=true]"), "Shadows") and tab.address() == "/"
+  expect plan_shown(tab) == Plan { ana: Orders { hold: 7 } }
+}
+
+test "a link that's pasted over a question about the same play asks its own" {
+  (address, tab) = (link_to(largest_plan()), with_own_play())
+  tab.click("Start over")
+  tab.visit(address)
+  tab.click("Open it")
+  expect tab.count(role(:dialog)) == 0 and plan_shown(tab) == largest_plan()
 }
