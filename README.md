@@ -11,13 +11,6 @@ only been tried in Chromium.
     stet prove
     stet test           # many of the page tests need Chromium
 
-## Questions for the owner
-
-The brief doesn't settle these. Each says what the page does today.
-
-- **Should a shot along the goal line score?** The posts don't stop a ball, so one from on the line,
-  outside them, goes in if the keeper can't get to it. It could be refused for having no angle.
-
 ## How to use it
 
 1. **Draw the runs.** Drag from a teammate. Tap or drag on the grass to add a leg, and give each leg
@@ -100,7 +93,7 @@ The proofs stop there, and these are **only tested**:
 - The teamwork star, and the shading's ties and percentages.
 - That a play runs to its end without a panic, and that each situation's three stars can be won.
 - All that the page shows and does, including which play it runs, the drawn shading, the "?", the rest
-  of the play-by-play, saving, Undo and links.
+  of the play-by-play, saving, reading old plays, asking before a play is replaced, Undo and links.
 
 The tests' random plays reach every limit of a plan, have up to six defenders, and use the six real
 lineups half of the time.
@@ -113,7 +106,8 @@ spots, delays and passes, with no pass listed twice and none to oneself.
 - Ana starts with the ball. Teammates keep to their runs, and a pass is aimed at where its receiver
   will be. Only that teammate takes it. Nobody collides, and there's no offside.
 - A player has the same list each time that they get the ball.
-- Only a shot scores, and it has to reach the line by the whistle.
+- Only a shot scores, and it has to reach the line by the whistle. A shot along the goal line is judged
+  like any other, and the posts stop nothing.
 - The move ends at the first tick when a defender or the dog gets to the ball, even if it would reach
   a teammate or the goal then. If several do, the nearest has it, and the dog wins a tie.
 - Biscuit gets a kicked ball that comes within 0.8 m of him between two ticks, as well as at one, and
@@ -125,6 +119,7 @@ spots, delays and passes, with no pass listed twice and none to oneself.
   again for 0.3 s, so quick passing doesn't stop them from defending.
 - Biscuit sits for the first half second. A ball at someone's feet within 3 m always gets his attention.
 - Stars are won when a replay reaches its end, and add up over plays. The coach's play wins them too.
+- A play of your own is never replaced unless you agree, or you're told that it couldn't be read.
 - Each situation has its own Undo, which lasts until you reload or another tab changes that play.
 - "Start over" and "Use the coach's play" ask first, unless the board has that situation's opening
   play or the coach's. Declining, or Escape, changes nothing. After a yes, Undo brings your play back.

@@ -196,6 +196,16 @@ test "a shot that gets there as the whistle goes is a goal, and one that's a tic
   }
 }
 
+test "a shot along the goal line scores through the post, unless the keeper is in its way" {
+  plan = Plan { ana: Orders { passes: [:shot(:right)], hold: 0 } }
+  starts = [point(10.0, 0.0), point(0.0, 30.0), point(0.0, 30.0), point(0.0, 30.0)]
+  open_goal = Lineup { starts, defenders: [], dog: point(44.0, 30.0) }
+  expect play_out(Play { lineup: open_goal, plan }).last()?.possession == :in_net
+
+  kept = Lineup { ..open_goal, defenders: [Defender(:gus, :keep_goal, point(22.0, 1.5))] }
+  expect not Game(Play { lineup: kept, plan }).is_kick()
+}
+
 test "a goal ends on the line, inside the post that it was aimed at" (seed: u32) {
   [.., before, last] = play_out(any_play(seed)) else panic("a move lasts for at least a tick")
   if last.possession != :in_net { return }
