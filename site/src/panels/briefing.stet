@@ -27,16 +27,16 @@ pub view Presets() {
 }
 
 view LoadButton(label: Str, plan: Plan) {
-  fn load() {
+  action load() {
+    skip if running
+
     presets = [coach.opening_plan(playbook.scenario), coach.answer(playbook.scenario)]
     if await playbook.replace_plan(plan, presets, "{label}?", "Replace it") {
       toasts.show("Undo brings back the play that you had.", duration: 3s)
     }
   }
 
-  <button class="small" disabled={plan == playbook.play.plan} on.click={await load()}>
-    {label}
-  </button>
+  <button class="small" disabled={plan == playbook.play.plan} on.click={load()}>{label}</button>
 }
 
 pub view StarRow(won: [Star]) {
