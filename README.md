@@ -2,7 +2,7 @@
 
 A park team has ten seconds for one last move. You draw the runs and rank the passes, and then watch
 the play meet a sensible defense and a dog called Biscuit, who only wants the ball. There are six
-situations, with three stars each.
+situations, with three stars each, and you can set up 12 more of your own.
 
 It's a web page of HTML and SVG, written in Stet. Stet's pages are experimental, and this one has
 only been tried in Chromium.
@@ -134,6 +134,47 @@ spots, delays and passes, with no pass listed twice and none to oneself.
 - Plays from when all six were saved as one text carry over, each one that can be read, until that
   situation is next changed. So do those in a text that the old page gave up on and set aside. If a
   text is too damaged to tell which plays it had, the page says so at each visit until the next save.
+
+## Situations of your own
+
+These must always hold:
+
+- No move ever begins from an unfair start, however the lineup got there.
+- A situation never shows a star that wasn't won there with the lineup that it now has.
+- Nothing that you do in one situation changes another.
+
+And these are the rules:
+
+- "Copy this situation" copies the open lineup and play, but no stars, to "My situation 1", or the
+  lowest such number that's free. You can have 12, oldest first. The six can't be set up, renamed or
+  deleted.
+- A name has 1 to 30 characters once trimmed, counted as Unicode code points, and names may repeat.
+  Renaming isn't a step of Undo. "Delete" asks first, can't be undone, and opens "Warm-up".
+- **A start is fair** if any two figures are at least 2.0 m apart, and the defenders and Biscuit are at
+  least 5.0 m from Ana. A move that would break that is refused, names both figures, and adds no step
+  to Undo.
+- Places are in tenths of a meter, on the pitch or its lines. A drag or a key stops at the line, and a
+  typed place that's beyond it, or finer than a tenth, isn't taken. A teammate who's moved keeps their
+  orders, and the spots of their run.
+- There are none to six defenders. Gus only keeps goal, and each of the others marks a teammate or
+  minds the space where they start. One who's added or brought back appears on a fair spot and minds
+  it, and Gus goes in goal if there's room. The order of setting up makes no difference to the move.
+- The lineup and the play share one Undo. A drag or a typed place is one step, and so is a string of
+  arrow keys on one figure. Running the play, or opening another situation, ends setting up.
+- There's no coach's play. "Start over" always asks, empties the play and keeps the lineup.
+- Changing a place, a job or who's defending clears the stars, even if you change it back by hand. Undo
+  and Redo bring back those that were won with the lineup that they restore.
+- Each is saved by itself, with its name and stars, under the rules above for tabs. If two tabs each
+  make one, both are kept, even in the rare case that they make a twelfth at the same instant.
+- A deleted one never comes back. A tab that had it open says so, drops whatever was under way there,
+  and opens "Warm-up". A replay also ends if another tab changes its lineup.
+- One that's unreadable or unfair is left out, and doesn't count toward the 12. The browser keeps its
+  text, and a message says so at each visit, until you ask not to be reminded.
+- Its link has the name, lineup and play after "#situation=", and no stars. Opening it adds a
+  situation, or opens the one that has all three the same. A link that's unreadable, unfair or a
+  thirteenth says so, and changes nothing.
+- They have one row of tabs, under the six, which scrolls sideways. The result's banner is off the
+  field, in every situation, so it hides nobody.
 
 ## The code
 
