@@ -18,3 +18,19 @@ pub table Rival | label: Str {
   kit           | "Kit"
   lou           | "Lou"
 }
+
+// Anyone who has a place in a lineup.
+pub type Figure = mate(Mate) | rival(Rival) | dog
+
+pub const figures: List<Figure> = [
+  :mate(:ana), :mate(:ben), :mate(:cleo), :mate(:dev), :rival(:gus), :rival(:hal), :rival(:ivy),
+  :rival(:jo), :rival(:kit), :rival(:lou), :dog,
+]
+
+pub fn Figure.label(self) -> Str {
+  match self {
+    :mate(mate) => mate.label
+    :rival(rival) => rival.label
+    :dog => "Biscuit"
+  }
+}

@@ -1,9 +1,9 @@
 // The situations to solve. The first two teach the game.
 import json { Json }
-import ./cast { Mate, Rival }
-import ./defense { Defender }
-import ./pitch { point }
+import ./cast { Mate }
+import ./plan { Spot }
 import ./play { Lineup }
+import ./setup { Layout, Post, Setup }
 
 pub table Scenario | title: Str {
   warm_up          | "Warm-up"
@@ -25,71 +25,84 @@ pub table briefing(scenario: Scenario) -> Str {
   :the_bus  => "Five defenders, a keeper, and a dog on the penalty spot. You’ll want your backups."
 }
 
-const keeper = Defender(:gus, :keep_goal, point(22.0, 1.5))
+// Places are in tenths of a meter.
+fn spot(x: Int, y: Int) -> Spot { Spot { x, y } }
 
-fn marker(name: Rival, mate: Mate, x: F64, y: F64) -> Defender {
-  Defender(name, :mark(mate), point(x, y))
-}
+fn marker(mate: Mate, x: Int, y: Int) -> Post { Post { at: spot(x, y), marks: mate } }
 
-fn minder(name: Rival, x: F64, y: F64) -> Defender {
-  Defender(name, :mind_space(point(x, y)), point(x, y))
-}
+fn minder(x: Int, y: Int) -> Post { Post { at: spot(x, y) } }
 
-pub fn Scenario.lineup(self) -> Lineup {
+pub fn Scenario.lineup(self) -> Lineup { @setup().lineup() }
+
+pub fn Scenario.setup(self) -> Setup {
   match self {
-    :warm_up => Lineup {
-      starts: [point(22.0, 26.0), point(10.0, 17.0), point(35.0, 22.0), point(19.0, 20.0)],
-      defenders: [keeper, marker(:hal, :ben, 12.0, 15.0), minder(:ivy, 32.0, 8.0)],
-      dog: point(4.0, 27.0),
+    :warm_up => Layout {
+      ana: spot(220, 260),
+      ben: spot(100, 170),
+      cleo: spot(350, 220),
+      dev: spot(190, 200),
+      gus: setup.in_goal,
+      hal: marker(:ben, 120, 150),
+      ivy: minder(320, 80),
+      dog: spot(40, 270),
     }
-    :good_boy => Lineup {
-      starts: [point(24.0, 27.0), point(7.0, 25.0), point(36.0, 20.0), point(21.0, 10.0)],
-      defenders: [keeper, marker(:hal, :cleo, 34.0, 17.5), minder(:ivy, 31.0, 6.0)],
-      dog: point(22.0, 16.0),
+    :good_boy => Layout {
+      ana: spot(240, 270),
+      ben: spot(70, 250),
+      cleo: spot(360, 200),
+      dev: spot(210, 100),
+      gus: setup.in_goal,
+      hal: marker(:cleo, 340, 175),
+      ivy: minder(310, 60),
+      dog: spot(220, 160),
     }
-    :corner => Lineup {
-      starts: [point(42.5, 1.5), point(37.0, 15.0), point(22.0, 21.0), point(13.0, 10.0)],
-      defenders: [
-        keeper,
-        marker(:hal, :dev, 15.0, 7.5),
-        minder(:ivy, 29.0, 5.0),
-        minder(:jo, 22.0, 10.0),
-      ],
-      dog: point(30.0, 25.0),
+    :corner => Layout {
+      ana: spot(425, 15),
+      ben: spot(370, 150),
+      cleo: spot(220, 210),
+      dev: spot(130, 100),
+      gus: setup.in_goal,
+      hal: marker(:dev, 150, 75),
+      ivy: minder(290, 50),
+      jo: minder(220, 100),
+      dog: spot(300, 250),
     }
-    :shadows => Lineup {
-      starts: [point(22.0, 28.0), point(8.0, 17.0), point(36.0, 17.0), point(22.0, 12.0)],
-      defenders: [
-        keeper,
-        marker(:hal, :ben, 10.0, 14.5),
-        marker(:ivy, :cleo, 34.0, 14.5),
-        marker(:jo, :dev, 22.0, 9.0),
-        marker(:kit, :ana, 22.0, 19.0),
-      ],
-      dog: point(41.0, 3.0),
+    :shadows => Layout {
+      ana: spot(220, 280),
+      ben: spot(80, 170),
+      cleo: spot(360, 170),
+      dev: spot(220, 120),
+      gus: setup.in_goal,
+      hal: marker(:ben, 100, 145),
+      ivy: marker(:cleo, 340, 145),
+      jo: marker(:dev, 220, 90),
+      kit: marker(:ana, 220, 190),
+      dog: spot(410, 30),
     }
-    :the_wall => Lineup {
-      starts: [point(22.0, 24.0), point(8.0, 21.0), point(36.0, 21.0), point(14.0, 27.0)],
-      defenders: [
-        keeper,
-        minder(:hal, 12.0, 12.0),
-        minder(:ivy, 19.0, 14.0),
-        minder(:jo, 25.0, 14.0),
-        minder(:kit, 32.0, 12.0),
-      ],
-      dog: point(5.0, 4.0),
+    :the_wall => Layout {
+      ana: spot(220, 240),
+      ben: spot(80, 210),
+      cleo: spot(360, 210),
+      dev: spot(140, 270),
+      gus: setup.in_goal,
+      hal: minder(120, 120),
+      ivy: minder(190, 140),
+      jo: minder(250, 140),
+      kit: minder(320, 120),
+      dog: spot(50, 40),
     }
-    :the_bus => Lineup {
-      starts: [point(22.0, 27.0), point(6.0, 20.0), point(38.0, 20.0), point(17.0, 17.0)],
-      defenders: [
-        keeper,
-        minder(:hal, 15.0, 7.0),
-        minder(:ivy, 29.0, 7.0),
-        minder(:jo, 24.0, 14.0),
-        marker(:kit, :dev, 17.5, 14.0),
-        marker(:lou, :cleo, 36.0, 17.5),
-      ],
-      dog: point(22.0, 6.0),
+    :the_bus => Layout {
+      ana: spot(220, 270),
+      ben: spot(60, 200),
+      cleo: spot(380, 200),
+      dev: spot(170, 170),
+      gus: setup.in_goal,
+      hal: minder(150, 70),
+      ivy: minder(290, 70),
+      jo: minder(240, 140),
+      kit: marker(:dev, 175, 140),
+      lou: marker(:cleo, 360, 175),
+      dog: spot(220, 60),
     }
   }
 }

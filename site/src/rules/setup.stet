@@ -1,0 +1,106 @@
+// A lineup as it's set up, saved and shared, and what makes it a fair start.
+import json { Json }
+import ./cast { Figure, Mate, Rival }
+import ./defense { Defender, Job }
+import ./plan { Spot }
+import ./play { Lineup }
+
+pub const in_goal = Spot { x: 220, y: 15 }
+
+// A defender who marks nobody minds the space where they start.
+pub data Post { at: Spot, marks: Mate? = none }
+
+// Each figure has a field, so nobody can be here twice, Gus can have no other job, and nothing
+// records the order in which they were set up. A defender who isn't playing is none.
+pub data Layout {
+  ana: Spot,
+  ben: Spot,
+  cleo: Spot,
+  dev: Spot,
+  gus: Spot? = none,
+  hal: Post? = none,
+  ivy: Post? = none,
+  jo: Post? = none,
+  kit: Post? = none,
+  lou: Post? = none,
+  dog: Spot,
+}
+
+pub Layout is Json
+
+// A fair start. It's tested as it's read, so storage and links can't bring in any other.
+pub type Setup = Layout where it.clash() is none
+
+// Two figures who are too close together.
+pub data Clash { one: Figure, other: Figure }
+
+pub fn Layout.post(self, rival: Rival) -> Post? {
+  match rival {
+    :gus => Post { at: try @gus }
+    :hal => @hal
+    :ivy => @ivy
+    :jo => @jo
+    :kit => @kit
+    :lou => @lou
+  }
+}
+
+pub fn Layout.place(self, figure: Figure) -> Spot? {
+  match figure {
+    :mate(:ana) => @ana
+    :mate(:ben) => @ben
+    :mate(:cleo) => @cleo
+    :mate(:dev) => @dev
+    :rival(rival) => @post(rival)?.at
+    :dog => @dog
+  }
+}
+
+pub fn Layout.clash(self) -> Clash? {
+  for one in cast.figures {
+    if cast.figures.first_where(other => @crowds(one, other)) is some(other) {
+      return Clash { one, other }
+    }
+  }
+
+  none
+}
+
+// This is in whole tenths, so that a gap of exactly the least is never rounded down.
+fn Layout.crowds(self, one: Figure, other: Figure) -> Bool {
+  (some(here), some(there)) = (@place(one), @place(other)) else return false
+  (across, along, least) = (here.x - there.x, here.y - there.y, least_gap(one, other))
+  one != other and across * across + along * along < least * least
+}
+
+// In tenths of a meter.
+table least_gap(one: Figure, other: Figure) -> Int {
+  :mate(_)    | :mate(_)    => 20
+  :mate(:ana) | _           => 50
+  _           | :mate(:ana) => 50
+  _           | _           => 20
+}
+
+pub fn Clash.reason(self) -> Text {
+  meters = least_gap(@one, @other) / 10
+  "{@one.label()} and {@other.label()} have to start at least {meters}.0 m apart."
+}
+
+pub fn Layout.lineup(self) -> Lineup {
+  Lineup {
+    starts: [@ana.point(), @ben.point(), @cleo.point(), @dev.point()],
+    defenders: Rival.all.filter_map(rival => @defender(rival)),
+    dog: @dog.point(),
+  }
+}
+
+fn Layout.defender(self, rival: Rival) -> Defender? {
+  post = try @post(rival)
+  job: Job = match (rival, post.marks) {
+    (:gus, _) => :keep_goal
+    (_, some(mate)) => :mark(mate)
+    (_, none) => :mind_space(post.at.point())
+  }
+
+  Defender(rival, job, post.at.point())
+}
