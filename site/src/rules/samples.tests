@@ -8,6 +8,7 @@ import ./pitch { Point, point }
 import ./plan { Leg, Orders, Pace, Plan, Spot }
 import ./play { Lineup, Play }
 import ./scenarios { Scenario }
+import ./setup { Setup }
 import ./stars { Star }
 import ./story
 
@@ -104,6 +105,24 @@ pub fn any_play(seed: u32) -> Play {
     1 | 2 => Play { lineup: scenario.lineup(), plan: any_plan(edit rng) }
     else => Play { lineup: any_lineup(edit rng), plan: any_plan(edit rng) }
   }
+}
+
+// One of the six, after a few dozen changes of every kind.
+pub fn any_setup(seed: u32) -> Setup {
+  var rng = random.new(seed)
+  var made = Scenario.all[rng.below(Scenario.all.size)].setup()
+  for _ in 0..rng.below(60) {
+    rival = Rival.all[rng.below(Rival.all.size)]
+    figure = cast.figures[rng.below(cast.figures.size)]
+    made = match rng.below(8) {
+      0 => setup.without(made, rival)
+      1 => setup.with_added(made, rival)
+      2 => setup.with_job(made, rival, Mate.all.get(rng.below(5)))
+      else => Setup.of(made.with_place(figure, any_spot(edit rng))) else continue
+    }
+  }
+
+  made
 }
 
 fn first_plays() -> List<Play> { List.filled_by(300, seed => any_play(u32(seed))) }

@@ -104,3 +104,53 @@ fn Layout.defender(self, rival: Rival) -> Defender? {
 
   Defender(rival, job, post.at.point())
 }
+
+// The figure may now be too close to another, as it may be in the middle of a drag. A defender who
+// isn't playing stays off.
+pub fn Layout.with_place(self, figure: Figure, at: Spot) -> Layout {
+  match figure {
+    :mate(:ana) => Layout { ..self, ana: at }
+    :mate(:ben) => Layout { ..self, ben: at }
+    :mate(:cleo) => Layout { ..self, cleo: at }
+    :mate(:dev) => Layout { ..self, dev: at }
+    :rival(rival) => @with_post(rival, @post(rival).map(it => Post { ..it, at }))
+    :dog => Layout { ..self, dog: at }
+  }
+}
+
+fn Layout.with_post(self, rival: Rival, post: Post?) -> Layout {
+  match rival {
+    :gus => Layout { ..self, gus: post?.at }
+    :hal => Layout { ..self, hal: post }
+    :ivy => Layout { ..self, ivy: post }
+    :jo => Layout { ..self, jo: post }
+    :kit => Layout { ..self, kit: post }
+    :lou => Layout { ..self, lou: post }
+  }
+}
+
+pub fn checked(layout: Layout) -> Setup fails Clash {
+  if layout.clash() is some(clash) { fail clash }
+  layout
+}
+
+pub fn with_job(setup: Setup, rival: Rival, marks: Mate?) -> Setup {
+  setup.with_post(rival, setup.post(rival).map(it => Post { ..it, marks }))
+}
+
+pub fn without(setup: Setup, rival: Rival) -> Setup { setup.with_post(rival, none) }
+
+// These are 10 m apart, so no figure can crowd two of them, and ten figures can't crowd all twelve.
+const spare_spots: List<Spot> =
+  [50, 150, 250].flat_map(y => [170, 270, 70, 370].map(x => Spot { x, y }))
+
+pub fn with_added(setup: Setup, rival: Rival) -> Setup {
+  if setup.post(rival) is not none { return setup }
+
+  spots = if rival == :gus { [in_goal] + spare_spots } else { spare_spots }
+  for at in spots {
+    if Setup.of(setup.with_post(rival, Post { at })) is some(added) { return added }
+  }
+
+  panic("ten figures can't crowd every spare spot")
+}
