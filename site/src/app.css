@@ -12,7 +12,6 @@ h1 { display: flex; align-items: center; gap: 8px; margin: 0; font-size: 1.55rem
 h1 :global(svg) { width: 1.2em; height: 1.2em; color: #c47f0e }
 .tagline { margin: 0 }
 
-.situations { margin: 4px 0 12px }
 .board { display: grid; grid-template-columns: minmax(0, 1fr) var(--panel-width); gap: 20px; padding: 0 }
 .stage, aside { display: flex; flex-direction: column; gap: 10px; min-width: 0 }
 .scene { position: relative }
@@ -37,5 +36,4 @@ h1 :global(svg) { width: 1.2em; height: 1.2em; color: #c47f0e }
 
 @media (max-width: 600px) {
   header { gap: 0 }
-  .situations { display: grid; grid-template-columns: repeat(3, auto); gap: 0 6px }
 }

@@ -4,36 +4,23 @@ import widgets/tabs
 import widgets/toasts
 import widgets/tooltips
 import ./field/field { Field }
-import ./panels/briefing { Briefing, Presets, StarRow }
+import ./panels/briefing { Briefing, Presets }
 import ./panels/commentary { Commentary }
 import ./panels/help { Help }
 import ./panels/legend { Legend }
 import ./panels/orders { OrdersPanel }
 import ./panels/result { Result }
+import ./panels/situation_tabs { SituationTabs }
 import ./panels/transport { Transport }
-import ./rules/scenarios { Scenario }
 import ./state/commands
 import ./state/playback
-import ./state/playbook
 import ./state/sharing
-import ./state/trophies
 
 view Page() {
   <main on.keydown={commands.hear(event)}>
     <Masthead/>
-    <tabs.Tabs
-      id="situations"
-      class="situations"
-      aria-label="Situations"
-      items={Scenario.all}
-      selected={playbook.scenario}
-      on.select={playback.go_to(value)}
-    >
-      view label(scenario) {
-        {scenario.title} <StarRow won={trophies.won_in(scenario)}/>
-      }
-    </tabs.Tabs>
-    <tabs.Panel id="situations" class="board">
+    <SituationTabs/>
+    <tabs.Panel id={situation_tabs.open_row} class="board">
       <Stage/>
       <aside class.replaying={playback.watched is not none}>
         <Briefing/>

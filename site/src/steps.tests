@@ -1,5 +1,5 @@
 // Steps that the page tests share.
-import test_tabs { BrowserTab, css }
+import test_tabs { BrowserTab, css, open_tab }
 import ./rules/link
 import ./rules/plan { Plan }
 
@@ -33,4 +33,18 @@ pub fn plan_shown(tab: BrowserTab) -> Plan {
   tab.click("Share")
   (_, code) = (tab.copied() else "").cut('=')
   link.decode(code else "")?.plan else panic("Share gave no play")
+}
+
+// A tab that has made a copy of one of the six, and has it open.
+pub fn with_copy_of(title: Str) -> BrowserTab {
+  tab = open_tab("/")
+  pick_tab(tab, title)
+  tab.click("Copy this situation")
+  tab
+}
+
+pub fn own_names(tab: BrowserTab) -> List<Text> { tab.texts(css(".own [role=tab]")) }
+
+pub fn open_title(tab: BrowserTab) -> Text {
+  tab.texts(css(".situations [aria-selected=true]")).join(" and ")
 }

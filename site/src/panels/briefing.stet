@@ -5,14 +5,15 @@ import ../rules/coach
 import ../rules/plan { Plan }
 import ../rules/scenarios
 import ../rules/stars { Star }
+import ../state/collection
 import ../state/playbook
 import ../state/trophies
 
 pub view Briefing() {
-  live won = trophies.won_in(playbook.scenario)
+  live won = trophies.won_in(playbook.situation)
 
   <section class="panel briefing">
-    <p>{scenarios.briefing(playbook.scenario)}</p>
+    if playbook.situation is :built_in(scenario) { <p>{scenarios.briefing(scenario)}</p> }
     <ul>
       for star in Star.all { <li><StarIcon is_won={@won.has(star)}/>{star.label}</li> }
     </ul>
@@ -21,17 +22,22 @@ pub view Briefing() {
 
 pub view Presets() {
   <div class="row">
-    <LoadButton label="Start over" plan={coach.opening_plan(playbook.scenario)}/>
-    <LoadButton label="Use the coach’s play" plan={coach.answer(playbook.scenario)}/>
+    if playbook.situation is :built_in(scenario) {
+      (opening, answer) = (coach.opening_plan(scenario), coach.answer(scenario))
+      <LoadButton label="Start over" plan={opening} expendable={[opening, answer]}/>
+      <LoadButton label="Use the coach’s play" plan={answer} expendable={[opening, answer]}/>
+    } else {
+      <LoadButton label="Start over" plan={Plan {}} expendable={[]}/>
+    }
+    <button class="small" on.click={collection.copy_open()}>"Copy this situation"</button>
   </div>
 }
 
-view LoadButton(label: Str, plan: Plan) {
+view LoadButton(label: Str, plan: Plan, expendable: [Plan]) {
   action load() {
     skip if running
 
-    presets = [coach.opening_plan(playbook.scenario), coach.answer(playbook.scenario)]
-    if await playbook.replace_plan(plan, presets, "{label}?", "Replace it") {
+    if await playbook.replace_plan(plan, expendable, "{label}?", "Replace it") {
       toasts.show("Undo brings back the play that you had.", duration: 3s)
     }
   }

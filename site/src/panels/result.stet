@@ -28,8 +28,8 @@ pub view Result(replay: Replay) {
     <p>{@ending.detail}</p>
     if @ending.winner != :team {
       <button on.click={playback.leave()}>"Try again"</button>
-    } else if Scenario.all.get(Int(playbook.scenario) + 1) is some(next) {
-      <button on.click={playback.go_to(next)}>"Next: {next.title}"</button>
+    } else if playbook.situation is :built_in(scenario) and Scenario.all.get(Int(scenario) + 1) is some(next) {
+      <button on.click={playback.go_to(:built_in(next))}>"Next: {next.title}"</button>
     }
   </div>
 }

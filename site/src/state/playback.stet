@@ -1,7 +1,7 @@
 // The replay that's being watched, and its clock.
 import ../rules/pitch
 import ../rules/replay { Replay }
-import ../rules/scenarios { Scenario }
+import ../rules/situations { Situation }
 import ../rules/stars
 import ../rules/story
 import ../rules/territory
@@ -47,9 +47,9 @@ pub fn leave() {
   @is_playing = false
 }
 
-pub fn go_to(scenario: Scenario) {
+pub fn go_to(situation: Situation) {
   leave()
-  playbook.open(scenario)
+  playbook.open(situation)
 }
 
 pub fn play_or_pause() {
@@ -71,7 +71,7 @@ fn move_clock(to: F64) {
   @farthest_tick = max(@farthest_tick, @tick)
   if @is_at_end and @watched is some(replay) {
     @is_playing = false
-    trophies.award(playbook.scenario, stars.earned_by(replay.frames))
+    trophies.award(playbook.situation, stars.earned_by(replay.frames))
   }
 }
 

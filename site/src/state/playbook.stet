@@ -1,42 +1,67 @@
-// The situation that's open, its plan, and the player whose orders are being written.
+// The situation that's open, its board, and the player whose orders are being written.
 import storage
 import extra/undo
 import widgets/dialog
 import ../rules/cast { Mate }
 import ../rules/plan { Orders, Plan }
-import ../rules/play { Play }
 import ../rules/scenarios { Scenario }
+import ../rules/situations { Board, Situation }
 import ./pencil
 import ./saving
+import ./shelf
 
 // A change that's made in many small steps, which Undo takes back together.
 pub type Adjustment = wait(leg: Int) | hold | nudge
 
-// A situation's steps of Undo, and the plan that this tab left it with.
-data Trail { history: undo.History<Plan>, plan: Plan }
+// A situation's steps of Undo, and the board that this tab left it with.
+data Trail { history: undo.History<Board>, board: Board }
 
 pub var selected = Mate.ana
 
-var trails = Map<Scenario, Trail>()
+var trails = Map<Situation, Trail>()
 var adjusting: Adjustment? = none
 
 live plays = saving.saved_plays(on.outside_change: forget_stale_trails())
 
+live other_tabs = storage.watch(shelf.prefix, on.outside_change: catch_up())
+
+// The first of these counts only while the second names no situation that's still there.
 live opened = storage.slot("situation", Scenario.warm_up, area: :session)
+live opened_own = storage.slot("own_situation", "", area: :session)
 
-pub live scenario = @opened.value
+pub live situation: Situation = if shelf.get(@opened_own.value) is none {
+  :built_in(@opened.value)
+} else {
+  :own(@opened_own.value)
+}
 
-pub live play = Play { lineup: @scenario.lineup(), plan: @plays.plan_for(@scenario) }
+pub live board = board_of(@situation) else panic("the open situation is always there")
+pub live play = @board.play()
 
 pub live orders = @play.plan.orders(@selected)
 pub live start = @play.lineup.start(@selected)
-pub live can_undo = @trails.get(@scenario)?.history.can_undo() else false
-pub live can_redo = @trails.get(@scenario)?.history.can_redo() else false
+pub live can_undo = @trails.get(@situation)?.history.can_undo() else false
+pub live can_redo = @trails.get(@situation)?.history.can_redo() else false
 
-pub fn open(chosen: Scenario) {
-  if chosen == @scenario { return }
+fn board_of(wanted: Situation) -> Board? {
+  match wanted {
+    :built_in(scenario) => Board { setup: scenario.setup(), plan: @plays.plan_for(scenario) }
+    :own(id) => shelf.get(id)?.board
+  }
+}
 
-  @opened.set(chosen)
+pub fn title_of(wanted: Situation) -> Text {
+  match wanted {
+    :built_in(scenario) => scenario.title
+    :own(id) => shelf.get(id)?.name else ""
+  }
+}
+
+pub fn open(chosen: Situation) {
+  if chosen == @situation { return }
+
+  @opened.set(if chosen is :built_in(scenario) { scenario } else { :warm_up })
+  @opened_own.set(if chosen is :own(id) { id } else { "" })
   select(:ana)
 }
 
@@ -48,29 +73,29 @@ pub fn select(mate: Mate) {
 // This is the only way to put a whole play on the board. It asks first, unless the play that's
 // there is one of the `expendable`. Returns false if the answer is no.
 pub fn replace_plan(offered: Plan, expendable: [Plan], question: Str, accept: Str) -> Bool {
-  @plays.catch_up()
+  catch_up()
   if not expendable.has(@play.plan) {
-    detail = "It will take the place of your own play for “{@scenario.title}”."
+    detail = "It will take the place of your own play for “{title_of(@situation)}”."
     if not await dialog.confirm(question, detail, accept, decline: "Keep mine") { return false }
   }
 
-  set_plan(offered)
+  set_board(Board { ..@board, plan: offered })
   true
 }
 
-fn set_plan(changed: Plan, adjustment: Adjustment? = none) {
-  if changed == @play.plan { return }
+fn set_board(changed: Board, adjustment: Adjustment? = none) {
+  if changed == @board { return }
 
   is_new_step = adjustment is none or adjustment != @adjusting
   @adjusting = adjustment
   revise(it => {
-    if is_new_step { it.history.record(it.plan) }
-    it.plan = changed
+    if is_new_step { it.history.record(it.board) }
+    it.board = changed
   })
 }
 
 pub fn set_orders(changed: Orders, adjustment: Adjustment? = none) {
-  set_plan(@play.plan.with_orders(@selected, changed), adjustment)
+  set_board(Board { ..@board, plan: @board.plan.with_orders(@selected, changed) }, adjustment)
 }
 
 pub fn change_orders(change: fn(edit Orders), adjustment: Adjustment? = none) {
@@ -81,28 +106,36 @@ pub fn change_orders(change: fn(edit Orders), adjustment: Adjustment? = none) {
 
 pub fn undo_change() {
   end_gestures()
-  if @can_undo { revise(it => _ = it.history.undo(edit it.plan)) }
+  if @can_undo { revise(it => _ = it.history.undo(edit it.board)) }
 }
 
 pub fn redo_change() {
   end_gestures()
-  if @can_redo { revise(it => _ = it.history.redo(edit it.plan)) }
+  if @can_redo { revise(it => _ = it.history.redo(edit it.board)) }
 }
 
-// Changes the open situation's trail, and saves the plan that it then has.
+// Changes the open situation's trail, and saves the board that it then has.
 fn revise(change: fn(edit Trail)) {
-  // A change to a plan that's out of date would wipe out the newer one.
-  drawn = copy @play.plan
-  @plays.catch_up()
-  if @play.plan != drawn { return }
+  // A change to a board that's out of date would wipe out the newer one.
+  (revised, drawn) = (copy @situation, copy @board)
+  catch_up()
+  if @situation != revised or @board != drawn { return }
 
-  situation = @scenario
-  fresh = Trail { history: undo.History<Plan>.new(), plan: @play.plan }
-  edit trail = @trails.get_or_insert(situation, fresh)
+  fresh = Trail { history: undo.History<Board>.new(), board: drawn }
+  edit trail = @trails.get_or_insert(revised, fresh)
   change(edit trail)
 
-  changed = copy trail.plan
-  @plays.save(situation, changed)
+  changed = copy trail.board
+  match revised {
+    :built_in(scenario) => @plays.save(scenario, changed.plan)
+    :own(id) => shelf.change(id, own => own.board = changed)
+  }
+}
+
+// Takes in any save that this tab has missed, as it may while it's frozen.
+pub fn catch_up() {
+  @plays.catch_up()
+  if shelf.read_again() { forget_stale_trails() }
 }
 
 // Drops any stroke, and makes the next change a step of Undo by itself.
@@ -111,8 +144,8 @@ pub fn end_gestures() {
   @adjusting = none
 }
 
-// If another tab has changed a plan, Undo here mustn't wipe that out.
+// If another tab has changed a board, Undo here mustn't wipe that out.
 fn forget_stale_trails() {
-  @trails.retain((situation, trail) => trail.plan == @plays.plan_for(situation))
+  @trails.retain((its_own, trail) => trail.board == board_of(its_own))
   @adjusting = none
 }

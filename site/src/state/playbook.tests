@@ -81,12 +81,12 @@ test "Undo and Redo reach every version of a play, until another tab changes tha
   var known = List.filled(2, List.filled(2, Versions { holds: ["3"] }))
   for fresh in 10..40 {
     // One tab does most of the work, so that its history has time to grow.
-    (who, situation) = (if rng.below(5) == 0 { 1 } else { 0 }, rng.below(2))
+    (who, which) = (if rng.below(5) == 0 { 1 } else { 0 }, rng.below(2))
     tab = tabs[who]
-    pick_tab(tab, titles[1 - situation])
-    pick_tab(tab, titles[situation])
+    pick_tab(tab, titles[1 - which])
+    pick_tab(tab, titles[which])
 
-    edit own = known[who][situation]
+    edit own = known[who][which]
     (has_older, has_newer) = (own.at > 0, own.at < own.holds.size - 1)
     expect tab.is_enabled("Undo") == has_older and tab.is_enabled("Redo") == has_newer
     match rng.below(3) {
@@ -108,7 +108,7 @@ test "Undo and Redo reach every version of a play, until another tab changes tha
 
     hold = copy own.holds[own.at]
     expect tab.value("Holds it first") == hold
-    known[1 - who][situation] = Versions { holds: [hold] }
+    known[1 - who][which] = Versions { holds: [hold] }
   }
 }
 

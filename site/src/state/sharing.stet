@@ -11,7 +11,8 @@ pub action copy_link() {
   skip if running
 
   // What follows a "#" isn't sent to the host, which might refuse an address this long.
-  code = link.encode(SharedPlay { scenario: playbook.scenario, plan: playbook.play.plan })
+  :built_in(scenario) = playbook.situation else return
+  code = link.encode(SharedPlay { scenario, plan: playbook.play.plan })
   if await Clipboard.write("{window.location.origin}/#play={code}") {
     toasts.show("A link to this play has been copied.", kind: :success)
   } else {
@@ -42,7 +43,7 @@ action receive(play: SharedPlay) {
 
   // A dialog takes a pasted link for Back, which declines it. So that event has to be over first.
   await sleep(0s)
-  playback.go_to(play.scenario)
+  playback.go_to(:built_in(play.scenario))
   expendable = [coach.opening_plan(play.scenario), play.plan]
   if await playbook.replace_plan(play.plan, expendable, "Open this shared play?", "Open it") {
     toasts.show("The shared play is on the field. Run it!")

@@ -1,0 +1,36 @@
+// The tabs of the six situations, and a row under them for those of your own.
+import widgets/tabs
+import ../rules/scenarios { Scenario }
+import ../rules/situations { Situation }
+import ../state/playback
+import ../state/playbook
+import ../state/shelf
+import ../state/trophies
+import ./briefing { StarRow }
+
+// The row that has the open situation's tab.
+pub live open_row: HtmlName = if playbook.situation is :own(_) { "own" } else { "built-in" }
+
+pub view SituationTabs() {
+  <div class="situations">
+    <Row id="built-in" label="Situations" items={Scenario.all.map(it => Situation.built_in(it))}/>
+    if not shelf.ids.is_empty() {
+      <Row id="own" label="Your situations" items={shelf.ids.map(id => Situation.own(id))}/>
+    }
+  </div>
+}
+
+view Row(id: HtmlName, label: Str, items: [Situation]) {
+  <tabs.Tabs
+    id={id}
+    class={id}
+    aria-label={label}
+    items={items}
+    selected={playbook.situation}
+    on.select={playback.go_to(value)}
+  >
+    view label(situation) {
+      {playbook.title_of(situation)} <StarRow won={trophies.won_in(situation)}/>
+    }
+  </tabs.Tabs>
+}

@@ -1,0 +1,60 @@
+import test_tabs { css, open_tab, role }
+import ../steps { open_title, outcome, own_names, pick_tab, route, with_copy_of }
+
+with test_tabs
+
+const no_room = "You can have 12 situations of your own. Delete one to make room."
+
+test "a copy opens with the same lineup and play, and ends the same way" {
+  tab = with_copy_of("Good boy")
+  expect own_names(tab) == ["My situation 1"] and open_title(tab) == "My situation 1"
+  expect tab.is_disabled("Undo") and not tab.is_visible("Use the coach’s play")
+  expect outcome(tab) == "Biscuit has it!" and tab.texts(css(".clock")) == ["0.85 s"]
+}
+
+test "a copy and its original each keep their own play and Undo, and it's still open after a reload" {
+  tab = open_tab("/")
+  tab.type("Holds it first", "7")
+  tab.click("Copy this situation")
+  expect tab.value("Holds it first") == "7" and tab.is_disabled("Undo")
+  tab.type("Holds it first", "9")
+  pick_tab(tab, "Warm-up")
+  expect tab.value("Holds it first") == "7"
+  tab.click("Undo")
+  pick_tab(tab, "My situation 1")
+  tab.reload()
+  expect open_title(tab) == "My situation 1" and tab.value("Holds it first") == "9"
+  pick_tab(tab, "Warm-up")
+  expect open_title(tab) == "Warm-up" and tab.value("Holds it first") == "3"
+}
+
+test "there can be 12, oldest first, and one more is refused" {
+  tab = open_tab("/")
+  for _ in 0..12 { tab.click("Copy this situation") }
+  expect not tab.is_visible(no_room)
+  tab.click("Copy this situation")
+  expect tab.is_visible(no_room) and open_title(tab) == "My situation 12"
+  tab.reload()
+  expect own_names(tab) == List.filled_by(12, i => "My situation {i + 1}")
+}
+
+test "Start over asks even about a play that was only copied, and then empties it" {
+  tab = with_copy_of("Warm-up")
+  tab.click("Start over")
+  expect tab.count(role(:dialog)) == 1
+  tab.click("Keep mine")
+  expect route(tab, "Cleo") == "M35,22 30,10"
+  tab.click("Start over")
+  tab.click("Replace it")
+  expect tab.count(css(".route")) == 0 and tab.count(css(".pass")) == 0
+  expect tab.is_disabled("Start over")
+  tab.click("Undo")
+  expect route(tab, "Cleo") == "M35,22 30,10"
+}
+
+test "the Tab key can get to both rows of situations, whichever is open" {
+  tab = with_copy_of("Shadows")
+  expect tab.count(css(`.situations [role=tab][tabindex="0"]`)) == 2
+  pick_tab(tab, "Shadows")
+  expect tab.count(css(`.situations [role=tab][tabindex="0"]`)) == 2
+}
