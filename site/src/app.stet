@@ -14,6 +14,7 @@ import ./panels/situation_tabs { SituationTabs }
 import ./panels/transport { Transport }
 import ./state/commands
 import ./state/playback
+import ./state/playbook
 import ./state/sharing
 
 view Page() {
@@ -25,7 +26,8 @@ view Page() {
       <aside class.replaying={playback.watched is not none}>
         <Briefing/>
         if playback.watched is none {
-          <OrdersPanel/>
+          // A slider that's being dragged mustn't carry on in a situation that opens under it.
+          <OrdersPanel key={playbook.situation}/>
           <Presets/>
         } else {
           <Commentary/>

@@ -48,3 +48,18 @@ pub fn own_names(tab: BrowserTab) -> List<Text> { tab.texts(css(".own [role=tab]
 pub fn open_title(tab: BrowserTab) -> Text {
   tab.texts(css(".situations [aria-selected=true]")).join(" and ")
 }
+
+pub fn rename(tab: BrowserTab, name: Str) {
+  tab.type("Name", name)
+  tab.press("enter")
+}
+
+pub fn delete_open(tab: BrowserTab) {
+  tab.click("Delete")
+  tab.click("Delete it")
+}
+
+// All that the browser has saved.
+pub fn storage_of(tab: BrowserTab) -> List<(Text, Text?)> {
+  tab.stored_keys(:local).map(key => (key, tab.stored(:local, key)))
+}

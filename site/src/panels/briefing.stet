@@ -13,11 +13,28 @@ pub view Briefing() {
   live won = trophies.won_in(playbook.situation)
 
   <section class="panel briefing">
-    if playbook.situation is :built_in(scenario) { <p>{scenarios.briefing(scenario)}</p> }
+    match playbook.situation {
+      :built_in(scenario) => <p>{scenarios.briefing(scenario)}</p>
+      :own(id) => <OwnControls key={id} id={id}/>
+    }
     <ul>
       for star in Star.all { <li><StarIcon is_won={@won.has(star)}/>{star.label}</li> }
     </ul>
   </section>
+}
+
+view OwnControls(id: Str) {
+  <div class="controls">
+    <input
+      aria-label="Name"
+      data-tip="Rename"
+      value={playbook.title_of(:own(id))}
+      on.change={collection.rename(id, value)}
+    />
+    <button class="ghost icon" aria-label="Delete" data-tip="Delete" on.click={collection.delete(id)}>
+      <Icon name={icons.trash}/>
+    </button>
+  </div>
 }
 
 pub view Presets() {

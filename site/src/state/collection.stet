@@ -1,4 +1,6 @@
-// Making situations of your own.
+// Making, renaming and deleting situations of your own.
+import unicode
+import widgets/dialog
 import widgets/toasts
 import ../rules/situations { Board, Name }
 import ./playback
@@ -24,4 +26,23 @@ fn add(name: Name, board: Board) -> Bool {
 
   playback.go_to(:own(id))
   true
+}
+
+pub fn rename(id: Str, typed: Str) {
+  name = Name.of(unicode.trim(typed))
+    else return toasts.show("A name has to have 1 to {situations.max_name_length} characters.")
+
+  playbook.catch_up()
+  shelf.change(id, own => own.name = name)
+}
+
+pub action delete(id: Text) {
+  skip if running
+
+  question = "Delete “{playbook.title_of(:own(id))}”?"
+  detail = "Its lineup, play and stars will go. This can’t be undone."
+  if await dialog.confirm(question, detail, "Delete it", decline: "Keep it", is_destructive: true) {
+    playback.go_to(:built_in(:warm_up))
+    shelf.delete(id)
+  }
 }

@@ -1,5 +1,5 @@
 import test_tabs { css, open_tab, role }
-import ../steps { open_title, outcome, own_names, pick_tab, route, with_copy_of }
+import ../steps { delete_open, open_title, outcome, own_names, pick_tab, route, with_copy_of }
 
 with test_tabs
 
@@ -57,4 +57,44 @@ test "the Tab key can get to both rows of situations, whichever is open" {
   expect tab.count(css(`.situations [role=tab][tabindex="0"]`)) == 2
   pick_tab(tab, "Shadows")
   expect tab.count(css(`.situations [role=tab][tabindex="0"]`)) == 2
+}
+
+test "a name is trimmed, has 1 to 30 characters, and may repeat" {
+  tab = with_copy_of("Good boy")
+  tab.click("Copy this situation")
+  for name in ["é".repeat(30), "My situation 1", "x"] {
+    steps.rename(tab, " {name}\u{a0}")
+    expect own_names(tab) == ["My situation 1", name] and tab.value("Name") == name
+  }
+
+  for name in ["   ", "", "x".repeat(31)] {
+    steps.rename(tab, name)
+    expect tab.is_visible("A name has to have 1 to 30 characters.") and tab.value("Name") == "x"
+  }
+
+  tab.reload()
+  expect own_names(tab) == ["My situation 1", "x"]
+}
+
+test "a name that's still being typed goes to its own situation when another is opened" {
+  tab = with_copy_of("Good boy")
+  tab.click("Copy this situation")
+  tab.type("Name", "Sunday")
+  pick_tab(tab, "My situation 1")
+  expect own_names(tab) == ["My situation 1", "Sunday"] and tab.value("Name") == "My situation 1"
+}
+
+test "Delete asks first and opens Warm-up, and the next copy takes the free number but goes last" {
+  tab = with_copy_of("Shadows")
+  tab.click("Copy this situation")
+  pick_tab(tab, "My situation 1")
+  tab.click("Delete")
+  tab.press("escape")
+  expect open_title(tab) == "My situation 1"
+  delete_open(tab)
+  expect open_title(tab) == "Warm-up" and own_names(tab) == ["My situation 2"]
+  expect tab.is_disabled("Undo") and not tab.is_visible("Delete") and not tab.is_visible("Name")
+  tab.click("Copy this situation")
+  tab.reload()
+  expect own_names(tab) == ["My situation 2", "My situation 1"]
 }

@@ -2,11 +2,13 @@
 import storage
 import extra/undo
 import widgets/dialog
+import widgets/toasts
 import ../rules/cast { Mate }
 import ../rules/plan { Orders, Plan }
 import ../rules/scenarios { Scenario }
 import ../rules/situations { Board, Situation }
 import ./pencil
+import ./playback
 import ./saving
 import ./shelf
 
@@ -71,16 +73,20 @@ pub fn select(mate: Mate) {
 }
 
 // This is the only way to put a whole play on the board. It asks first, unless the play that's
-// there is one of the `expendable`. Returns false if the answer is no.
+// there is one of the `expendable`. Returns false if the answer is no, or the situation is gone.
 pub fn replace_plan(offered: Plan, expendable: [Plan], question: Str, accept: Str) -> Bool {
+  meant = copy @situation
   catch_up()
-  if not expendable.has(@play.plan) {
+  if @situation == meant and not expendable.has(@play.plan) {
     detail = "It will take the place of your own play for “{title_of(@situation)}”."
     if not await dialog.confirm(question, detail, accept, decline: "Keep mine") { return false }
   }
 
+  // Another tab may have deleted it.
+  if @situation != meant { return false }
+
   set_board(Board { ..@board, plan: offered })
-  true
+  @situation == meant
 }
 
 fn set_board(changed: Board, adjustment: Adjustment? = none) {
@@ -134,8 +140,19 @@ fn revise(change: fn(edit Trail)) {
 
 // Takes in any save that this tab has missed, as it may while it's frozen.
 pub fn catch_up() {
+  (was_open, title, was_set_up) = (copy @situation, title_of(@situation), copy @board.setup)
   @plays.catch_up()
-  if shelf.read_again() { forget_stale_trails() }
+  if not shelf.read_again() { return }
+
+  forget_stale_trails()
+  if @situation != was_open or @board.setup != was_set_up { playback.leave() }
+  if @situation != was_open {
+    // What was under way there mustn't land on the situation that opens in its place.
+    select(:ana)
+    if was_open is :own(id) and shelf.was_deleted(id) {
+      toasts.show("“{title}” was deleted in another tab.", kind: :warning)
+    }
+  }
 }
 
 // Drops any stroke, and makes the next change a step of Undo by itself.
