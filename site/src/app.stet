@@ -10,8 +10,10 @@ import ./panels/help { Help }
 import ./panels/legend { Legend }
 import ./panels/orders { OrdersPanel }
 import ./panels/result { Result }
+import ./panels/setting_up { SetupPanel }
 import ./panels/situation_tabs { SituationTabs }
 import ./panels/transport { Transport }
+import ./state/arranging
 import ./state/commands
 import ./state/playback
 import ./state/playbook
@@ -26,8 +28,8 @@ view Page() {
       <aside class.replaying={playback.watched is not none}>
         <Briefing/>
         if playback.watched is none {
-          // A slider that's being dragged mustn't carry on in a situation that opens under it.
-          <OrdersPanel key={playbook.situation}/>
+          // With the key, a slider that's held can't carry on in a situation that opens under it.
+          if arranging.is_on { <SetupPanel/> } else { <OrdersPanel key={playbook.situation}/> }
           <Presets/>
         } else {
           <Commentary/>

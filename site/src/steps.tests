@@ -63,3 +63,23 @@ pub fn delete_open(tab: BrowserTab) {
 pub fn storage_of(tab: BrowserTab) -> List<(Text, Text?)> {
   tab.stored_keys(:local).map(key => (key, tab.stored(:local, key)))
 }
+
+// While setting up, types a figure's place.
+pub fn put(tab: BrowserTab, name: Str, across: Str, along: Str) {
+  tab.click(css(".choices button", text: name))
+  tab.type("From the left touchline", across)
+  tab.type("From the goal line", along)
+  tab.press("enter")
+}
+
+// Where each figure is drawn, with the dog last.
+pub fn places(tab: BrowserTab) -> List<Text> {
+  people = tab.texts(css(".person")).map(name => "{name} {place_of(tab, name)}")
+  people + ["Biscuit {place_of(tab, "Biscuit")}"]
+}
+
+// As in "8.2,26.6".
+pub fn place_of(tab: BrowserTab, name: Str) -> Text {
+  target = if name == "Biscuit" { css("g.dog") } else { css(".person[data-name={name}]") }
+  (tab.attribute(target, "transform") else "").replace("translate(", "").cut(')').0
+}

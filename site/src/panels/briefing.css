@@ -1,6 +1,7 @@
 .briefing { border-color: light-dark(#ecd9a0, #4a4020); background: light-dark(#fff7d9, #2b2716) }
 .controls { display: flex; align-items: center; gap: 6px }
 .controls input { flex: 1; width: 0; font-weight: 600 }
+.set-up { min-width: 6.5rem }
 ul { margin: 0; padding: 0; list-style: none }
 li { display: flex; align-items: center; gap: 6px; margin: 0; font-weight: 600 }
 

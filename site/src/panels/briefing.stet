@@ -5,6 +5,7 @@ import ../rules/coach
 import ../rules/plan { Plan }
 import ../rules/scenarios
 import ../rules/stars { Star }
+import ../state/arranging
 import ../state/collection
 import ../state/playbook
 import ../state/trophies
@@ -31,6 +32,10 @@ view OwnControls(id: Str) {
       value={playbook.title_of(:own(id))}
       on.change={collection.rename(id, value)}
     />
+    // One button does both jobs, so that it keeps the focus.
+    <button class="set-up" on.click={if arranging.is_on { arranging.end() } else { arranging.begin() }}>
+      if arranging.is_on { <Icon name={icons.check}/>"Done" } else { <Icon name={icons.move}/>"Set up" }
+    </button>
     <button class="ghost icon" aria-label="Delete" data-tip="Delete" on.click={collection.delete(id)}>
       <Icon name={icons.trash}/>
     </button>

@@ -1,6 +1,7 @@
 // The keyboard's shortcuts, and the help that lists them.
 import widgets/shortcuts { Command }
 import ../rules/cast { Mate }
+import ./arranging
 import ./pencil
 import ./playback
 import ./playbook
@@ -8,7 +9,7 @@ import ./playbook
 pub table Shortcut | label: Str                  | keys: Str {
   run_or_edit      | "Run the play, or edit it"  | "r"
   play_or_pause    | "Play or pause the replay"  | "p"
-  next_mate        | "Select the next teammate"  | "n"
+  next_mate        | "Select the next teammate or figure"  | "n"
   drop_stroke      | "Drop the line being drawn" | "escape"
   undo             | "Undo"                      | "mod+z"
   redo             | "Redo"                      | "mod+shift+z"
@@ -27,6 +28,7 @@ pub fn hear(key: KeyEvent) {
   match shortcut {
     :run_or_edit => playback.run_or_edit()
     :play_or_pause => playback.play_or_pause()
+    :next_mate if arranging.is_on => arranging.select_next()
     :next_mate => playbook.select(Mate.all[(Int(playbook.selected) + 1) % Mate.all.size])
     :drop_stroke => pencil.cancel()
     :undo => playbook.undo_change()

@@ -5,6 +5,7 @@ import ../rules/situations { Situation }
 import ../rules/stars
 import ../rules/story
 import ../rules/territory
+import ./arranging
 import ./playbook
 import ./trophies
 
@@ -34,7 +35,7 @@ pub fn run_or_edit() {
 }
 
 fn run_play() {
-  playbook.end_gestures()
+  arranging.end()
   @watched = Replay(playbook.play)
   @clock = 0.0
   @farthest_tick = 0

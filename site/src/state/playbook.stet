@@ -6,7 +6,9 @@ import widgets/toasts
 import ../rules/cast { Mate }
 import ../rules/plan { Orders, Plan }
 import ../rules/scenarios { Scenario }
+import ../rules/setup { Setup }
 import ../rules/situations { Board, Situation }
+import ./arranging
 import ./pencil
 import ./playback
 import ./saving
@@ -64,6 +66,7 @@ pub fn open(chosen: Situation) {
 
   @opened.set(if chosen is :built_in(scenario) { scenario } else { :warm_up })
   @opened_own.set(if chosen is :own(id) { id } else { "" })
+  arranging.end()
   select(:ana)
 }
 
@@ -98,6 +101,12 @@ fn set_board(changed: Board, adjustment: Adjustment? = none) {
     if is_new_step { it.history.record(it.board) }
     it.board = changed
   })
+}
+
+pub fn set_up(changed: Setup) {
+  if @situation is not :own(_) { panic("the six can't be set up") }
+
+  set_board(Board { ..@board, setup: changed })
 }
 
 pub fn set_orders(changed: Orders, adjustment: Adjustment? = none) {
@@ -148,6 +157,7 @@ pub fn catch_up() {
   if @situation != was_open or @board.setup != was_set_up { playback.leave() }
   if @situation != was_open {
     // What was under way there mustn't land on the situation that opens in its place.
+    arranging.end()
     select(:ana)
     if was_open is :own(id) and shelf.was_deleted(id) {
       toasts.show("“{title}” was deleted in another tab.", kind: :warning)
