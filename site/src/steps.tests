@@ -1,5 +1,5 @@
 // Steps that the page tests share.
-import test_tabs { BrowserTab, css, open_tab }
+import test_tabs { BrowserTab, css, open_blank_tab, open_tab }
 import ./rules/link
 import ./rules/plan { Plan }
 
@@ -82,4 +82,28 @@ pub fn places(tab: BrowserTab) -> List<Text> {
 pub fn place_of(tab: BrowserTab, name: Str) -> Text {
   target = if name == "Biscuit" { css("g.dog") } else { css(".person[data-name={name}]") }
   (tab.attribute(target, "transform") else "").replace("translate(", "").cut(')').0
+}
+
+// Replaces all that the browser has saved, without the page hearing.
+pub fn set_storage(tab: BrowserTab, wanted: [(Text, Text?)]) {
+  for key in tab.stored_keys(:local) { tab.store(:local, key, none, is_heard: false) }
+  for (key, text) in wanted { tab.store(:local, key, text, is_heard: false) }
+}
+
+// Takes `steps` in "My situation 1" as another tab would, while this one is frozen and misses them.
+pub fn miss(tab: BrowserTab, steps: fn(BrowserTab)) {
+  other = open_blank_tab(browser: "elsewhere")
+  set_storage(other, storage_of(tab))
+  other.visit("/")
+  pick_tab(other, "My situation 1")
+  steps(other)
+  set_storage(tab, storage_of(other))
+}
+
+// The copy of "Good boy" with Biscuit out of the way, where its opening play scores.
+pub fn with_easy_copy() -> BrowserTab {
+  tab = with_copy_of("Good boy")
+  tab.click("Set up")
+  put(tab, "Biscuit", "40.0", "28.0")
+  tab
 }

@@ -5,6 +5,7 @@ import ./plan { Plan }
 import ./play { Play }
 import ./scenarios { Scenario }
 import ./setup { Setup }
+import ./stars { Star }
 
 pub const max_own = 12
 pub const max_name_length = 30
@@ -25,10 +26,55 @@ pub fn unused_name(names: [Text]) -> Name {
   "My situation {number}"
 }
 
+// A star is kept with the lineup that won it, so it can't be shown for any other.
+pub data Prize { setup: Setup, star: Star }
+
 // A situation of your own, as it's saved.
-pub data Own { name: Name, made: Moment, board: Board }
+pub data Own { name: Name, made: Moment, board: Board, prizes: List<Prize> = [] }
 
 pub Own is Json { is_saved = true }
+
+pub fn Own.stars(self) -> List<Star> {
+  claim every star: Star { result.has(star) == @prizes.has(Prize { setup: @board.setup, star }) }
+
+  Star.all.filter(star => @prizes.has(Prize { setup: @board.setup, star }))
+}
+
+// `played` is the lineup that the move began from, which another tab may have changed since.
+pub fn Own.awarded(self, played: Setup, earned: [Star]) -> Own {
+  claim identical(result, Own { ..self, prizes: result.prizes })
+  claim every star: Star {
+    result.stars().has(star) == (@stars().has(star) or (played == @board.setup and earned.has(star)))
+  }
+
+  @with_prizes(earned.map(star => Prize { setup: played, star }))
+}
+
+pub fn Own.changed_to(self, board: Board) -> Own {
+  claim identical(result, Own { ..self, board, prizes: result.prizes })
+  claim every star: Star {
+    result.stars().has(star) == (@stars().has(star) and board.setup == @board.setup)
+  }
+
+  Own { ..self, board, prizes: if board.setup == @board.setup { @prizes } else { [] } }
+}
+
+// For Undo and Redo. `earlier` has the prizes of the lineups that this situation has had.
+pub fn Own.restored_to(self, board: Board, earlier: [Prize]) -> Own {
+  claim identical(result, Own { ..self, board, prizes: result.prizes })
+  claim every star: Star {
+    result.stars().has(star) == (earlier.has(Prize { setup: board.setup, star })
+      or (@stars().has(star) and board.setup == @board.setup))
+  }
+
+  @changed_to(board).with_prizes(earlier)
+}
+
+// Adds those that were won with the lineup that it has now.
+fn Own.with_prizes(self, offered: [Prize]) -> Own {
+  possible = Star.all.map(star => Prize { setup: @board.setup, star })
+  Own { ..self, prizes: possible.filter(it => @prizes.has(it) or offered.has(it)) }
+}
 
 expect unused_name([]) == "My situation 1"
 expect unused_name(["My situation 3", "My situation 1", "My situation 02"]) == "My situation 2"

@@ -1,6 +1,7 @@
 // The replay that's being watched, and its clock.
 import ../rules/pitch
 import ../rules/replay { Replay }
+import ../rules/setup { Setup }
 import ../rules/situations { Situation }
 import ../rules/stars
 import ../rules/story
@@ -13,6 +14,9 @@ const pause_at_a_kick = 1s
 
 // This is none while the play is being drawn.
 pub var watched: Replay? = none
+
+// Where the replay was run, and from which lineup. That's where its stars go.
+var origin: (Situation, Setup)? = none
 
 // The time in ticks, of the replay or else of a rehearsal of the runs.
 pub var clock = 0.0
@@ -37,6 +41,7 @@ pub fn run_or_edit() {
 fn run_play() {
   arranging.end()
   @watched = Replay(playbook.play)
+  @origin = (playbook.situation, playbook.board.setup)
   @clock = 0.0
   @farthest_tick = 0
   @is_playing = true
@@ -70,9 +75,9 @@ pub fn set_shaded(is_on: Bool) { @is_shaded = is_on }
 fn move_clock(to: F64) {
   @clock = to
   @farthest_tick = max(@farthest_tick, @tick)
-  if @is_at_end and @watched is some(replay) {
+  if @is_at_end and @watched is some(replay) and @origin is some((situation, played)) {
     @is_playing = false
-    trophies.award(playbook.situation, stars.earned_by(replay.frames))
+    trophies.award(situation, played, stars.earned_by(replay.frames))
   }
 }
 

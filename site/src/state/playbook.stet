@@ -7,7 +7,7 @@ import ../rules/cast { Mate }
 import ../rules/plan { Orders, Plan }
 import ../rules/scenarios { Scenario }
 import ../rules/setup { Setup }
-import ../rules/situations { Board, Situation }
+import ../rules/situations { Board, Prize, Situation }
 import ./arranging
 import ./pencil
 import ./playback
@@ -17,8 +17,9 @@ import ./shelf
 // A change that's made in many small steps, which Undo takes back together.
 pub type Adjustment = wait(leg: Int) | hold | nudge
 
-// A situation's steps of Undo, and the board that this tab left it with.
-data Trail { history: undo.History<Board>, board: Board }
+// A situation's steps of Undo, and the board that this tab left it with. `prizes` aren't in the steps,
+// since a star that's won now also belongs to the other steps that have this lineup.
+data Trail { history: undo.History<Board>, board: Board, prizes: List<Prize> = [] }
 
 pub var selected = Mate.ana
 
@@ -121,16 +122,16 @@ pub fn change_orders(change: fn(edit Orders), adjustment: Adjustment? = none) {
 
 pub fn undo_change() {
   end_gestures()
-  if @can_undo { revise(it => _ = it.history.undo(edit it.board)) }
+  if @can_undo { revise(it => _ = it.history.undo(edit it.board), restores_stars: true) }
 }
 
 pub fn redo_change() {
   end_gestures()
-  if @can_redo { revise(it => _ = it.history.redo(edit it.board)) }
+  if @can_redo { revise(it => _ = it.history.redo(edit it.board), restores_stars: true) }
 }
 
 // Changes the open situation's trail, and saves the board that it then has.
-fn revise(change: fn(edit Trail)) {
+fn revise(change: fn(edit Trail), restores_stars: Bool = false) {
   // A change to a board that's out of date would wipe out the newer one.
   (revised, drawn) = (copy @situation, copy @board)
   catch_up()
@@ -143,7 +144,12 @@ fn revise(change: fn(edit Trail)) {
   changed = copy trail.board
   match revised {
     :built_in(scenario) => @plays.save(scenario, changed.plan)
-    :own(id) => shelf.change(id, own => own.board = changed)
+    :own(id) => {
+      own = shelf.get(id) else panic("the open situation is always there")
+      trail.prizes += own.prizes.filter(it => not trail.prizes.has(it))
+      revision = if restores_stars { own.restored_to(changed, trail.prizes) } else { own.changed_to(changed) }
+      shelf.change(id, it => it = revision)
+    }
   }
 }
 

@@ -1,5 +1,5 @@
 import test_tabs { BrowserTab, css, open_tab }
-import ../steps { delete_open, open_title, own_names, pick_tab, rename, storage_of, with_copy_of }
+import ../steps { delete_open, miss, open_title, own_names, pick_tab, rename, set_storage, storage_of, with_copy_of }
 
 with test_tabs
 
@@ -10,22 +10,6 @@ fn saved_as(tab: BrowserTab, name: Str) -> (Text, Text) {
   (key, text) = storage_of(tab).first_where(it => it.1?.contains("\"{name}\"") == true)
     else panic("that isn't stored")
   (key, text else "")
-}
-
-// Puts the browser's storage back as it was, or on to how it will be, without the page hearing.
-fn set_storage(tab: BrowserTab, wanted: [(Text, Text?)]) {
-  for key in tab.stored_keys(:local) { tab.store(:local, key, none, is_heard: false) }
-  for (key, text) in wanted { tab.store(:local, key, text, is_heard: false) }
-}
-
-// What `steps` would leave in storage, done in another browser so that this tab misses it.
-fn miss(tab: BrowserTab, steps: fn(BrowserTab)) {
-  other = test_tabs.open_blank_tab(browser: "elsewhere")
-  set_storage(other, storage_of(tab))
-  other.visit("/")
-  pick_tab(other, "My situation 1")
-  steps(other)
-  set_storage(tab, storage_of(other))
 }
 
 test "two tabs that each make one at the same instant keep both" {

@@ -1,0 +1,175 @@
+// The stars of a situation of your own, which belong to the lineup that won them.
+import random
+import test_tabs { BrowserTab, css, open_tab, wait }
+import ./steps {
+  delete_open, miss, open_title, outcome, pick_tab, place_of, put, rename, storage_of, with_copy_of,
+  with_easy_copy,
+}
+
+with test_tabs
+
+fn starred(tab: BrowserTab) -> List<Text> { tab.texts(css("[role=tab]:has(.won)")) }
+
+fn stars_listed(tab: BrowserTab) -> List<Text> { tab.texts(css(".briefing li:has(.won)")) }
+
+fn clock(tab: BrowserTab) -> Text { tab.texts(css(".clock"))[0] }
+
+fn told(tab: BrowserTab) -> List<Text> { tab.texts(css(".entry:not(.about-dog)")) }
+
+test "moving Biscuit changes no reason, wins the copy a star, and leaves Good boy alone" {
+  set_time_limit(2m)
+  tab = with_copy_of("Good boy")
+  expect outcome(tab) == "Biscuit has it!" and starred(tab) == []
+  anas_look = told(tab)[0]
+  expect anas_look.starts_with("0.30 s Ana takes the first choice 1 Pass to Dev Chosen")
+
+  tab.click("Set up")
+  put(tab, "Biscuit", "40.0", "28.0")
+  expect outcome(tab) == "Goal!" and clock(tab) == "2.25 s" and told(tab)[0] == anas_look
+  expect told(tab)[1].starts_with("1.70 s Dev goes to a backup 1 Shoot left Refused Gus could")
+  expect told(tab)[1].contains("2 Shoot right Chosen")
+  expect stars_listed(tab) == ["Score"] and starred(tab) == ["My situation 1"]
+  expect tab.count(css(".result button")) == 0
+
+  pick_tab(tab, "Good boy")
+  expect place_of(tab, "Biscuit") == "22,16" and outcome(tab) == "Biscuit has it!"
+  expect stars_listed(tab) == []
+}
+
+test "a star outlasts a rename and a change of play, goes with its lineup, and isn't copied" {
+  set_time_limit(2m)
+  tab = with_easy_copy()
+  expect outcome(tab) == "Goal!"
+  rename(tab, " Sunday ")
+  tab.reload()
+  expect starred(tab) == ["Sunday"]
+
+  tab.click("Set up")
+  put(tab, "Ivy", "32.0", "6.0")
+  for (button, wanted) in [("Undo", 0), ("Redo", 1), ("Undo", 0), ("Done", 1)] {
+    expect stars_listed(tab).size == wanted
+    tab.click(button)
+  }
+
+  pick_tab(tab, "Ben")
+  tab.type("Holds it first", "5")
+  tab.click("Copy this situation")
+  expect open_title(tab) == "My situation 1" and starred(tab) == ["Sunday"]
+}
+
+test "a defender's place and job change the move, and with none Dev shoots left" {
+  set_time_limit(2m)
+  tab = with_easy_copy()
+  put(tab, "Hal", "23.0", "14.0")
+  expect tab.value("Job") == "cleo" and outcome(tab) == "Goal!" and clock(tab) == "4.25 s"
+  expect told(tab)[0].contains("1 Pass to Dev Refused Hal could")
+  expect told(tab)[0].contains("2 Pass to Ben Chosen")
+  expect told(tab)[1].starts_with("2.20 s Ben takes the first choice") and starred(tab) != []
+
+  tab.click("Set up")
+  tab.click("Hal")
+  tab.type("Job", "Marks Dev")
+  expect starred(tab) == [] and outcome(tab) == "Biscuit has it!" and clock(tab) == "4.30 s"
+  expect told(tab)[1].contains("Ben sees nothing open")
+
+  tab.click("Set up")
+  for name in ["Gus", "Hal", "Ivy"] {
+    tab.click(name)
+    tab.click("Remove {name}")
+  }
+
+  expect outcome(tab) == "Goal!" and clock(tab) == "2.20 s"
+  expect told(tab)[1].contains("1 Shoot left Chosen Nobody is defending.")
+}
+
+test "a replay wins nothing once another tab has changed its lineup or deleted it" {
+  set_time_limit(3m)
+  tab = with_easy_copy()
+  tab.set_frame_rate(10)
+  tab.click("Run the play")
+  (deletes, is_heard) = (each(true, false), each(true, false))
+  if is_heard {
+    other = open_tab("/")
+    pick_tab(other, "My situation 1")
+    spoil(other, deletes)
+  } else {
+    miss(tab, other => spoil(other, deletes))
+  }
+
+  before = storage_of(tab)
+  wait(10s)
+  expect tab.count(css(".won")) == 0
+    and storage_of(tab) == before
+    and tab.is_visible("Run the play")
+}
+
+fn spoil(tab: BrowserTab, deletes: Bool) {
+  if deletes { return delete_open(tab) }
+
+  tab.click("Set up")
+  put(tab, "Ivy", "32.0", "6.0")
+}
+
+// Ivy's place stands for the lineup. Every one of these plays scores.
+test "whatever is changed, run, undone and redone, a star shows just when it should" {
+  set_time_limit(3m)
+  var rng = random.new(each(0..2))
+  tab = with_easy_copy()
+  tab.reload()
+  var steps_taken: List<Int> = [31], at = 0, winners = Set<Int>(), has_star = false
+  for turn in 0..24 {
+    match rng.below(7) {
+      0 => {
+        expect outcome(tab) == "Goal!"
+        tab.click("Edit the play")
+        winners.add(steps_taken[at])
+        has_star = true
+      }
+      1 | 2 if at > 0 => {
+        tab.click("Undo")
+        at -= 1
+        has_star = winners.has(steps_taken[at])
+      }
+      3 | 4 if at < steps_taken.size - 1 => {
+        tab.click("Redo")
+        at += 1
+        has_star = winners.has(steps_taken[at])
+      }
+      else => {
+        across = 31 + rng.below(3)
+        if across == steps_taken[at] {
+          for name in ["Ana", "Cleo"] { pick_tab(tab, name) }
+          tab.type("Holds it first", "{10 + turn}")
+        } else {
+          tab.click("Set up")
+          put(tab, "Ivy", "{across}", "6")
+          tab.click("Done")
+          has_star = false
+        }
+
+        at += 1
+        steps_taken.truncate(at)
+        steps_taken.push(across)
+      }
+    }
+
+    expect place_of(tab, "Ivy") == "{steps_taken[at]},6" and (starred(tab) != []) == has_star
+  }
+}
+
+test "Undo of a change of play keeps a later star, and moving back by hand doesn't restore it" {
+  tab = with_easy_copy()
+  tab.click("Done")
+  pick_tab(tab, "Cleo")
+  tab.type("Holds it first", "9")
+  expect outcome(tab) == "Goal!"
+  tab.click("Edit the play")
+  tab.click("Undo")
+  expect tab.value("Holds it first") == "3" and starred(tab) == ["My situation 1"]
+
+  tab.click("Set up")
+  for across in ["32.0", "31.0"] { put(tab, "Ivy", across, "6.0") }
+  expect starred(tab) == []
+  for _ in 0..2 { tab.click("Undo") }
+  expect starred(tab) == ["My situation 1"]
+}
