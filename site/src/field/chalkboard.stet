@@ -1,5 +1,5 @@
 // The field while a play is being drawn.
-import ../rules/cast { Mate }
+import ../rules/cast { Figure, Mate }
 import ../rules/defense { Defender }
 import ../rules/pitch { point }
 import ../rules/play { Play }
@@ -9,28 +9,32 @@ import ./lanes { Lane }
 import ./shapes { line_through, moved_to, turned_to }
 
 // `tick` is the moment that's being rehearsed.
-pub view Chalkboard(play: Play, selected: Mate, tick: Int) {
+pub view Chalkboard(play: Play, selected: Figure, tick: Int) {
   live ball = play.lineup.start(:ana) + point(0.0, -figures.ball_offset)
   live name_tag = pitch.toward(play.lineup.dog, @ball, 0.8)
     + point(0.0, if @ball.y < play.lineup.dog.y { -1.7 } else { 1.7 })
 
   for defender in play.lineup.defenders { <Duty defender={defender} play={play}/> }
   for mate in Mate.all {
-    <Run mate={mate} play={play} is_selected={mate == selected}/>
+    <Run mate={mate} play={play} is_selected={selected == :mate(mate)}/>
   }
-  for rank, option in play.options(selected, tick) key rank {
-    <Lane option={option} rank={rank} tone={:planned}/>
+  if selected is :mate(passer) {
+    for rank, option in play.options(passer, tick) key rank {
+      <Lane option={option} rank={rank} tone={:planned}/>
+    }
   }
-  for defender in play.lineup.defenders { <Opponent defender={defender}/> }
+  for defender in play.lineup.defenders {
+    <Opponent defender={defender} is_ringed={selected == :rival(defender.name)}/>
+  }
   for mate in Mate.all {
     <Person
       name={mate.label}
       shirt={:mate}
       at={play.lineup.start(mate)}
-      is_ringed={mate == selected}
+      is_ringed={selected == :mate(mate)}
     />
   }
-  <Biscuit at={play.lineup.dog} heading={@ball - play.lineup.dog}/>
+  <Biscuit at={play.lineup.dog} heading={@ball - play.lineup.dog} is_ringed={selected == :dog}/>
   <text class="name-tag" transform={moved_to(@name_tag)}>"Biscuit"</text>
   <Ball at={@ball}/>
   <Ghosts play={play} tick={tick}/>

@@ -8,4 +8,5 @@
 
 .field:focus:not(:focus-visible) { outline: none }
 .editing { cursor: crosshair; touch-action: none }
-.editing :global(.mate) { cursor: grab }
+.arranging { cursor: default }
+.editing :global(.mate), .arranging :global(:is(.person, .dog)) { cursor: grab }

@@ -1,5 +1,6 @@
 import widgets/toasts
 import ../rules/pitch { Point, point }
+import ../state/arranging
 import ../state/pencil
 import ../state/playback
 import ../state/playbook
@@ -18,11 +19,17 @@ fn place_of(event: PointerEvent) -> Point {
 
 // During a replay, a finger on the field is probably scrolling, and needs no hint.
 fn press(event: PointerEvent) {
-  if @is_editing {
+  if arranging.is_on {
+    arranging.press(event.id, place_of(event))
+  } else if @is_editing {
     pencil.press(event.id, place_of(event))
   } else if not event.touch {
     toasts.show("This is the replay. Press “Edit the play” to draw.", duration: 3s)
   }
+}
+
+fn move(event: PointerEvent) {
+  if arranging.is_on { arranging.drag_to(event.id, place_of(event)) } else { pencil.move_to(event.id, place_of(event)) }
 }
 
 table arrow_step(key: Str) -> Point? {
@@ -38,8 +45,10 @@ fn draw_by_key(event: KeyEvent) {
 
   if arrow_step(event.key) is some(step) {
     event.prevent_default()
-    if event.shift { pencil.turn(step) } else { pencil.nudge(step) }
-  } else if event.key == "Enter" {
+    if arranging.is_on {
+      arranging.nudge(if event.shift { step / 10.0 } else { step })
+    } else if event.shift { pencil.turn(step) } else { pencil.nudge(step) }
+  } else if event.key == "Enter" and not arranging.is_on {
     pencil.begin_leg()
   }
 }
@@ -48,14 +57,15 @@ pub view Field() {
   <svg
     class="field"
     class.editing={@is_editing}
+    class.arranging={arranging.is_on}
     viewBox="{shapes.left} {shapes.top} {shapes.width} {shapes.height}"
     role="application"
     aria-label="The field"
     tabindex="0"
     on.pointerdown={if event.button == 0 { press(event) }}
-    on.pointermove={pencil.move_to(event.id, place_of(event))}
-    on.pointerup={pencil.lift(event.id)}
-    on.pointercancel={pencil.interrupt(event.id)}
+    on.pointermove={move(event)}
+    on.pointerup={if arranging.is_on { arranging.lift(event.id) } else { pencil.lift(event.id) }}
+    on.pointercancel={if arranging.is_on { arranging.interrupt(event.id) } else { pencil.interrupt(event.id) }}
     on.keydown={if @is_editing { draw_by_key(event) }}
   >
     <park.Grass/>
@@ -63,8 +73,10 @@ pub view Field() {
     <park.Markings/>
     if playback.watched is some(replay) {
       <Action game={replay.at(playback.clock)} look={replay.look_at(playback.tick)}/>
+    } else if arranging.is_on {
+      <Chalkboard play={arranging.draft} selected={arranging.selected} tick={playback.tick}/>
     } else {
-      <Chalkboard play={pencil.draft} selected={playbook.selected} tick={playback.tick}/>
+      <Chalkboard play={pencil.draft} selected={:mate(playbook.selected)} tick={playback.tick}/>
     }
   </svg>
 }

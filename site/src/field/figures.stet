@@ -19,15 +19,16 @@ pub view Person(name: Str, shirt: Shirt, at: Point, is_ringed: Bool = false) {
   </g>
 }
 
-pub view Opponent(defender: Defender) {
+pub view Opponent(defender: Defender, is_ringed: Bool = false) {
   live shirt = if defender.job == :keep_goal { Shirt.keeper } else { Shirt.rival }
 
-  <Person name={defender.name.label} shirt={@shirt} at={defender.runner.at}/>
+  <Person name={defender.name.label} shirt={@shirt} at={defender.runner.at} is_ringed={is_ringed}/>
 }
 
 // With the ball, he does laps of honor.
-pub view Biscuit(at: Point, heading: Point, stride: F64 = 0.0, has_ball: Bool = false) {
+pub view Biscuit(at: Point, heading: Point, stride: F64 = 0.0, has_ball: Bool = false, is_ringed: Bool = false) {
   <g class="dog" transform="{moved_to(at)} {turned_to(heading)}">
+    if is_ringed { <circle class="figure ring" r="1.5"/> }
     <g class.lap={has_ball}>
       if has_ball { <Ball at={point(1.65, 0.0)}/> }
       <DogFigure stride={stride}/>

@@ -21,6 +21,9 @@ pub view Help(on.close) {
       <Topic title="Mind the dog">
         "Biscuit is faster than anyone, and your players never think of him. When he sees a kick he bolts, head down, for where it’s going. So send him off with a decoy pass, and then play the other way."
       </Topic>
+      <Topic title="Set up your own">
+        "“Copy this situation” makes one of your own, and “Set up” lets you drag anyone, or type their place. With the field in focus, the arrow keys move the selected figure a meter, or a tenth with Shift. Everyone starts at least 2 m apart, and the defenders and Biscuit at least 5 m from Ana."
+      </Topic>
     </div>
     <div class="wide-only"><shortcuts.Sheet commands={commands.all}/></div>
   </dialog.Dialog>

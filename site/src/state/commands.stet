@@ -6,14 +6,14 @@ import ./pencil
 import ./playback
 import ./playbook
 
-pub table Shortcut | label: Str                  | keys: Str {
-  run_or_edit      | "Run the play, or edit it"  | "r"
-  play_or_pause    | "Play or pause the replay"  | "p"
-  next_mate        | "Select the next teammate or figure"  | "n"
-  drop_stroke      | "Drop the line being drawn" | "escape"
-  undo             | "Undo"                      | "mod+z"
-  redo             | "Redo"                      | "mod+shift+z"
-  help             | "How to play"               | "?"
+pub table Shortcut | label: Str                           | keys: Str {
+  run_or_edit      | "Run the play, or edit it"           | "r"
+  play_or_pause    | "Play or pause the replay"           | "p"
+  next_mate        | "Select the next teammate or figure" | "n"
+  drop_stroke      | "Drop the line or the drag"          | "escape"
+  undo             | "Undo"                               | "mod+z"
+  redo             | "Redo"                               | "mod+shift+z"
+  help             | "How to play"                        | "?"
 }
 
 pub var shows_help = false
@@ -30,7 +30,7 @@ pub fn hear(key: KeyEvent) {
     :play_or_pause => playback.play_or_pause()
     :next_mate if arranging.is_on => arranging.select_next()
     :next_mate => playbook.select(Mate.all[(Int(playbook.selected) + 1) % Mate.all.size])
-    :drop_stroke => pencil.cancel()
+    :drop_stroke => playbook.end_gestures()
     :undo => playbook.undo_change()
     :redo => playbook.redo_change()
     :help => @shows_help = true
@@ -41,7 +41,7 @@ fn applies(shortcut: Shortcut) -> Bool {
   match shortcut {
     :run_or_edit | :help => true
     :play_or_pause => playback.watched is not none
-    :drop_stroke => pencil.is_drawing
+    :drop_stroke => pencil.is_drawing or arranging.is_dragging
     :next_mate | :undo | :redo => playback.watched is none
   }
 }

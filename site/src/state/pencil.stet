@@ -7,8 +7,8 @@ import ../rules/play { Play }
 import ../rules/sketch
 import ./playbook
 
-// A press this close to a teammate picks them up.
-const grab_radius = 2.4
+// A press this close to a figure picks up the nearest.
+pub const grab_radius = 2.4
 
 // A stroke from a teammate redraws their run, and one from the grass adds a leg to it.
 data Stroke { pointer: Int, is_new_leg: Bool, points: List<Point> }
@@ -37,8 +37,9 @@ fn orders_after(held: Stroke) -> Orders {
 pub fn press(pointer: Int, at: Point) {
   if @stroke is some(held) and held.pointer != pointer { return }
 
-  if Mate.all.first_where(it => distance(playbook.play.lineup.start(it), at) <= grab_radius)
-      is some(mate) {
+  lineup = copy playbook.play.lineup
+  if Mate.all.min_by(it => distance(lineup.start(it), at)) is some(mate)
+      and distance(lineup.start(mate), at) <= grab_radius {
     playbook.select(mate)
     @stroke = Stroke { pointer, is_new_leg: false, points: [] }
   } else if playbook.orders.legs.size < max_legs {

@@ -15,7 +15,7 @@ import ./saving
 import ./shelf
 
 // A change that's made in many small steps, which Undo takes back together.
-pub type Adjustment = wait(leg: Int) | hold | nudge
+pub type Adjustment = wait(leg: Int) | hold | nudge | place
 
 // A situation's steps of Undo, and the board that this tab left it with. `prizes` aren't in the steps,
 // since a star that's won now also belongs to the other steps that have this lineup.
@@ -104,10 +104,10 @@ fn set_board(changed: Board, adjustment: Adjustment? = none) {
   })
 }
 
-pub fn set_up(changed: Setup) {
+pub fn set_up(changed: Setup, adjustment: Adjustment? = none) {
   if @situation is not :own(_) { panic("the six can't be set up") }
 
-  set_board(Board { ..@board, setup: changed })
+  set_board(Board { ..@board, setup: changed }, adjustment)
 }
 
 pub fn set_orders(changed: Orders, adjustment: Adjustment? = none) {
@@ -171,9 +171,10 @@ pub fn catch_up() {
   }
 }
 
-// Drops any stroke, and makes the next change a step of Undo by itself.
+// Drops any stroke or drag, and makes the next change a step of Undo by itself.
 pub fn end_gestures() {
   pencil.cancel()
+  arranging.cancel_drag()
   @adjusting = none
 }
 
