@@ -14,6 +14,17 @@ pub fn copy_open() {
   if add(name, board) { toasts.show("This is your copy, “{name}”.", duration: 3s) }
 }
 
+// Opens the one that's just like this, or else adds it.
+pub fn receive(name: Name, board: Board) {
+  playbook.catch_up()
+  if shelf.ids.first_where(id => shelf.get(id) is some(own) and own.name == name and own.board == board) is some(id) {
+    playback.go_to(:own(id))
+    toasts.show("You already have “{name}”, so here it is.")
+  } else if add(name, board) {
+    toasts.show("“{name}” has been added to your situations.")
+  }
+}
+
 // Opens the new situation, or says why there's none.
 fn add(name: Name, board: Board) -> Bool {
   id = shelf.add(name, board) else {

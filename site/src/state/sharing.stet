@@ -1,20 +1,34 @@
-// Sending a play as a link, and opening one.
+// Sending a play or a situation as a link, and opening one.
 import browser { window }
 import router
 import widgets/toasts
 import ../rules/coach
-import ../rules/link { SharedPlay }
+import ../rules/link { SharedPlay, SharedSituation }
+import ../rules/setup
+import ../rules/situations { Board }
+import ./collection
 import ./playback
 import ./playbook
+import ./shelf
 
 pub action copy_link() {
   skip if running
 
+  board = copy playbook.board
+  (kind, code) = match playbook.situation {
+    :built_in(scenario) => ("play", link.encode(SharedPlay { scenario, plan: board.plan }))
+    :own(id) => {
+      name = shelf.get(id)?.name else panic("the open situation is always there")
+      (
+        "situation",
+        link.encode_situation(SharedSituation { name, lineup: board.setup, plan: board.plan }),
+      )
+    }
+  }
+
   // What follows a "#" isn't sent to the host, which might refuse an address this long.
-  :built_in(scenario) = playbook.situation else return
-  code = link.encode(SharedPlay { scenario, plan: playbook.play.plan })
-  if await Clipboard.write("{window.location.origin}/#play={code}") {
-    toasts.show("A link to this play has been copied.", kind: :success)
+  if await Clipboard.write("{window.location.origin}/#{kind}={code}") {
+    toasts.show("A link to this {kind} has been copied.", kind: :success)
   } else {
     toasts.show("This browser wouldn’t copy the link.", kind: :error)
   }
@@ -24,8 +38,13 @@ task open_link {
   // Pasting a link into an open tab changes the fragment, and doesn't load the page again.
   restart on router.fragment()
 
-  // Older links have the play in their query.
   fragment = router.fragment()
+  if fragment.strip_prefix("situation=") is some(code) {
+    router.replace("/")
+    return receive_situation(code)
+  }
+
+  // Older links have the play in their query.
   code = fragment.strip_prefix("play=") else router.query("play") else return
 
   // Otherwise a reload would bring the link's play back over any changes.
@@ -35,6 +54,17 @@ task open_link {
   } else {
     toasts.show("That link’s play couldn’t be read.", kind: :error)
   }
+}
+
+fn receive_situation(code: Str) {
+  shared = link.decode_situation(code)
+    else return toasts.show("That link’s situation couldn’t be read.", kind: :error)
+
+  fair = setup.checked(shared.lineup) catch clash {
+    return toasts.show("That link’s start isn’t fair. {clash.reason()}", kind: :error)
+  }
+
+  collection.receive(shared.name, Board { setup: fair, plan: shared.plan })
 }
 
 // This is an action so that it outlasts the task, which starts again as the address is cleaned.

@@ -1,9 +1,13 @@
+import codec
 import json
 import test_tabs { BrowserTab, css, open_blank_tab, open_tab, role }
 import ../rules/plan { Leg, Orders, Plan, Spot }
 import ../rules/samples { any_play }
 import ../rules/scenarios { Scenario }
-import ../steps { outcome, pick_tab, plan_shown }
+import ../steps {
+  delete_open, open_title, outcome, own_names, pick_tab, plan_shown, put, rename, storage_of,
+  with_easy_copy,
+}
 import ../rules/cast { Mate }
 
 with test_tabs
@@ -150,4 +154,105 @@ test "a link that's pasted over a question about the same play asks its own" {
   tab.visit(address)
   tab.click("Open it")
   expect tab.count(role(:dialog)) == 0 and plan_shown(tab) == largest_plan()
+}
+
+// The copy of "Good boy" that scores, with a change to its play.
+fn sunday() -> BrowserTab {
+  tab = with_easy_copy()
+  rename(tab, "Sunday")
+  tab.click("Done")
+  pick_tab(tab, "Ben")
+  tab.type("Holds it first", "5")
+  tab
+}
+
+test "a situation's link adds it without its stars, once, and never replaces anything" {
+  set_time_limit(2m)
+  friend = sunday()
+  expect outcome(friend) == "Goal!" and friend.count(css(".own .won")) == 1
+  address = shared_by(friend)
+  tab = open_tab(address, browser: "fresh")
+  expect address.cut('#').0 == "/" and tab.address() == "/"
+  expect open_title(tab) == "Sunday" and tab.count(css(".won")) == 0
+  expect outcome(tab) == "Goal!" and tab.texts(css(".clock")) == ["2.25 s"]
+
+  pick_tab(tab, "Shadows")
+  tab.visit(address)
+  expect own_names(tab) == ["Sunday"] and open_title(tab) == "Sunday"
+  tab.type("Holds it first", "7")
+  tab.visit(address)
+  expect own_names(tab) == ["Sunday", "Sunday"] and tab.value("Holds it first") == "3"
+  tab.click(css(".own [role=tab]:first-child"))
+  expect tab.value("Holds it first") == "7"
+}
+
+test "a link with another name or another lineup is another situation" {
+  tab = sunday()
+  address = shared_by(tab)
+  if each(true, false) {
+    rename(tab, "sunday")
+  } else {
+    tab.click("Set up")
+    put(tab, "Ivy", "31.1", "6")
+  }
+
+  tab.visit(address)
+  expect own_names(tab).size == 2
+}
+
+test "a link that's unfair or has Hal twice says so, and changes nothing" {
+  tab = sunday()
+  (_, code) = shared_by(tab).cut('=')
+  text = codec.from_base64(code else "")?.utf8_lossy() else panic("that's no link")
+  (part, spoiled, message) = each(
+    (
+      `"dog":{"x":400,"y":280}`,
+      `"dog":{"x":240,"y":221}`,
+      "That link’s start isn’t fair. Ana and Biscuit have to start at least 5.0 m apart.",
+    ),
+    (`"ivy"`, `"hal"`, "That link’s situation couldn’t be read."),
+  )
+  before = storage_of(tab)
+  tab.visit("/#situation={codec.base64_url(text.replace(part, spoiled))}")
+  expect tab.is_visible(message) and tab.address() == "/"
+  expect storage_of(tab) == before and open_title(tab) == "Sunday"
+}
+
+test "with 12, a link to a new situation is refused, but one that you have or a play still opens" {
+  set_time_limit(2m)
+  tab = sunday()
+  stranger = shared_by(tab)
+  delete_open(tab)
+  pick_tab(tab, "Good boy")
+  play = shared_by(tab)
+  for _ in 0..12 { tab.click("Copy this situation") }
+  (known, before) = (shared_by(tab), storage_of(tab))
+  pick_tab(tab, "Shadows")
+  tab.visit(stranger)
+  expect tab.is_visible("You can have 12 situations of your own. Delete one to make room.")
+  expect open_title(tab) == "Shadows"
+  tab.visit(known)
+  expect open_title(tab) == "My situation 12" and storage_of(tab) == before
+  tab.visit(play)
+  expect open_title(tab) == "Good boy" and plan_shown(tab) == coach.opening_plan(:good_boy)
+}
+
+test "a situation's link that's pasted over a question declines it" {
+  (address, tab) = (shared_by(sunday()), open_tab("/", browser: "asked"))
+  tab.click("Copy this situation")
+  match each(0..3) {
+    0 => tab.click("Delete")
+    1 => tab.click("Start over")
+    else => {
+      pick_tab(tab, "Shadows")
+      tab.type("Holds it first", "9")
+      tab.visit(old_link)
+    }
+  }
+
+  before = storage_of(tab)
+  expect tab.count(role(:dialog)) == 1
+  tab.visit(address)
+  expect tab.count(role(:dialog)) == 0 and open_title(tab) == "Sunday"
+  expect before.all(it => storage_of(tab).has(it))
 }
