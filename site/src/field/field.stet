@@ -29,7 +29,11 @@ fn press(event: PointerEvent) {
 }
 
 fn move(event: PointerEvent) {
-  if arranging.is_on { arranging.drag_to(event.id, place_of(event)) } else { pencil.move_to(event.id, place_of(event)) }
+  if arranging.is_on {
+    arranging.drag_to(event.id, place_of(event))
+  } else {
+    pencil.move_to(event.id, place_of(event))
+  }
 }
 
 table arrow_step(key: Str) -> Point? {
@@ -47,7 +51,11 @@ fn draw_by_key(event: KeyEvent) {
     event.prevent_default()
     if arranging.is_on {
       arranging.nudge(if event.shift { step / 10.0 } else { step })
-    } else if event.shift { pencil.turn(step) } else { pencil.nudge(step) }
+    } else if event.shift {
+      pencil.turn(step)
+    } else {
+      pencil.nudge(step)
+    }
   } else if event.key == "Enter" and not arranging.is_on {
     pencil.begin_leg()
   }
@@ -65,7 +73,9 @@ pub view Field() {
     on.pointerdown={if event.button == 0 { press(event) }}
     on.pointermove={move(event)}
     on.pointerup={if arranging.is_on { arranging.lift(event.id) } else { pencil.lift(event.id) }}
-    on.pointercancel={if arranging.is_on { arranging.interrupt(event.id) } else { pencil.interrupt(event.id) }}
+    on.pointercancel={
+      if arranging.is_on { arranging.interrupt(event.id) } else { pencil.interrupt(event.id) }
+    }
     on.keydown={if @is_editing { draw_by_key(event) }}
   >
     <park.Grass/>

@@ -26,7 +26,13 @@ pub view Opponent(defender: Defender, is_ringed: Bool = false) {
 }
 
 // With the ball, he does laps of honor.
-pub view Biscuit(at: Point, heading: Point, stride: F64 = 0.0, has_ball: Bool = false, is_ringed: Bool = false) {
+pub view Biscuit(
+  at: Point,
+  heading: Point,
+  stride: F64 = 0.0,
+  has_ball: Bool = false,
+  is_ringed: Bool = false,
+) {
   <g class="dog" transform="{moved_to(at)} {turned_to(heading)}">
     if is_ringed { <circle class="figure ring" r="1.5"/> }
     <g class.lap={has_ball}>

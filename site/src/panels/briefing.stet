@@ -33,10 +33,22 @@ view OwnControls(id: Str) {
       on.change={collection.rename(id, value)}
     />
     // One button does both jobs, so that it keeps the focus.
-    <button class="set-up" on.click={if arranging.is_on { arranging.end() } else { arranging.begin() }}>
-      if arranging.is_on { <Icon name={icons.check}/>"Done" } else { <Icon name={icons.move}/>"Set up" }
+    <button
+      class="set-up"
+      on.click={if arranging.is_on { arranging.end() } else { arranging.begin() }}
+    >
+      if arranging.is_on {
+        <Icon name={icons.check}/>"Done"
+      } else {
+        <Icon name={icons.move}/>"Set up"
+      }
     </button>
-    <button class="ghost icon" aria-label="Delete" data-tip="Delete" on.click={collection.delete(id)}>
+    <button
+      class="ghost icon"
+      aria-label="Delete"
+      data-tip="Delete"
+      on.click={collection.delete(id)}
+    >
       <Icon name={icons.trash}/>
     </button>
   </div>

@@ -35,7 +35,9 @@ pub data Own { name: Name, made: Moment, board: Board, prizes: List<Prize> = [] 
 pub Own is Json { is_saved = true }
 
 pub fn Own.stars(self) -> List<Star> {
-  claim every star: Star { result.has(star) == @prizes.has(Prize { setup: @board.setup, star }) }
+  claim every star: Star {
+    result.has(star) == @prizes.has(Prize { setup: @board.setup, star })
+  }
 
   Star.all.filter(star => @prizes.has(Prize { setup: @board.setup, star }))
 }
@@ -44,7 +46,8 @@ pub fn Own.stars(self) -> List<Star> {
 pub fn Own.awarded(self, played: Setup, earned: [Star]) -> Own {
   claim identical(result, Own { ..self, prizes: result.prizes })
   claim every star: Star {
-    result.stars().has(star) == (@stars().has(star) or (played == @board.setup and earned.has(star)))
+    result.stars().has(star)
+      == (@stars().has(star) or (played == @board.setup and earned.has(star)))
   }
 
   @with_prizes(earned.map(star => Prize { setup: played, star }))
@@ -63,8 +66,9 @@ pub fn Own.changed_to(self, board: Board) -> Own {
 pub fn Own.restored_to(self, board: Board, earlier: [Prize]) -> Own {
   claim identical(result, Own { ..self, board, prizes: result.prizes })
   claim every star: Star {
-    result.stars().has(star) == (earlier.has(Prize { setup: board.setup, star })
-      or (@stars().has(star) and board.setup == @board.setup))
+    result.stars().has(star)
+      == (earlier.has(Prize { setup: board.setup, star })
+        or (@stars().has(star) and board.setup == @board.setup))
   }
 
   @changed_to(board).with_prizes(earlier)
@@ -73,7 +77,7 @@ pub fn Own.restored_to(self, board: Board, earlier: [Prize]) -> Own {
 // Adds those that were won with the lineup that it has now.
 fn Own.with_prizes(self, offered: [Prize]) -> Own {
   possible = Star.all.map(star => Prize { setup: @board.setup, star })
-  Own { ..self, prizes: possible.filter(it => @prizes.has(it) or offered.has(it)) }
+  Own { ..copy self, prizes: possible.filter(it => @prizes.has(it) or offered.has(it)) }
 }
 
 expect unused_name([]) == "My situation 1"

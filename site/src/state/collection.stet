@@ -17,7 +17,9 @@ pub fn copy_open() {
 // Opens the one that's just like this, or else adds it.
 pub fn receive(name: Name, board: Board) {
   playbook.catch_up()
-  if shelf.ids.first_where(id => shelf.get(id) is some(own) and own.name == name and own.board == board) is some(id) {
+  if shelf.ids.first_where(
+    id => shelf.get(id) is some(own) and own.name == name and own.board == board
+  ) is some(id) {
     playback.go_to(:own(id))
     toasts.show("You already have “{name}”, so here it is.")
   } else if add(name, board) {

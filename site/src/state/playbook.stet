@@ -17,8 +17,8 @@ import ./shelf
 // A change that's made in many small steps, which Undo takes back together.
 pub type Adjustment = wait(leg: Int) | hold | nudge | place
 
-// A situation's steps of Undo, and the board that this tab left it with. `prizes` aren't in the steps,
-// since a star that's won now also belongs to the other steps that have this lineup.
+// A situation's steps of Undo, and the board that this tab left it with. `prizes` aren't in the
+// steps, since a star that's won now also belongs to the other steps that have this lineup.
 data Trail { history: undo.History<Board>, board: Board, prizes: List<Prize> = [] }
 
 pub var selected = Mate.ana
@@ -122,12 +122,16 @@ pub fn change_orders(change: fn(edit Orders), adjustment: Adjustment? = none) {
 
 pub fn undo_change() {
   end_gestures()
-  if @can_undo { revise(it => _ = it.history.undo(edit it.board), restores_stars: true) }
+  if @can_undo {
+    revise(it => _ = it.history.undo(edit it.board), restores_stars: true)
+  }
 }
 
 pub fn redo_change() {
   end_gestures()
-  if @can_redo { revise(it => _ = it.history.redo(edit it.board), restores_stars: true) }
+  if @can_redo {
+    revise(it => _ = it.history.redo(edit it.board), restores_stars: true)
+  }
 }
 
 // Changes the open situation's trail, and saves the board that it then has.
@@ -147,7 +151,12 @@ fn revise(change: fn(edit Trail), restores_stars: Bool = false) {
     :own(id) => {
       own = shelf.get(id) else panic("the open situation is always there")
       trail.prizes += own.prizes.filter(it => not trail.prizes.has(it))
-      revision = if restores_stars { own.restored_to(changed, trail.prizes) } else { own.changed_to(changed) }
+      revision = if restores_stars {
+        own.restored_to(changed, trail.prizes)
+      } else {
+        own.changed_to(changed)
+      }
+
       shelf.change(id, it => it = revision)
     }
   }

@@ -1,5 +1,7 @@
 import test_tabs { BrowserTab, css, open_tab }
-import ../steps { delete_open, miss, open_title, own_names, pick_tab, rename, set_storage, storage_of, with_copy_of }
+import ../steps {
+  delete_open, miss, open_title, own_names, pick_tab, rename, set_storage, storage_of, with_copy_of,
+}
 
 with test_tabs
 
