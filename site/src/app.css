@@ -1,11 +1,14 @@
 /* The field is as large as the window's height allows, with the panel beside it. */
 main {
   --panel-width: 380px;
-  --field-width: max(560px, (100dvh - 205px) * 47.2 / 34.8);
+  --own-row: 0px;
+  --field-width: max(560px, (100dvh - 205px - var(--own-row)) * 47.2 / 34.8);
   max-width: calc(var(--field-width) + var(--panel-width) + 60px);
   margin: 0 auto;
   padding: 12px 20px;
 }
+
+.has-own { --own-row: 38px }
 
 header { display: flex; align-items: center; gap: 4px 14px }
 h1 { display: flex; align-items: center; gap: 8px; margin: 0; font-size: 1.55rem; white-space: nowrap }
@@ -14,10 +17,10 @@ h1 :global(svg) { width: 1.2em; height: 1.2em; color: #c47f0e }
 
 .board { display: grid; grid-template-columns: minmax(0, 1fr) var(--panel-width); gap: 20px; padding: 0 }
 .stage, aside { display: flex; flex-direction: column; gap: 10px; min-width: 0 }
-.scene { position: relative }
+.outcome:empty { position: absolute }
 
 @media (min-width: 901px) {
-  aside.replaying { height: calc(100dvh - 112px); min-height: 480px }
+  aside.replaying { height: calc(100dvh - 112px - var(--own-row)); min-height: 480px }
 }
 
 @media (max-width: 1100px) {
@@ -27,11 +30,14 @@ h1 :global(svg) { width: 1.2em; height: 1.2em; color: #c47f0e }
 @media (max-width: 900px) {
   main { max-width: 720px; padding: 10px }
   h1 { font-size: 1.15rem }
-  .board { grid-template-columns: minmax(0, 1fr); gap: 12px }
+  .board { grid-template-columns: minmax(0, 1fr); gap: 10px }
 
-  /* The briefing goes above the field, so that the orders are just below it. */
-  aside { display: contents }
-  aside :global(.briefing) { order: -1 }
+  /* The briefing goes above the field, so that the orders are just below it. The result goes
+     under the replay's controls, so that it doesn't move them as it comes and goes. */
+  .stage, aside { display: contents }
+  aside :global(.briefing) { order: -3 }
+  .stage :global(:is(.field, .transport)) { order: -2 }
+  .outcome { order: -1; scroll-margin: 8px }
 }
 
 @media (max-width: 600px) {

@@ -18,15 +18,19 @@ import ./state/commands
 import ./state/playback
 import ./state/playbook
 import ./state/sharing
+import ./state/shelf
 
 view Page() {
-  <main on.keydown={commands.hear(event)}>
+  <main class.has-own={not shelf.ids.is_empty()} on.keydown={commands.hear(event)}>
     <Masthead/>
     <SituationTabs/>
     <tabs.Panel id={situation_tabs.open_row} class="board">
       <Stage/>
       <aside class.replaying={playback.watched is not none}>
         <Briefing/>
+        <div id="outcome" class="outcome" role="status">
+          if playback.is_at_end and playback.watched is some(replay) { <Result replay={replay}/> }
+        </div>
         if playback.watched is none {
           // With the key, a slider that's held can't carry on in a situation that opens under it.
           if arranging.is_on { <SetupPanel/> } else { <OrdersPanel key={playbook.situation}/> }
@@ -58,12 +62,7 @@ view Masthead() {
 
 view Stage() {
   <section class="stage">
-    <div class="scene">
-      <Field/>
-      <div role="status">
-        if playback.is_at_end and playback.watched is some(replay) { <Result replay={replay}/> }
-      </div>
-    </div>
+    <Field/>
     <Transport/>
     <Legend/>
   </section>

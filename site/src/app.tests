@@ -1,5 +1,5 @@
-import test_tabs { css, open_tab }
-import ./steps { outcome, pick_tab }
+import test_tabs { BrowserTab, css, open_tab }
+import ./steps { outcome, pick_tab, rename, with_copy_of }
 
 with test_tabs
 
@@ -28,6 +28,51 @@ test "the page fits a phone" {
   expect not tab.overflows_horizontally(css("html"))
   _ = outcome(tab)
   expect not tab.overflows_horizontally(css("html"))
+}
+
+test "on a phone, 12 long names push the field down by one row, and the open one is in sight" {
+  set_time_limit(2m)
+  tab = open_tab("/")
+  tab.resize(360, 740)
+  (top, row) = (field_top(tab), tab.bounding_box(css("[role=tab]", showing: "Warm-up")).height)
+  for _ in 0..12 {
+    tab.click("Copy this situation")
+    rename(tab, "W".repeat(30))
+  }
+
+  tab.reload()
+  open = tab.bounding_box(css(".own [aria-selected=true] .title"))
+  expect open.x >= 0.0 and open.x + open.width <= 360.0 and field_top(tab) <= top + row
+  tab.click("Set up")
+  expect not tab.overflows_horizontally(css("html"))
+  pick_tab(tab, "Warm-up")
+  expect top < field_top(tab) <= top + row + 1.0
+}
+
+fn field_top(tab: BrowserTab) -> F64 {
+  tab.bounding_box("The field").y - tab.bounding_box(css("main")).y
+}
+
+test "the result's banner is in sight but off the field, and doesn't move the replay's controls" {
+  set_time_limit(2m)
+  tab = open_tab("/")
+  tab.resize(each(360, 800, 1280), 700)
+  pick_tab(tab, "Good boy")
+  expect outcome(tab) == "Biscuit has it!"
+  banner = tab.bounding_box(css(".result"))
+  expect not banner.overlaps(tab.bounding_box("The field")) and banner.y + banner.height <= 700.0
+  expect not tab.overflows_horizontally(css(".result"))
+  slider = tab.bounding_box("Replay time").y - tab.bounding_box("The field").y
+  tab.type("Replay time", "5")
+  expect tab.bounding_box("Replay time").y - tab.bounding_box("The field").y == slider
+}
+
+test "clicking about at random while setting up breaks nothing" {
+  set_time_limit(2m)
+  tab = with_copy_of("The corner")
+  tab.set_frame_rate(10)
+  tab.click("Set up")
+  tab.run_random_steps(80)
 }
 
 test "clicking about at random breaks nothing" {

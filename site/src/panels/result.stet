@@ -1,5 +1,5 @@
 import icons { Icon }
-import ../rules/pitch
+import page
 import ../rules/replay { Replay }
 import ../rules/scenarios { Scenario }
 import ../rules/stars
@@ -14,12 +14,20 @@ table emblem(winner: Winner) -> icons.Drawing {
   :dog     => icons.dog
 }
 
-// The banner at the end of a replay. It goes at the end of the field that the ball isn't at.
+// The banner at the end of a replay. It's off the field, where any spot may have someone on it.
 pub view Result(replay: Replay) {
   live ending = story.ending(replay.frames)
-  live is_at_top = replay.frames[replay.last_tick()].ball.at.y > pitch.depth / 2.0
 
-  <div class="result won-by-{@ending.winner.name}" class.at-top={@is_at_top}>
+  // On a phone it's under the controls, which may be the last thing on the screen.
+  task come_into_view {
+    await next_draw()
+    (_, height) = Window.size()
+    if page.rect("#outcome") is some(box) and box.y + box.height > F64(height) {
+      Window.scroll_into_view("outcome")
+    }
+  }
+
+  <div class="result won-by-{@ending.winner.name}">
     <Icon name={emblem(@ending.winner)}/>
     <h2>
       {@ending.headline}
@@ -28,7 +36,8 @@ pub view Result(replay: Replay) {
     <p>{@ending.detail}</p>
     if @ending.winner != :team {
       <button on.click={playback.leave()}>"Try again"</button>
-    } else if playbook.situation is :built_in(scenario) and Scenario.all.get(Int(scenario) + 1) is some(next) {
+    } else if playbook.situation is :built_in(scenario)
+        and Scenario.all.get(Int(scenario) + 1) is some(next) {
       <button on.click={playback.go_to(:built_in(next))}>"Next: {next.title}"</button>
     }
   </div>

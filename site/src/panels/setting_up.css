@@ -6,7 +6,8 @@ h3 small { margin-left: 4px; font-weight: 400 }
 .choices [aria-pressed="true"] { background: var(--team); color: #fff }
 
 .place { display: grid; grid-template-columns: 6fr 5fr auto; align-items: end; gap: 8px; margin: 0 }
-.place label { font-size: 0.8rem }
+.place span { font-size: 0.8rem }
+.place button { align-self: end }
 .place input { width: 100%; min-width: 0 }
 .place input:invalid { border-color: var(--destructive) }
 

@@ -12,6 +12,13 @@ import ./briefing { StarRow }
 pub live open_row: HtmlName = if playbook.situation is :own(_) { "own" } else { "built-in" }
 
 pub view SituationTabs() {
+  task show_open_tab {
+    restart on playbook.situation
+
+    await next_draw()
+    if playbook.situation is :own(_) { Window.scroll_into_view("open-title") }
+  }
+
   <div class="situations">
     <Row id="built-in" label="Situations" items={Scenario.all.map(it => Situation.built_in(it))}/>
     if not shelf.ids.is_empty() {
@@ -30,7 +37,10 @@ view Row(id: HtmlName, label: Str, items: [Situation]) {
     on.select={playback.go_to(value)}
   >
     view label(situation) {
-      {playbook.title_of(situation)} <StarRow won={trophies.won_in(situation)}/>
+      <span class="title" id={if situation == playbook.situation { "open-title" } else { none }}>
+        <span class="name">{playbook.title_of(situation)}</span>
+        <StarRow won={trophies.won_in(situation)}/>
+      </span>
     }
   </tabs.Tabs>
 }
