@@ -20,6 +20,9 @@ import ./state/playbook
 import ./state/sharing
 import ./state/shelf
 
+// A situation is only ever deleted after a yes.
+claim before shelf.delete(_) { dialog.confirm returned true }
+
 view Page() {
   <main class.has-own={not shelf.ids.is_empty()} on.keydown={commands.hear(event)}>
     <Masthead/>

@@ -64,9 +64,15 @@ view PlaceForm(place: Spot) {
 
   <form class="place" on.submit={submit()}>
     <label>
-      <span>"From the left touchline"</span> <input inputmode="decimal" required value={edit @across}/>
+      <span>"From the left touchline"</span> <input
+        inputmode="decimal"
+        required
+        value={edit @across}
+      />
     </label>
-    <label><span>"From the goal line"</span> <input inputmode="decimal" required value={edit @along}/></label>
+    <label>
+      <span>"From the goal line"</span> <input inputmode="decimal" required value={edit @along}/>
+    </label>
     <button>"Move"</button>
   </form>
 }

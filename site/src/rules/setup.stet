@@ -2,8 +2,10 @@
 import json { Json }
 import ./cast { Figure, Mate, Rival }
 import ./defense { Defender, Job }
+import ./pitch { Point }
 import ./plan { Spot }
 import ./play { Lineup }
+import ./terms { is_fair, is_too_close, marked_by, start_of }
 
 pub const in_goal = Spot { x: 220, y: 15 }
 
@@ -46,6 +48,8 @@ pub fn Layout.post(self, rival: Rival) -> Post? {
 }
 
 pub fn Layout.place(self, figure: Figure) -> Spot? {
+  claim result == start_of(figure, self)
+
   match figure {
     :mate(:ana) => @ana
     :mate(:ben) => @ben
@@ -57,6 +61,11 @@ pub fn Layout.place(self, figure: Figure) -> Spot? {
 }
 
 pub fn Layout.clash(self) -> Clash? {
+  claim (result is none) == is_fair(self)
+  claim if result is some(it) {
+    is_too_close(it.one, it.other, self) or is_too_close(it.other, it.one, self)
+  }
+
   for one in cast.figures {
     if cast.figures.first_where(other => @crowds(one, other)) is some(other) {
       return Clash { one, other }
@@ -68,6 +77,8 @@ pub fn Layout.clash(self) -> Clash? {
 
 // This is in whole tenths, so that a gap of exactly the least is never rounded down.
 fn Layout.crowds(self, one: Figure, other: Figure) -> Bool {
+  claim result == (is_too_close(one, other, self) or is_too_close(other, one, self))
+
   (some(here), some(there)) = (@place(one), @place(other)) else return false
   (across, along, least) = (here.x - there.x, here.y - there.y, least_gap(one, other))
   one != other and across * across + along * along < least * least
@@ -87,12 +98,31 @@ pub fn Clash.reason(self) -> Text {
 }
 
 pub fn Layout.lineup(self) -> Lineup {
+  // The move has everyone who's playing and nobody else, each where they were set up.
+  claim every mate: Mate { is_at(result.start(mate), start_of(:mate(mate), self)) }
+  claim is_at(result.dog, start_of(:dog, self))
+  claim every it in result.defenders { is_at(it.runner.at, start_of(:rival(it.name), self)) }
+  claim every it in result.defenders {
+    match it.job {
+      :keep_goal => it.name == :gus
+      :mark(mate) => marked_by(it.name, self) == mate
+      :mind_space(middle) =>
+        it.name != :gus and marked_by(it.name, self) is none and identical(middle, it.runner.at)
+    }
+  }
+
+  claim every rival: Rival {
+    result.defenders.any(it => it.name == rival) == (start_of(:rival(rival), self) is not none)
+  }
+
   Lineup {
     starts: [@ana.point(), @ben.point(), @cleo.point(), @dev.point()],
     defenders: Rival.all.filter_map(rival => @defender(rival)),
     dog: @dog.point(),
   }
 }
+
+spec fn is_at(at: Point, spot: Spot?) -> Bool { spot is some(it) and identical(at, it.point()) }
 
 fn Layout.defender(self, rival: Rival) -> Defender? {
   post = try @post(rival)
@@ -108,6 +138,13 @@ fn Layout.defender(self, rival: Rival) -> Defender? {
 // The figure may now be too close to another, as it may be in the middle of a drag. A defender who
 // isn't playing stays off.
 pub fn Layout.with_place(self, figure: Figure, at: Spot) -> Layout {
+  claim every it: Figure {
+    start_of(it, result)
+      == if it == figure and start_of(it, self) is not none { some(at) } else { start_of(it, self) }
+  }
+
+  claim every rival: Rival { marked_by(rival, result) == marked_by(rival, self) }
+
   match figure {
     :mate(:ana) => Layout { ..self, ana: at }
     :mate(:ben) => Layout { ..self, ben: at }
@@ -130,21 +167,47 @@ fn Layout.with_post(self, rival: Rival, post: Post?) -> Layout {
 }
 
 pub fn checked(layout: Layout) -> Setup fails Clash {
+  claim succeeds == is_fair(layout)
+  claim if succeeds { result == layout }
+
   if layout.clash() is some(clash) { fail clash }
   layout
 }
 
 pub fn with_job(setup: Setup, rival: Rival, marks: Mate?) -> Setup {
+  claim every it: Figure { start_of(it, result) == start_of(it, setup) }
+  claim every it: Rival {
+    marked_by(it, result)
+      == if it == rival and it != :gus and setup.post(it) is not none {
+        marks
+      } else {
+        marked_by(it, setup)
+      }
+  }
+
   setup.with_post(rival, setup.post(rival).map(it => Post { ..it, marks }))
 }
 
-pub fn without(setup: Setup, rival: Rival) -> Setup { setup.with_post(rival, none) }
+pub fn without(setup: Setup, rival: Rival) -> Setup {
+  claim result.post(rival) is none and keeps_all_but(rival, setup, result)
+
+  setup.with_post(rival, none)
+}
+
+spec fn keeps_all_but(rival: Rival, before: Layout, after: Layout) -> Bool {
+  (every it: Figure {
+    it == :rival(rival) or start_of(it, after) == start_of(it, before)
+  }) and every it: Rival { it == rival or marked_by(it, after) == marked_by(it, before) }
+}
 
 // These are 10 m apart, so no figure can crowd two of them, and ten figures can't crowd all twelve.
 const spare_spots: List<Spot> =
   [50, 150, 250].flat_map(y => [170, 270, 70, 370].map(x => Spot { x, y }))
 
 pub fn with_added(setup: Setup, rival: Rival) -> Setup {
+  claim result.post(rival) is not none and keeps_all_but(rival, setup, result)
+  claim if setup.post(rival) is none { marked_by(rival, result) is none }
+
   if setup.post(rival) is not none { return setup }
 
   spots = if rival == :gus { [in_goal] + spare_spots } else { spare_spots }
@@ -153,4 +216,14 @@ pub fn with_added(setup: Setup, rival: Rival) -> Setup {
   }
 
   panic("ten figures can't crowd every spare spot")
+}
+
+// A board can only hold a Setup, so this covers the six, every change, storage and links.
+pub proof fn every_setup_is_fair(setup: Setup) { claim is_fair(setup) }
+
+// The harm in a refusal would be to blame two figures who have nothing to do with the move.
+pub proof fn a_refusal_names_whoever_moved(setup: Setup, figure: Figure, to: Spot) {
+  claim if setup.with_place(figure, to).clash() is some(it) {
+    it.one == figure or it.other == figure
+  }
 }

@@ -3,12 +3,13 @@
 // Don't merge them with the code that they look like.
 import vectors { Vec2 }
 import ./ball { Kick, Motion }
-import ./cast { Mate }
+import ./cast { Figure, Mate, Rival }
 import ./defense { Defender }
 import ./game { Game, Holder }
 import ./pitch { Point }
-import ./plan { Orders, Plan }
+import ./plan { Orders, Plan, Spot }
 import ./runner { Runner }
+import ./setup { Layout }
 
 pub spec fn orders_for(mate: Mate, plan: Plan) -> Orders {
   match mate {
@@ -181,3 +182,50 @@ pub spec fn a_tick_later(ball: Motion) -> Motion {
 const still: Point = Vec2 { x: 0.0, y: 0.0 }
 
 pub spec fn at_rest(at: Point) -> Motion { Motion { at, velocity: still, height: 0.0, climb: 0.0 } }
+
+// Where a figure starts, if they're playing.
+pub spec fn start_of(figure: Figure, layout: Layout) -> Spot? {
+  match figure {
+    :mate(:ana) => layout.ana
+    :mate(:ben) => layout.ben
+    :mate(:cleo) => layout.cleo
+    :mate(:dev) => layout.dev
+    :rival(:gus) => layout.gus
+    :rival(:hal) => layout.hal?.at
+    :rival(:ivy) => layout.ivy?.at
+    :rival(:jo) => layout.jo?.at
+    :rival(:kit) => layout.kit?.at
+    :rival(:lou) => layout.lou?.at
+    :dog => layout.dog
+  }
+}
+
+pub spec fn marked_by(rival: Rival, layout: Layout) -> Mate? {
+  match rival {
+    :gus => none
+    :hal => layout.hal?.marks
+    :ivy => layout.ivy?.marks
+    :jo => layout.jo?.marks
+    :kit => layout.kit?.marks
+    :lou => layout.lou?.marks
+  }
+}
+
+// Spots are in tenths of a meter, so this is in hundredths of a square meter.
+spec fn gap_squared(a: Spot, b: Spot) -> Int {
+  (a.x - b.x) * (a.x - b.x) + (a.y - b.y) * (a.y - b.y)
+}
+
+// Two figures are less than 2.0 m apart, or the first is Ana and the second is a defender or the
+// dog who's less than 5.0 m from her.
+pub spec fn is_too_close(one: Figure, other: Figure, layout: Layout) -> Bool {
+  (some(a), some(b)) = (start_of(one, layout), start_of(other, layout)) else return false
+  is_after_the_ball = one == :mate(:ana) and other is :rival(_) | :dog
+  one != other and gap_squared(a, b) < if is_after_the_ball { 2500 } else { 400 }
+}
+
+pub spec fn is_fair(layout: Layout) -> Bool {
+  every one: Figure {
+    every other: Figure { not is_too_close(one, other, layout) }
+  }
+}
