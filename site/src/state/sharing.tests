@@ -256,3 +256,20 @@ test "a situation's link that's pasted over a question declines it" {
   expect tab.count(role(:dialog)) == 0 and open_title(tab) == "Sunday"
   expect before.all(it => storage_of(tab).has(it))
 }
+
+test "12 of the largest situations open from links, can be changed, and are there after a reload" {
+  set_time_limit(3m)
+  tab = open_tab("/")
+  (lineup, plan) = (Scenario.the_bus.setup(), largest_plan())
+  for i in 10..22 {
+    shared = SharedSituation { name: "🐕".repeat(28) + "{i}", lineup, plan }
+    tab.visit("/#situation={link.encode_situation(shared)}")
+  }
+
+  tab.type("Holds it first", "7")
+  tab.reload()
+  (_, code) = shared_by(tab).cut('=')
+  expect own_names(tab).size == 12
+    and link.decode_situation(code else "")?.plan
+      == Plan { ..plan, ana: Orders { ..plan.ana, hold: 7 } }
+}
