@@ -20,8 +20,12 @@ only been tried in Chromium.
 2. **Rank the passes.** Give each player up to four passes, lobs and shots, and drag them into order.
 3. **Run the play.** The replay shades each square meter by who could reach it first. The
    play-by-play says why each pass was chosen or refused, and each of its lines goes to that moment.
+4. **Set up your own.** "Copy this situation" makes one, with its name in a field that you can change.
+   Press "Set up", and drag anyone, or pick them and type their place. With the field in focus, N picks
+   the next figure, and the arrow keys move them a meter, or a tenth with Shift.
 
-Plays and stars are saved in the browser, and Share copies a link to a play. Press ? for the keys.
+Situations, plays and stars are saved in the browser, and Share copies a link to what's open. Press ?
+for the keys.
 
 ## Where the brief is open
 
@@ -78,6 +82,21 @@ These are proved too:
 - Each square meter goes to the side of a runner whom nobody in the park would beat to its middle, to
   the millisecond, by the times in `terms.stet`.
 
+And these are proved of setting up, in `setup.stet`, `situations.stet` and app.stet:
+
+- Every lineup that a situation can hold is a fair start, by the distances in `terms.stet`. That's on
+  its type, so one from storage or a link is checked as it's read. Every fair one passes that check.
+- A refused move names the figure who moved, and another who would be too close.
+- Moving a figure, changing a job, or adding or removing a defender changes nobody else's place or job.
+- The lineup that's handed to the game has just those who are playing, with their jobs, at their spots.
+  Turning a spot's tenths into meters is only tested.
+- The stars listed for one of your own are just those that are recorded for the lineup that it has. A
+  move from any other lineup adds none, a change of lineup clears them, and a change of play keeps
+  them. Undo adds just the earlier ones of the lineup that it restores. That the page records the
+  lineup that was really run, and keeps each situation's earlier stars to itself, is only tested.
+- A situation is deleted only after a question has been answered yes. That it's the one that was asked
+  about is only tested.
+
 The proofs stop there, and these are **only tested**:
 
 - That the estimate and the flight in `terms.stet` make sense. The code is proved to match them, and is
@@ -92,8 +111,11 @@ The proofs stop there, and these are **only tested**:
   passing is, which place Biscuit bolts for, and that he gets a kick that he's early for.
 - The teamwork star, and the shading's ties and percentages.
 - That a play runs to its end without a panic, and that each situation's three stars can be won.
-- All that the page shows and does, including which play it runs, the drawn shading, the "?", the rest
-  of the play-by-play, saving, reading old plays, asking before a play is replaced, Undo and links.
+- That there's always a fair spot for another defender, that the order of setting up makes no
+  difference, and that nothing you do in one situation changes another.
+- All else that the page shows and does, including which lineup and play it runs, the drawn shading,
+  the "?", the rest of the play-by-play, saving, reading old plays, asking before a play is replaced,
+  Undo, names, the limit of 12, and links.
 
 The tests' random plays reach every limit of a plan, have up to six defenders, and use the six real
 lineups half of the time.
@@ -121,16 +143,17 @@ spots, delays and passes, with no pass listed twice and none to oneself.
 - Stars are won when a replay reaches its end, and add up over plays. The coach's play wins them too.
 - A play of your own is never replaced unless you agree, or you're told that it couldn't be read.
 - Each situation has its own Undo, which lasts until you reload or another tab changes that play.
-- "Start over" and "Use the coach's play" ask first, unless the board has that situation's opening
-  play or the coach's. Declining, or Escape, changes nothing. After a yes, Undo brings your play back.
+- In the six, "Start over" and "Use the coach's play" ask first, unless the board has the opening play
+  or the coach's. Declining, or Escape, changes nothing. After a yes, Undo brings your play back.
 - A link has its play after a "#", so none of it goes to the host. Opened, or pasted into a tab that
-  has the page, it asks before it replaces a play of your own, says so if its play can't be read, and
-  leaves the address clean. Older links, with "?play=", open too.
+  has the page, a link to one of the six asks before it replaces a play of your own, says so if its
+  play can't be read, and leaves the address clean. Older links, with "?play=", open too.
 - Each situation's play is saved by itself, so saving one never changes another, from any tab. **A
   browser that's killed can still lose the last minute of changes,** to plays and to stars.
 - A tab that has missed another's save shows that play at your next change, and drops the change.
-- A saved play that can't be read costs only its own situation, which shows its opening play. A message
-  names it at each visit until you change that play. The browser keeps the text, even after later saves.
+- A saved play for one of the six that can't be read costs only that situation, which shows its opening
+  play. A message names it at each visit until you change that play. The browser keeps the text, even
+  after later saves.
 - Plays from when all six were saved as one text carry over, each one that can be read, until that
   situation is next changed. So do those in a text that the old page gave up on and set aside. If a
   text is too damaged to tell which plays it had, the page says so at each visit until the next save.
@@ -174,7 +197,8 @@ And these are the rules:
   situation, or opens the one that has all three the same. A link that's unreadable, unfair or a
   thirteenth says so, and changes nothing.
 - They have one row of tabs, under the six, which scrolls sideways. The result's banner is off the
-  field, in every situation, so it hides nobody.
+  field, in every situation, so it hides nobody. On a phone it's under the replay's controls, and the
+  page scrolls to it if it has to.
 
 ## The code
 
@@ -184,4 +208,5 @@ draws the SVG, and panels/ has the controls around it.
 The page uses Stet's look, icons, tabs, menus, dialogs, toasts, tooltips, shortcuts, extra/sortable
 and extra/undo. It leaves out extra/data_table, since the play-by-play is a story with nothing to sort
 or filter; extra/zoomable, since a drag on the field draws a run; and extra/panes, since the window
-sets the field's size.
+sets the field's size. Your own situations are kept with `Storage` and not `storage.records`, where the
+later of two tabs' saves wins, so that a tab can read the newest before it saves.
