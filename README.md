@@ -18,6 +18,8 @@ only been tried in Chromium.
    field in focus, the arrow keys move the end of the run, Shift and an arrow turns a corner, and
    Enter adds a leg.
 2. **Rank the passes.** Give each player up to four passes, lobs and shots, and drag them into order.
+   "Holds it first" is how long they keep the ball before they look at that list. Tick "Sooner if closed
+   down", and they look as soon as a defender is within 4.0 m.
 3. **Run the play.** The replay shades each square meter by who could reach it first. The
    play-by-play says why each pass was chosen or refused, and each of its lines goes to that moment.
 4. **Set up your own.** "Copy this situation" makes one, with its name in a field that you can change.
@@ -43,6 +45,9 @@ for the keys.
 - **What if no pass is open?** The holder keeps the ball, keeps to their run, and looks again 20
   times a second. The play-by-play has a new line when the defenders in the way change, and the field
   shows every look.
+- **Can Biscuit close a player down?** No, only a defender can, and that includes Gus. The request for
+  "Sooner if closed down" says "an opponent", but the brief says that a player never anticipates the
+  dog, and one who passed because he was near would be doing that.
 
 ## The rules that it keeps
 
@@ -157,6 +162,31 @@ spots, delays and passes, with no pass listed twice and none to oneself.
 - Plays from when all six were saved as one text carry over, each one that can be read, until that
   situation is next changed. So do those in a text that the old page gave up on and set aside. If a
   text is too damaged to tell which plays it had, the page says so at each visit until the next save.
+
+## Sooner if closed down
+
+These must always hold:
+
+- With no box ticked, every play goes exactly as it did before there were boxes, for the same reasons.
+- Being closed down never makes a player play a pass that they'd otherwise refuse, or wait longer than
+  their set time.
+
+And these are the rules:
+
+- Each teammate has the box. It's unticked at first, in the opening plays and the coach's, and in saves
+  and links from before it was there.
+- A ticked player's hold ends early at the first tick when they have the ball and a defender is within
+  4.0 m of them. Exactly 4.0 m counts, and so does the tick when they get the ball. A ball that's lost
+  at that tick is still lost.
+- From then on they look down their list as usual, even if the defender drops off. The hold starts
+  afresh each time that they get the ball, and ends at its set time if nobody closes them down.
+- A hold that ends early has one line in the play-by-play, just before that look's, as in "Ana is closed
+  down by Ivy". It names the nearest, or on a tie the first in alphabetical order. There's no such line
+  once the set time is up.
+- These distances are taken to the nanometer, so that the computer's rounding doesn't spoil an exact
+  4.0 m or a tie.
+- The box is part of the play, so it's saved, copied and shared with it, and changing it keeps the stars.
+  Each change is one step of Undo.
 
 ## Situations of your own
 
