@@ -17,7 +17,14 @@ pub type Possession = held(Holder) | in_flight(Option) | in_net
 // A holder's look down their list of passes.
 pub data Look { passer: Mate, decision: Decision }
 
-// `since` is the tick when the possession last changed.
+// A defender's coming close, which ended a hold before its time.
+pub data ClosingDown { by: Rival, tick: Tick }
+
+// A defender this near closes the holder down. It's 4.0 m.
+const closing_nanometers = 4_000_000_000
+
+// `since` is the tick when the possession last changed. `closed_down` is about the latest hold, and
+// lasts until someone next gets the ball.
 pub data Game {
   tick: Tick,
   team: Team,
@@ -26,6 +33,7 @@ pub data Game {
   ball: Motion,
   possession: Possession,
   since: Tick,
+  closed_down: ClosingDown?,
   look: Look?,
 }
 
@@ -41,6 +49,7 @@ pub fn Game.new(play: Play) -> Game {
     ball,
     possession: :held(:mate(:ana)),
     since: 0,
+    closed_down: none,
     look: none,
   }
 
@@ -78,6 +87,7 @@ pub fn Game.next(self, play: Play) -> Game {
   if game.next_possession(self) is some(possession) {
     game.possession = possession
     game.since = game.tick
+    game.closed_down = none
   }
 
   game.after_look(play)
@@ -134,16 +144,29 @@ fn Game.dogs_gap(self, before: Game) -> F64 {
   min(gap, pitch.distance_to_line(point(0.0, 0.0), from, to))
 }
 
-// The teammate who has the ball, once they've kept it for as long as the plan says.
-pub fn Game.ready_passer(self, play: Play) -> Mate? {
-  :held(:mate(mate)) = @possession else return none
-  hold_ticks = play.plan.orders(mate).hold * pitch.ticks_per_second / 10
-  if @tick - @since >= hold_ticks { mate } else { none }
+// Of the defenders who are closing a teammate down, the nearest, or on a tie the first by name. The
+// dog isn't one, since a player never anticipates him.
+fn Game.closer_of(self, mate: Mate) -> Rival? {
+  at = @team[Int(mate)].at
+  @defenders
+    .filter(it => pitch.nanometers(it.runner.at, at) <= closing_nanometers)
+    .min_by(it => (pitch.nanometers(it.runner.at, at), Int(it.name)))?.name
 }
 
-// Has the holder look down their list, and kick the ball if a pass is open.
+// Has the holder look down their list if their hold is over, which it may be early.
 pub fn Game.after_look(self, play: Play) -> Game {
-  passer = @ready_passer(play) else return self
+  :held(:mate(holder)) = @possession else return self
+  orders = play.plan.orders(holder)
+  is_time_up = @tick - @since >= orders.hold * pitch.ticks_per_second / 10
+  if is_time_up or @closed_down is not none { return @after_look_by(holder, play) }
+  if not orders.sooner_if_closed_down { return self }
+
+  by = @closer_of(holder) else return self
+  Game { ..self, closed_down: ClosingDown { by, tick: @tick } }.after_look_by(holder, play)
+}
+
+// The passer kicks the ball if a pass is open.
+fn Game.after_look_by(self, passer: Mate, play: Play) -> Game {
   decision = passing.decide(play.options(passer, @tick), @defenders)
   looked = Game { ..self, look: Look { passer, decision } }
   option = decision.chosen() else return looked

@@ -278,6 +278,7 @@ fn hidden_for(tenths: Tenths, plan: Plan) -> Plan {
   for mate in Mate.all {
     var orders = copy plan.orders(mate)
     orders.hold = max(orders.hold, tenths)
+    orders.sooner_if_closed_down = false
     for edit leg in orders.legs { leg.wait = max(leg.wait, tenths) }
     hidden = hidden.with_orders(mate, orders)
   }

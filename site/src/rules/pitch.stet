@@ -25,6 +25,11 @@ pub fn seconds_at(tick: Int) -> F64 { F64(tick) / F64(ticks_per_second) }
 
 pub fn distance(from: Point, to: Point) -> F64 { (to - from).length() }
 
+// A distance to compare exactly. In plain meters, a true 4.0 can come out as 4.000000000000002.
+pub fn nanometers(from: Point, to: Point) -> Int {
+  (distance(from, to) * 1e9).round().to_int_clamped()
+}
+
 // Shortens a vector that's longer than `most`.
 pub fn limited(vector: Point, most: F64) -> Point {
   if vector.length() <= most { vector } else { vector.normalize_or_zero() * most }

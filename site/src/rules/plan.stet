@@ -70,7 +70,12 @@ fn has_no_repeats(passes: [Pass]) -> Bool {
 }
 
 // `hold` is how long the player keeps the ball before they start to look at their passes.
-pub data Orders { legs: Legs = [], passes: Passes = [], hold: Tenths = 3 }
+pub data Orders {
+  legs: Legs = [],
+  passes: Passes = [],
+  hold: Tenths = 3,
+  sooner_if_closed_down: Bool = false,
+}
 
 fn Orders.passes_to(self, mate: Mate) -> Bool { @passes.any(pass => pass.receiver() == mate) }
 

@@ -100,11 +100,24 @@ fn near_the_answer(edit rng: random.Rng, scenario: Scenario) -> Plan {
 pub fn any_play(seed: u32) -> Play {
   var rng = random.new(seed)
   scenario = Scenario.all[rng.below(Scenario.all.size)]
-  match rng.below(6) {
+  play = match rng.below(6) {
     0 => Play { lineup: scenario.lineup(), plan: near_the_answer(edit rng, scenario) }
     1 | 2 => Play { lineup: scenario.lineup(), plan: any_plan(edit rng) }
     else => Play { lineup: any_lineup(edit rng), plan: any_plan(edit rng) }
   }
+
+  with_ticked(play, Mate.all.filter(_ => rng.below(2) == 0))
+}
+
+// The play with "Sooner if closed down" ticked for just these players.
+pub fn with_ticked(play: Play, ticked: [Mate]) -> Play {
+  var plan = copy play.plan
+  for mate in Mate.all {
+    orders = Orders { ..plan.orders(mate), sooner_if_closed_down: ticked.has(mate) }
+    plan = plan.with_orders(mate, orders)
+  }
+
+  Play { ..play, plan }
 }
 
 // One of the six, after a few dozen changes of every kind.
@@ -156,4 +169,9 @@ test "the random plays have each common ending, win every star, and kick after l
   expect moves.any(
     frames => frames.first_where(it => it.is_kick()) is some(kick) and kick.tick >= 60
   )
+}
+
+test "the random plays have holds that end early, with a kick and without one" {
+  closings = first_plays().flat_map(game.play_out).filter(it => it.closed_down?.tick == it.tick)
+  expect closings.count(it => it.is_kick()) >= 10 and closings.count(it => not it.is_kick()) >= 10
 }
