@@ -1,11 +1,16 @@
 // "Sooner if closed down", which ends a hold early.
 import ./cast { Mate, Rival }
+import ./coach
 import ./defense { Defender }
 import ./game { ClosingDown, Game, play_out }
 import ./pitch { Point, distance, point }
 import ./plan { Leg, Orders, Plan, Spot, Tenths }
 import ./play { Lineup, Play }
 import ./samples { any_play, with_ticked }
+import ./scenarios { Scenario }
+import ./setup
+import ./stars
+import ./story
 
 const far_corner = point(44.0, 30.0)
 
@@ -130,4 +135,101 @@ test "the boxes change nothing until someone is closed down, who then looks as t
   holder = with_boxes[early].look?.passer else panic("nobody looked")
   plan = ticked.plan.with_orders(holder, Orders { ..ticked.plan.orders(holder), hold: 0 })
   expect with_boxes[early].look == without[early].after_look(Play { ..ticked, plan }).look
+}
+
+// The coach's play, with these players ticked and holding for this long.
+fn coached(scenario: Scenario, ticked: [Mate], hold: Tenths = 20) -> Play {
+  var plan = coach.answer(scenario)
+  for mate in ticked {
+    plan = plan.with_orders(mate, Orders { ..plan.orders(mate), hold, sooner_if_closed_down: true })
+  }
+
+  Play { lineup: scenario.lineup(), plan }
+}
+
+fn at_time(tick: Int, words: Str) -> Text { "{pitch.seconds_at(tick).to_fixed(2)} {words}" }
+
+// The play-by-play's lines that have these words.
+fn lines(play: Play, words: Str) -> List<Text> {
+  told = story.entries(play_out(play)).filter(it => it.title.contains(words))
+  told.map(it => at_time(it.tick, it.title))
+}
+
+fn kicks(play: Play) -> List<Text> {
+  play_out(play).filter_map(it => {
+    look = try it.look
+    at_time(it.tick, "{look.passer.label}: {(try look.decision.chosen()).pass.label()}")
+  })
+}
+
+fn ending(play: Play) -> Text {
+  frames = play_out(play)
+  at_time(frames.size - 1, story.ending(frames).headline)
+}
+
+test "in The wall, Ana passes as Ivy comes to her, and isn't tackled" {
+  play = coached(:the_wall, [:ana])
+  expect ending(with_ticked(play, [])) == "0.95 Tackled"
+  expect lines(play, "Ana") == ["0.70 Ana is closed down by Ivy", "0.70 Ana takes the first choice"]
+  expect ending(play) == "4.45 Goal!" and stars.earned_by(play_out(play)).size == 3
+}
+
+test "a hold whose time is up has no line, even if she's closed down at that tick" {
+  (hold, time) = each((7, "0.70"), (6, "0.60"))
+  play = coached(:the_wall, [:ana], hold: hold)
+  expect kicks(play)[0] == "{time} Ana: Pass to Dev" and ending(play) == "4.45 Goal!"
+  expect lines(play, "closed down") == []
+}
+
+test "in Warm-up, Ben is closed down as he gets the ball, and passes at once" {
+  play = coached(:warm_up, [:ben])
+  expect ending(with_ticked(play, [])) == "1.65 Tackled"
+  expect lines(play, "closed down") == ["0.80 Ben is closed down by Hal"]
+  expect play_out(play)[15].possession is :in_flight(_)
+  expect kicks(play)[1] == "0.80 Ben: Pass to Cleo" and ending(play) == "3.40 Goal!"
+}
+
+test "in Shadows, Cleo keeps looking after Ivy has dropped off" {
+  play = coached(:shadows, [:ben, :cleo])
+  expect lines(play, "closed down")
+    == ["1.20 Ben is closed down by Hal", "2.80 Cleo is closed down by Ivy"]
+  expect lines(play, "Cleo")[1] == "2.80 Cleo sees nothing open, and keeps looking"
+  expect kicks(play)[1] == "1.20 Ben: Pass to Dev"
+    and kicks(play).last() == "3.55 Cleo: Shoot right"
+  expect ending(play) == "4.10 Goal!"
+
+  frames = play_out(play)
+  expect frames[56].look?.decision.refusals.map(it => it.rival) == [Rival.gus]
+  cleo = frames[71].team[Int(Mate.cleo)].at
+  expect frames[71].defenders.all(it => distance(it.runner.at, cleo) > 4.0)
+}
+
+test "in Good boy, Ana's hold starts afresh each time that she gets the ball" {
+  var play = coached(:good_boy, [:ana])
+  play.lineup.dog = point(0.0, 30.0)
+  expect lines(play, "closed down")
+    == ["1.05", "3.15", "3.80"].map(time => "{time} Ana is closed down by Hal")
+  expect kicks(play).filter(it => it.contains("Ana:"))
+    == ["1.05 Ana: Pass to Cleo", "3.15 Ana: Pass to Cleo"]
+  expect play_out(play)
+      .filter(it => it.is_held_by(:mate(:ana)) and it.since == it.tick)
+      .map(it => it.tick)
+    == [0, 51, 76]
+  expect lines(play, "Ana sees nothing open")[0].starts_with("3.80")
+  expect ending(play) == "4.90 Tackled"
+}
+
+test "Gus closes down a run that ends 3.9 m from him, and not one that ends at 4.1 m" {
+  alone = setup.without(setup.without(Scenario.warm_up.setup(), :hal), :ivy)
+  moved =
+    alone.with_place(:mate(:ana), Spot { x: 220, y: 100 }).with_place(:dog, Spot { x: 440, y: 300 })
+  var play = Play { lineup: setup.checked(moved).lineup(), plan: coach.opening_plan(:warm_up) }
+  play.plan.ana.hold = 20
+  play.plan.ana.sooner_if_closed_down = true
+  play.plan.ana.legs = [Leg { route: [Spot { x: 220, y: 54 }] }]
+  expect lines(play, "closed down") == ["0.70 Ana is closed down by Gus"]
+  expect kicks(play)[0] == "0.70 Ana: Pass to Ben"
+
+  play.plan.ana.legs = [Leg { route: [Spot { x: 220, y: 56 }] }]
+  expect lines(play, "closed down") == [] and kicks(play)[0] == "2.00 Ana: Pass to Ben"
 }

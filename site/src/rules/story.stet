@@ -40,6 +40,10 @@ pub fn entries(frames: [Game]) -> List<Entry> {
     }
 
     look = game.look else continue
+    if game.closed_down is some(closing) and closing.tick == game.tick {
+      told.push(Entry { tick, title: "{look.passer.label} is closed down by {closing.by.label}" })
+    }
+
     if before?.look.map(gist) != gist(look) {
       told.push(Entry { tick, title: title_of(look), verdicts: verdicts(look, game.defenders) })
     }

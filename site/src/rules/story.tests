@@ -54,18 +54,33 @@ test "every kick is told, and every refusal is covered by an entry that names th
 
 fn in_the_way(look: Look) -> List<Rival> { look.decision.refusals.map(it => it.rival) }
 
+// A hold that ends early has a line of its own as well.
 test "a look gets a line just when it's the holder's first, or the defenders in the way change" (
   seed: u32,
 ) {
   frames = game.play_out(any_play(seed))
   var expected = List<Int>(), earlier: List<Rival>? = none
   for frame in frames {
+    if frame.closed_down?.tick == frame.tick { expected.push(frame.tick) }
     blockers = frame.look.map(in_the_way)
     if blockers is not none and blockers != earlier { expected.push(frame.tick) }
     earlier = if frame.is_kick() { none } else { blockers }
   }
 
   expect entries(frames).filter(it => not it.is_dog).map(it => it.tick) == expected
+}
+
+test "a hold that ends early has one line, just before its first look's" (seed: u32) {
+  frames = game.play_out(any_play(seed))
+  told = entries(frames)
+  early = frames.filter(it => it.closed_down?.tick == it.tick)
+  expect told.count(it => it.title.contains("closed down")) == early.size
+  for frame in early {
+    (some(look), some(closing)) = (frame.look, frame.closed_down) else panic("nobody looked")
+    title = "{look.passer.label} is closed down by {closing.by.label}"
+    at = told.find(Entry { tick: frame.tick, title }) else panic("it wasn't told")
+    expect told[at + 1].tick == frame.tick and told[at + 1].title == title_of(look)
+  }
 }
 
 test "a chosen pass's reason is about where the defenders were at the kick" (seed: u32) {
