@@ -15,6 +15,9 @@ pub view Help(on.close) {
       <Topic title="Rank the passes">
         "Whoever has the ball plays the first pass on their list that no defender appears able to cut out, and keeps looking until there is one. A pass leads a runner. A lob clears heads, but is slow."
       </Topic>
+      <Topic title="Time the pass">
+        "“Holds it first” is how long a player keeps the ball before they look at their list. Tick “Sooner if closed down”, and they start looking as soon as a defender is within 4 m. They still only play a pass that looks open, and Biscuit doesn’t count."
+      </Topic>
       <Topic title="Beat the defense">
         "They mark players and spaces, and the nearest goes for the ball. They can’t read your plan, and they can’t keep up with a sprint. There’s no offside in the park."
       </Topic>

@@ -110,6 +110,14 @@ view PassOrders() {
     tenths={playbook.orders.hold}
     on.slide={playbook.change_orders(it => it.hold = value, adjustment: :hold)}
   />
+  <label>
+    <input
+      type="checkbox"
+      checked={playbook.orders.sooner_if_closed_down}
+      on.change={playbook.change_orders(it => it.sooner_if_closed_down = checked)}
+    />
+    "Sooner if closed down"
+  </label>
 }
 
 fn add_label(listed: Int) -> Str {
