@@ -35,6 +35,12 @@ pub fn plan_shown(tab: BrowserTab) -> Plan {
   link.decode(code else "")?.plan else panic("Share gave no play")
 }
 
+// The link that Share copies, without the site's name.
+pub fn shared_by(tab: BrowserTab) -> Text {
+  tab.click("Share")
+  tab.copied()?.strip_prefix("https://page.test") else panic("that's no link to this site")
+}
+
 // A tab that has made a copy of one of the six, and has it open.
 pub fn with_copy_of(title: Str) -> BrowserTab {
   tab = open_tab("/")

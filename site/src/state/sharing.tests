@@ -5,18 +5,12 @@ import ../rules/plan { Leg, Orders, Plan, Spot }
 import ../rules/samples { any_play }
 import ../rules/scenarios { Scenario }
 import ../steps {
-  delete_open, open_title, outcome, own_names, pick_tab, plan_shown, put, rename, storage_of,
-  with_easy_copy,
+  delete_open, open_title, outcome, own_names, pick_tab, plan_shown, put, rename, shared_by,
+  storage_of, with_easy_copy,
 }
 import ../rules/cast { Mate }
 
 with test_tabs
-
-// The link that Share copies, without the site's name.
-fn shared_by(tab: BrowserTab) -> Text {
-  tab.click("Share")
-  tab.copied()?.strip_prefix("https://page.test") else panic("that's no link to this site")
-}
 
 fn link_from_a_friend() -> Text {
   friend = open_tab("/", browser: "friend")
