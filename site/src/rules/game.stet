@@ -4,10 +4,10 @@ import ./cast { Mate, Rival }
 import ./defense { Defender }
 import ./dog { Dog }
 import ./passing { Decision, Option }
-import ./pitch { Tick, distance, point }
+import ./pitch { Point, Tick, distance, point }
 import ./play { Play }
 import ./sight { Sight, Team }
-import ./terms { ball_winner, moved_ball }
+import ./terms { ball_winner, has_defender_near, is_nearest, moved_ball }
 
 pub type Holder = mate(Mate) | rival(Rival) | dog
 
@@ -144,31 +144,30 @@ fn Game.dogs_gap(self, before: Game) -> F64 {
   min(gap, pitch.distance_to_line(point(0.0, 0.0), from, to))
 }
 
-// Of the defenders who are closing a teammate down, the nearest, or on a tie the first by name. The
-// dog isn't one, since a player never anticipates him.
-fn Game.closer_of(self, mate: Mate) -> Rival? {
-  at = @team[Int(mate)].at
-  @defenders
+// Of the defenders who'd close down a holder at this place, the nearest, or on a tie the first by
+// name. The dog isn't one of them, since a player never anticipates him.
+fn closer_at(at: Point, defenders: [Defender]) -> Rival? {
+  claim (result is not none) == has_defender_near(at, defenders)
+  claim if result is some(name) { is_nearest(name, at, defenders) }
+
+  defenders
     .filter(it => pitch.nanometers(it.runner.at, at) <= closing_nanometers)
     .min_by(it => (pitch.nanometers(it.runner.at, at), Int(it.name)))?.name
 }
 
-// Has the holder look down their list if their hold is over, which it may be early.
+// Has the holder look down their list once their hold is over, and kick the ball if a pass is open.
 pub fn Game.after_look(self, play: Play) -> Game {
-  :held(:mate(holder)) = @possession else return self
-  orders = play.plan.orders(holder)
-  is_time_up = @tick - @since >= orders.hold * pitch.ticks_per_second / 10
-  if is_time_up or @closed_down is not none { return @after_look_by(holder, play) }
-  if not orders.sooner_if_closed_down { return self }
+  :held(:mate(passer)) = @possession else return self
+  orders = play.plan.orders(passer)
+  var closed_down = @closed_down
+  if closed_down is none and @tick - @since < orders.hold * pitch.ticks_per_second / 10 {
+    if not orders.sooner_if_closed_down { return self }
+    by = closer_at(@team[Int(passer)].at, @defenders) else return self
+    closed_down = ClosingDown { by, tick: @tick }
+  }
 
-  by = @closer_of(holder) else return self
-  Game { ..self, closed_down: ClosingDown { by, tick: @tick } }.after_look_by(holder, play)
-}
-
-// The passer kicks the ball if a pass is open.
-fn Game.after_look_by(self, passer: Mate, play: Play) -> Game {
   decision = passing.decide(play.options(passer, @tick), @defenders)
-  looked = Game { ..self, look: Look { passer, decision } }
+  looked = Game { ..self, closed_down, look: Look { passer, decision } }
   option = decision.chosen() else return looked
   Game { ..looked, ball: option.kick.motion, possession: :in_flight(option), since: @tick }
 }

@@ -25,6 +25,30 @@ pub spec fn is_time_up(plan: Plan, holder: Mate, ticks_held: Int) -> Bool {
   ticks_held >= 2 * orders_for(holder, plan).hold
 }
 
+pub spec fn is_closed_down(frame: Game, plan: Plan, holder: Mate) -> Bool {
+  orders_for(holder, plan).sooner_if_closed_down
+    and has_defender_near(frame.team[Int(holder)].at, frame.defenders)
+}
+
+// That's within 4.0 m.
+pub spec fn has_defender_near(at: Point, defenders: [Defender]) -> Bool {
+  any defender in defenders { nanometers_off(defender, at) <= 4_000_000_000 }
+}
+
+// No defender is nearer, or as near and earlier in the cast, which is in alphabetical order.
+pub spec fn is_nearest(name: Rival, at: Point, defenders: [Defender]) -> Bool {
+  any named in defenders {
+    named.name == name and every other in defenders {
+      nanometers_off(named, at) < nanometers_off(other, at)
+        or (nanometers_off(named, at) == nanometers_off(other, at) and Int(name) <= Int(other.name))
+    }
+  }
+}
+
+spec fn nanometers_off(defender: Defender, at: Point) -> Int {
+  (meters_apart(defender.runner.at, at) * 1e9).round().to_int_clamped()
+}
+
 // The teammate who'll have the ball at the next tick unless an opponent gets to it, and the tick
 // from which they'll have had it.
 pub spec fn next_holder(game: Game) -> (Mate, Int)? {
