@@ -55,7 +55,8 @@ These are **proved** for every plan and every lineup, of calls that return. The 
 site/src/rules/, most of them in `laws.stet`. The brief's rules hold of the first frame, of every
 tick, and of the whole move that's replayed:
 
-- A player keeps the ball for their set time. From then on, at each tick when no opponent gets to the
+- A player keeps the ball until their set time is up or, if their box is ticked, until a defender has
+  come within 4.0 m since they last got it. From then on, at each tick when no opponent gets to the
   ball, they play the first listed pass that no defender appears able to intercept, and keep the ball
   if there's none. There's no other kick.
 - Each refusal has a defender who does appear able to intercept that pass, and a spot where they could.
@@ -66,12 +67,17 @@ tick, and of the whole move that's replayed:
   the same next move for as long as the teammates and the ball have done the same, whoever a pass is
   meant for.
 
-Those claims take "appears able", the height limit, the ball's flight, a runner's reach and the
-holding time from `terms.stet`, which uses none of the game's functions or constants. So if you mean
-to change one of those, change it in both places.
+Those claims take "appears able", the height limit, the ball's flight, a runner's reach, the
+holding time and the 4.0 m from `terms.stet`, which uses none of the game's functions or constants. So
+if you mean to change one of those, change it in both places.
 
 These are proved too:
 
+- With no box ticked, no hold ends early. Nobody waits past their set time, and being closed down
+  changes neither the pass that's played from a position, nor the reasons for refusing the others.
+- The game records a closing down just when a hold ends early, with its tick and the nearest defender,
+  or on a tie the first in the cast. That the cast is in alphabetical order, and that the play-by-play
+  tells that record, are only tested.
 - A kick leaves from the passer, and a pass is aimed at where its receiver's run will have taken them.
   Only that teammate gets it, and only when its flight is over. Only a kick turns the ball.
 - The ball is lost when, and only when, it's within an opponent's reach at a tick, or it's a low kick
@@ -114,6 +120,9 @@ The proofs stop there, and these are **only tested**:
 - Runs and their timing. The claims ask the game's own code where a run puts a player.
 - How the defense and the dog move. That includes that defenders do their jobs however quick the
   passing is, which place Biscuit bolts for, and that he gets a kick that he's early for.
+- That the box has no effect on runs or kicks, so a ticked play is the same as an unticked one until a
+  hold ends early. When the box was added, 3,000 random unticked plays were also compared with the
+  version before, and came out the same.
 - The teamwork star, and the shading's ties and percentages.
 - That a play runs to its end without a panic, and that each situation's three stars can be won.
 - That there's always a fair spot for another defender, that the order of setting up makes no
@@ -122,8 +131,8 @@ The proofs stop there, and these are **only tested**:
   the "?", the rest of the play-by-play, saving, reading old plays, asking before a play is replaced,
   Undo, names, the limit of 12, and links.
 
-The tests' random plays reach every limit of a plan, have up to six defenders, and use the six real
-lineups half of the time.
+The tests' random plays reach every limit of a plan, have up to six defenders, tick about half of the
+boxes, and use the six real lineups half of the time.
 
 A plan's limits are **checked at run time**, as it's edited or read from storage or a link: its legs,
 spots, delays and passes, with no pass listed twice and none to oneself.

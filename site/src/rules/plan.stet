@@ -69,7 +69,8 @@ fn has_no_repeats(passes: [Pass]) -> Bool {
   passes.all(pass => passes.count(other => other == pass) == 1)
 }
 
-// `hold` is how long the player keeps the ball before they start to look at their passes.
+// `hold` is how long the player keeps the ball before they start to look at their passes, unless
+// they're to start sooner if a defender closes them down.
 pub data Orders {
   legs: Legs = [],
   passes: Passes = [],
