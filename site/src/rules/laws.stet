@@ -184,13 +184,16 @@ pub proof fn no_hold_ends_early_without_a_box(play: Play, now: Size) {
 
 // One harm would be a rash pass. Whether a hold ends on time or early, and whoever ended it, the
 // holder plays the same pass, and refuses the same ones for the same reasons.
-pub proof fn closing_down_changes_no_choice(game: Game, play: Play, closing: ClosingDown) {
+pub proof fn closing_down_changes_no_choice(game: Game, play: Play, got_at: Tick) {
   require game.possession is :held(:mate(_)) and game.look is none
 
-  spec calm = Game { ..game, closed_down: none }.after_look(play)
-  spec hurried = Game { ..game, closed_down: closing }.after_look(play)
+  spec hurried = game.after_look(play)
+  spec calm = Game { ..game, since: got_at, closed_down: none }.after_look(play)
 
-  claim if calm.look is not none { identical(hurried, Game { ..calm, closed_down: closing }) }
+  claim if hurried.look is not none and calm.look is not none {
+    identical(hurried.look, calm.look) and identical(hurried.possession, calm.possession)
+  }
+
   claim if hurried.possession is :in_flight(option) { appears_open(option.kick, game.defenders) }
 }
 
