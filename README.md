@@ -51,91 +51,103 @@ for the keys.
 
 ## The rules that it keeps
 
-These are **proved** for every plan and every lineup, of calls that return. The claims are in
-site/src/rules/, most of them in `laws.stet`. The brief's rules hold of the first frame, of every
-tick, and of the whole move that's replayed:
+These are **proved** for every plan and every lineup. The proofs are about the game's rules, and not
+about what the page draws, says or saves. They don't rule out a crash or a hang. The game moves in
+ticks, 20 to the second.
 
-- A player keeps the ball until their set time is up or, if their box is ticked, until a defender has
-  come within 4.0 m since they last got it. From then on, at each tick when no opponent gets to the
-  ball, they play the first listed pass that no defender appears able to intercept, and keep the ball
-  if there's none. There's no other kick.
+The brief's rules hold all through a move:
+
+- A player holds the ball until their set time is up or, if their box is ticked, until a defender has
+  come within 4.0 m since they last got it. Then, at each tick until the ball is lost, they play the
+  first listed pass that no defender appears able to intercept, or keep the ball if there's none.
+  There's no other kick.
 - Each refusal has a defender who does appear able to intercept that pass, and a spot where they could.
 - A player never anticipates the dog. Wherever he starts and whatever he's doing, everyone else makes
   the same moves for the same reasons, until he gets to the ball.
-- The ball has one holder at most. That follows from its type, which has room for only one.
-- Neither the defense nor the dog can read the plan. Under any two plans they start the same, and make
-  the same next move for as long as the teammates and the ball have done the same, whoever a pass is
-  meant for.
+- The ball has one holder at most.
+- Neither the defense nor the dog can read the plan. Under any two plans, they make the same moves for
+  as long as the teammates and the ball have done the same, whoever a pass is meant for.
 
-Those claims take "appears able", the height limit, the ball's flight, a runner's reach, the
-holding time and the 4.0 m from `terms.stet`, which uses none of the game's functions or constants. So
-if you mean to change one of those, change it in both places.
+Being closed down:
 
-These are proved too:
+- With no box ticked, no hold ends early. Ticked or not, a player looks for a pass once their set time
+  is up.
+- Being closed down changes when a player looks, but not which pass they'd pick at that moment, or why.
+- Each hold that ends early, and no other, is put down to the nearest defender. That a tie goes by the
+  alphabet, and the line in the play-by-play, are only tested.
 
-- With no box ticked, no hold ends early. Nobody waits past their set time, and being closed down
-  changes neither the pass that's played from a position, nor the reasons for refusing the others.
-- The game records a closing down just when a hold ends early, with its tick and the nearest defender,
-  or on a tie the first in the cast. That the cast is in alphabetical order, and that the play-by-play
-  tells that record, are only tested.
+The ball:
+
 - A kick leaves from the passer, and a pass is aimed at where its receiver's run will have taken them.
-  Only that teammate gets it, and only when its flight is over. Only a kick turns the ball.
-- The ball is lost when, and only when, it's within an opponent's reach at a tick, or it's a low kick
-  that has come within Biscuit's since the tick before. It goes to the nearest of those who got to it,
-  going by Biscuit's least distance, and he wins a tie.
+  No other teammate gets it, and the receiver gets it only when its flight is over. Nothing but a kick
+  turns a ball that's on its way.
+- The ball is lost when, and only when, it's within reach of a defender or Biscuit at a tick, or it's a
+  low kick that has come within Biscuit's reach since the tick before. It goes to whoever came nearest,
+  and he wins a tie.
 - A goal is a shot that has had its whole flight with no opponent getting to it. The move ends at a
   goal, a lost ball or ten seconds, and no sooner.
-- While the kick that Biscuit bolted for is on its way, he never sniffs, and doesn't bolt for it again.
-- He starts to sniff when, and only when, that kick is no longer on its way and he's at the place with
-  no ball there. A held ball within 3 m always sets him chasing.
-- Every goal wins the first star, and no star is won without one. A play wins the decoy star if and
-  only if it's a goal and its play-by-play has a "Decoy!" line.
-- Each square meter goes to the side of a runner whom nobody in the park would beat to its middle, to
-  the millisecond, by the times in `terms.stet`.
 
-And these are proved of setting up, in `setup.stet`, `situations.stet` and app.stet:
+Biscuit, the stars and the shading:
 
-- Every lineup that a situation can hold is a fair start, by the distances in `terms.stet`. That's on
-  its type, so one from storage or a link is checked as it's read. Every fair one passes that check.
-- A refused move names the figure who moved, and another who would be too close.
+- Once Biscuit has bolted for a kick, he doesn't sniff while it's on its way.
+- He starts to sniff just when he's at the place that he's running for, isn't after a kick that's still
+  on its way, and has no ball within 3 m. That he got there by bolting for a kick, so that a "Decoy!"
+  is a real one, is only tested.
+- A ball at someone's feet within 3 m of him always sets him chasing.
+- Every goal earns the first star, and no star is earned without one. A goal earns the decoy star just
+  when its play-by-play has a "Decoy!" line.
+- Each square meter goes to the side of a runner whom nobody would beat to its middle, by the game's
+  estimate, to the millisecond.
+
+Setting up:
+
+- Every lineup that a situation can have is a fair start, even one from storage or a link. No fair
+  lineup is called unfair.
+- A refused move blames the figure who moved, and another who would be too close.
 - Moving a figure, changing a job, or adding or removing a defender changes nobody else's place or job.
 - The lineup that's handed to the game has just those who are playing, with their jobs, at their spots.
-  Turning a spot's tenths into meters is only tested.
-- The stars listed for one of your own are just those that are recorded for the lineup that it has. A
-  move from any other lineup adds none, a change of lineup clears them, and a change of play keeps
-  them. Undo adds just the earlier ones of the lineup that it restores. That the page records the
-  lineup that was really run, and keeps each situation's earlier stars to itself, is only tested.
-- A situation is deleted only after a question has been answered yes. That it's the one that was asked
-  about is only tested.
+  That the game then puts every defender and Biscuit on the field at those spots is only tested.
+- A situation of your own lists just the stars that are recorded for the lineup that it has now. A move
+  from any other lineup adds none, a change of lineup clears them, and a change of play keeps them.
+  Undo brings back only those of the lineup that it restores. That the page records each star for the
+  right situation and lineup is only tested.
+- "Delete" deletes nothing until a question has been answered yes. That it deletes the one that was
+  asked about, and that nothing else can lose a situation, are only tested.
 
 The proofs stop there, and these are **only tested**:
 
-- That the estimate and the flight in `terms.stet` make sense. The code is proved to match them, and is
-  tested against figures worked by hand and the usual formulas.
-- That the formula there for Biscuit's least distance is right. It's compared with a thousand looks
-  along each stretch.
+- That the game's formulas make sense: who appears able to intercept, how the ball flies, and how near
+  Biscuit came to it. The code is proved to match the ones in `terms.stet`. Those are tested against
+  figures worked by hand, the usual formulas, and a thousand looks along each stretch of a kick.
 - That the shading's times agree with the estimate that judges passes.
 - How hard a ball is kicked and how long it takes, that it ends up where it's aimed, and that a shot is
   aimed inside the posts.
-- Runs and their timing. The claims ask the game's own code where a run puts a player.
-- How the defense and the dog move. That includes that defenders do their jobs however quick the
-  passing is, which place Biscuit bolts for, and that he gets a kick that he's early for.
+- Runs and their timing, and turning a spot's tenths into meters. The claims take both from the game's
+  own code.
+- How the defense and the dog move. That includes that only Gus is judged to have a keeper's speed and
+  reactions, that defenders do their jobs however quick the passing is, when and where Biscuit bolts,
+  that he keeps going until he's there, and that he gets a kick that he's early for.
 - That the box has no effect on runs or kicks, so a ticked play is the same as an unticked one until a
   hold ends early. When the box was added, 3,000 random unticked plays were also compared with the
   version before, and came out the same.
 - The teamwork star, and the shading's ties and percentages.
-- That a play runs to its end without a panic, and that each situation's three stars can be won.
+- That a play runs to its end without a crash, and that each of the six can give all three stars.
 - That there's always a fair spot for another defender, that the order of setting up makes no
   difference, and that nothing you do in one situation changes another.
 - All else that the page shows and does, including which lineup and play it runs, the drawn shading,
-  the "?", the rest of the play-by-play, saving, reading old plays, asking before a play is replaced,
-  Undo, names, the limit of 12, and links.
+  the "?", the rest of the play-by-play, saving plays and stars, reading old plays, asking before a
+  play is replaced, Undo, names, the limit of 12, and links.
 
 The tests' random plays reach every limit of a plan, have up to six defenders, tick about half of the
 boxes, and use the six real lineups half of the time.
 
 A plan's limits are **checked at run time**, as it's edited or read from storage or a link: its legs,
 spots, delays and passes, with no pass listed twice and none to oneself.
+
+Most of the claims are in site/src/rules/laws.stet, and those on setting up are in `setup.stet`,
+`situations.stet` and app.stet. They take "appears able", the height limit, the ball's flight, a
+runner's reach, the holding time, the 4.0 m and a fair start from `terms.stet`, which uses none of the
+game's functions or constants. So if you mean to change one of those, change it in both places.
 
 ## Other rules that you'd notice
 
