@@ -1,5 +1,5 @@
 // A finger on the field draws, so the field has to leave some of the screen to scroll by.
-import test_tabs { BrowserTab, css, open_blank_tab }
+import test_tabs { BoundingBox, BrowserTab, css, open_blank_tab }
 import ../steps { route, storage_of }
 
 with test_tabs
@@ -47,4 +47,26 @@ test "on a phone held sideways the field fits, a swipe beside it scrolls, and a 
 test "upright and on a laptop, the field takes all the room that there is" {
   (width, height, wanted) = each((390, 664, 370.0), (1280, 800, 807.0))
   expect touch_screen(width, height).bounding_box("The field").width.is_near(wanted, 0.1)
+}
+
+// The widest strip of the screen that's off the field, with the page scrolled to the worst place.
+fn room_to_scroll(field: BoundingBox, width: Int, height: Int) -> F64 {
+  beside = max(field.x, F64(width) - field.x - field.width)
+  max(beside, (F64(height) - field.height) / 2.0)
+}
+
+test "on a screen of any shape, the whole field fits and leaves 44 px to scroll by" {
+  set_time_limit(2m)
+  tab = touch_screen(320, 240)
+  if each(false, true) { tab.click("Copy this situation") }
+  for width in [320, 360, 420, 480, 568, 601, 667, 740, 844, 900, 901, 956, 1180] {
+    for height in [240, 280, 320, 375, 430, 500, 560, 800] {
+      tab.resize(width, height)
+      field = tab.bounding_box("The field")
+      expect field.height <= F64(height) and room_to_scroll(field, width, height) >= 44.0
+
+      // A press is placed by the field's box, so the picture has to fill that.
+      expect field.width.is_near(field.height * 47.2 / 34.8, 0.1)
+    }
+  }
 }
