@@ -53,6 +53,6 @@ svg text {
 }
 
 /* On a phone, the things on the field are enlarged so that they can be read and touched. */
-@media (max-width: 600px) {
+@media (max-width: 600px), (max-height: 440px) {
   .figure { scale: 1.45 }
 }

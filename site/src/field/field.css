@@ -1,6 +1,13 @@
+/* A finger on the field draws, so it has to fit the screen and leave at least 44 px to scroll by. That's
+   above and below it, or else at each side. */
 .field {
+  --shape: calc(47.2 / 34.8);
+  --with-room-above: calc((100svh - 2 * 48px) * var(--shape));
+  --with-room-beside: min(100vw - 2 * 48px, (100svh - 16px) * var(--shape));
   display: block;
   width: 100%;
+  max-width: max(var(--with-room-above), var(--with-room-beside));
+  margin-inline: auto;
   border-radius: 14px;
   box-shadow: 0 1px 2px #0003, 0 8px 24px -10px #0005;
   user-select: none;
