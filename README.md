@@ -10,6 +10,7 @@ only been tried in Chromium.
     stet run --watch    # serves it, with Node 22.15 or later
     stet prove
     stet test           # many of the page tests need Chromium
+    stet test --scripts # also drives the built site in Chromium, with Python 3
 
 ## How to use it
 
@@ -218,6 +219,7 @@ These must always hold:
 - No move ever begins from an unfair start, however the lineup got there.
 - A situation never shows a star that wasn't won there with the lineup that it now has.
 - Nothing that you do in one situation changes another.
+- When another tab deletes the situation that you have open, you're always told.
 
 And these are the rules:
 
@@ -243,7 +245,8 @@ And these are the rules:
 - Each is saved by itself, with its name and stars, under the rules above for tabs. If two tabs each
   make one, both are kept, even in the rare case that they make a twelfth at the same instant.
 - A deleted one never comes back. A tab that had it open says so, drops whatever was under way there,
-  and opens "Warm-up". A replay also ends if another tab changes its lineup.
+  and opens "Warm-up". The message stays until it's dismissed, even if that tab is unloaded or reloaded.
+  A replay also ends if another tab changes its lineup.
 - One that's unreadable or unfair is left out, and doesn't count toward the 12. The browser keeps its
   text, and a message says so at each visit, until you ask not to be reminded.
 - Its link has the name, lineup and play after "#situation=", and no stars. Opening it adds a

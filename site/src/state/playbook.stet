@@ -2,13 +2,13 @@
 import storage
 import extra/undo
 import widgets/dialog
-import widgets/toasts
 import ../rules/cast { Mate }
 import ../rules/plan { Orders, Plan }
 import ../rules/scenarios { Scenario }
 import ../rules/setup { Setup }
 import ../rules/situations { Board, Prize, Situation }
 import ./arranging
+import ./deletions
 import ./pencil
 import ./playback
 import ./saving
@@ -33,6 +33,10 @@ live other_tabs = storage.watch(shelf.prefix, on.outside_change: catch_up())
 // The first of these counts only while the second names no situation that's still there.
 live opened = storage.slot("situation", Scenario.warm_up, area: :session)
 live opened_own = storage.slot("own_situation", "", area: :session)
+
+// It's for a tab that finds, as it's loaded again, that its situation has been deleted.
+live opened_name =
+  storage.slot("own_situation_name", "Your situation", area: :session, shows_notice: false)
 
 pub live situation: Situation = if shelf.get(@opened_own.value) is none {
   :built_in(@opened.value)
@@ -63,12 +67,29 @@ pub fn title_of(wanted: Situation) -> Text {
 }
 
 pub fn open(chosen: Situation) {
-  if chosen == @situation { return }
+  catch_up()
+  if chosen != @situation and board_of(chosen) is not none { switch_to(chosen) }
+}
 
+// What was under way mustn't land on the situation that opens in its place.
+fn switch_to(chosen: Situation) {
   @opened.set(if chosen is :built_in(scenario) { scenario } else { :warm_up })
   @opened_own.set(if chosen is :own(id) { id } else { "" })
   arranging.end()
   select(:ana)
+}
+
+task tell_of_deletion_while_unloaded {
+  if shelf.was_deleted(@opened_own.value) {
+    deletions.tell(@opened_own.value, @opened_name.value)
+    switch_to(:built_in(:warm_up))
+  }
+}
+
+task keep_name {
+  restart on @situation, title_of(@situation)
+
+  if @situation is :own(_) { @opened_name.set(title_of(@situation)) }
 }
 
 pub fn select(mate: Mate) {
@@ -171,12 +192,8 @@ pub fn catch_up() {
   forget_stale_trails()
   if @situation != was_open or @board.setup != was_set_up { playback.leave() }
   if @situation != was_open {
-    // What was under way there mustn't land on the situation that opens in its place.
-    arranging.end()
-    select(:ana)
-    if was_open is :own(id) and shelf.was_deleted(id) {
-      toasts.show("“{title}” was deleted in another tab.", kind: :warning)
-    }
+    switch_to(:built_in(:warm_up))
+    if was_open is :own(id) and not shelf.is_damaged(id) { deletions.tell(id, title) }
   }
 }
 

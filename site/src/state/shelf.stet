@@ -34,6 +34,8 @@ pub live ids = @kept.keys()
 
 pub fn get(id: Str) -> Own? { @kept.get(id)?.own }
 
+pub fn is_damaged(id: Str) -> Bool { @kept.get(id) is some(it) and it.own is none }
+
 fn read_all(known: Map<Text, Kept>) -> Map<Text, Kept> {
   var found = known.filter((_, it) => it.text is none)
   for key in Storage.keys(:local) {
@@ -86,9 +88,10 @@ pub fn change(id: Str, make_change: fn(edit Own)) {
 }
 
 pub fn delete(id: Str) {
-  // This comes first to make room for the mark.
+  // Other tabs may look between two writes, so the mark comes first if there's room for it.
+  is_marked = Storage.set(:local, deleted_prefix + id, "yes")
   _ = Storage.set(:local, saved_prefix + id, none)
-  _ = Storage.set(:local, deleted_prefix + id, "yes")
+  if not is_marked { _ = Storage.set(:local, deleted_prefix + id, "yes") }
   @kept.retain((other, _) => other != id)
 }
 
