@@ -119,6 +119,12 @@ class Tab:
     def visit(self, address):
         self.navigate("Page.navigate", url=self.site + address)
 
+    def go(self, steps):
+        """Back is -1, and Forward is 1."""
+        history = self.call("Page.getNavigationHistory")
+        entry = history["entries"][history["currentIndex"] + steps]
+        self.navigate("Page.navigateToHistoryEntry", entryId=entry["id"])
+
     def resize(self, width, height):
         self.call("Emulation.setDeviceMetricsOverride",
                   width=width, height=height, deviceScaleFactor=1, mobile=False)
