@@ -17,6 +17,9 @@ data Drag { pointer: Int, figure: Figure, pressed: Point, offset: Point, to: Spo
 
 pub var is_on = false
 
+// The six can never be set up.
+tested claim if @is_on { playbook.situation is :own(_) }
+
 var picked = Figure.mate(:ana)
 var drag: Drag? = none
 

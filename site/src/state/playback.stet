@@ -18,6 +18,9 @@ pub var watched: Replay? = none
 // Where the replay was run, and from which lineup. That's where its stars go.
 var origin: (Situation, Setup)? = none
 
+// A replay and its result are only ever shown with the situation and the lineup that they're of.
+tested claim if @watched is not none { @origin == (playbook.situation, playbook.board.setup) }
+
 // The time in ticks, of the replay or else of a rehearsal of the runs.
 pub var clock = 0.0
 pub var farthest_tick = 0
