@@ -177,6 +177,8 @@ game's functions or constants. So if you mean to change one of those, change it 
 - A link has its play after a "#", so none of it goes to the host. Opened, or pasted into a tab that
   has the page, a link to one of the six asks before it replaces a play of your own, says so if its
   play can't be read, and leaves the address clean. Older links, with "?play=", open too.
+- A page that the browser restores on Back or Forward goes on with the situation that it had. One that's
+  loaded afresh opens the one that its tab last showed.
 - Each situation's play is saved by itself, so saving one never changes another, from any tab. **A
   browser that's killed can still lose the last minute of changes,** to plays and to stars.
 - A tab that has missed another's save shows that play at your next change, and drops the change.
@@ -219,6 +221,8 @@ These must always hold:
 - No move ever begins from an unfair start, however the lineup got there.
 - A situation never shows a star that wasn't won there with the lineup that it now has.
 - Nothing that you do in one situation changes another.
+- The name, briefing, lineup, play, replay and result on the screen all belong to one situation, and the
+  six can never be set up.
 - When another tab deletes the situation that you have open, you're always told.
 
 And these are the rules:

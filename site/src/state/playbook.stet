@@ -8,6 +8,7 @@ import ../rules/scenarios { Scenario }
 import ../rules/setup { Setup }
 import ../rules/situations { Board, Prize, Situation }
 import ./arranging
+import ./bookmark
 import ./deletions
 import ./pencil
 import ./playback
@@ -21,6 +22,9 @@ pub type Adjustment = wait(leg: Int) | hold | nudge | place
 // steps, since a star that's won now also belongs to the other steps that have this lineup.
 data Trail { history: undo.History<Board>, board: Board, prizes: List<Prize> = [] }
 
+// Only `switch_to` changes this.
+pub var situation = bookmark.situation()
+
 pub var selected = Mate.ana
 
 var trails = Map<Situation, Trail>()
@@ -29,20 +33,6 @@ var adjusting: Adjustment? = none
 live plays = saving.saved_plays(on.outside_change: forget_stale_trails())
 
 live other_tabs = storage.watch(shelf.prefix, on.outside_change: catch_up())
-
-// The first of these counts only while the second names no situation that's still there.
-live opened = storage.slot("situation", Scenario.warm_up, area: :session)
-live opened_own = storage.slot("own_situation", "", area: :session)
-
-// It's for a tab that finds, as it's loaded again, that its situation has been deleted.
-live opened_name =
-  storage.slot("own_situation_name", "Your situation", area: :session, shows_notice: false)
-
-pub live situation: Situation = if shelf.get(@opened_own.value) is none {
-  :built_in(@opened.value)
-} else {
-  :own(@opened_own.value)
-}
 
 pub live board = board_of(@situation) else panic("the open situation is always there")
 pub live play = @board.play()
@@ -73,23 +63,10 @@ pub fn open(chosen: Situation) {
 
 // What was under way mustn't land on the situation that opens in its place.
 fn switch_to(chosen: Situation) {
-  @opened.set(if chosen is :built_in(scenario) { scenario } else { :warm_up })
-  @opened_own.set(if chosen is :own(id) { id } else { "" })
+  @situation = chosen
+  playback.leave()
   arranging.end()
   select(:ana)
-}
-
-task tell_of_deletion_while_unloaded {
-  if shelf.was_deleted(@opened_own.value) {
-    deletions.tell(@opened_own.value, @opened_name.value)
-    switch_to(:built_in(:warm_up))
-  }
-}
-
-task keep_name {
-  restart on @situation, title_of(@situation)
-
-  if @situation is :own(_) { @opened_name.set(title_of(@situation)) }
 }
 
 pub fn select(mate: Mate) {
@@ -185,16 +162,17 @@ fn revise(change: fn(edit Trail), restores_stars: Bool = false) {
 
 // Takes in any save that this tab has missed, as it may while it's frozen.
 pub fn catch_up() {
-  (was_open, title, was_set_up) = (copy @situation, title_of(@situation), copy @board.setup)
+  (title, was_set_up) = (title_of(@situation), copy @board.setup)
   @plays.catch_up()
   if not shelf.read_again() { return }
 
-  forget_stale_trails()
-  if @situation != was_open or @board.setup != was_set_up { playback.leave() }
-  if @situation != was_open {
+  if @situation is :own(id) and shelf.get(id) is none {
+    if not shelf.is_damaged(id) { deletions.tell(id, title) }
     switch_to(:built_in(:warm_up))
-    if was_open is :own(id) and not shelf.is_damaged(id) { deletions.tell(id, title) }
   }
+
+  forget_stale_trails()
+  if @board.setup != was_set_up { playback.leave() }
 }
 
 // Drops any stroke or drag, and makes the next change a step of Undo by itself.

@@ -175,7 +175,7 @@ test "whatever another page in this tab has opened, this one goes on with what i
   tab.store(:session, "situation", `"shadows"`)
   for own in [some(Text(`""`)), of_another, none] {
     tab.store(:session, "own_situation", own)
-    tab.fire_event(css("body"), "storage")
+    tab.fire_event(css(if under_way == :question { "dialog" } else { "body" }), "storage")
     expect tab.screen() == before
   }
 }
