@@ -164,12 +164,16 @@ class Tab:
     def run_to_end(self):
         """Returns the result's headline."""
         self.click("Run the play")
+        self.skip_to_end()
+        return self.texts(".result h2")[0]
+
+    def skip_to_end(self):
         self.ask("""(it => {
             it.value = it.max
             it.dispatchEvent(new Event('input', {bubbles: true}))
         })(document.querySelector('[aria-label="Replay time"]'))""")
         self.wait_until("document.querySelector('.result')")
-        return self.texts(".result h2")[0]
+        self.settle()
 
 
 def matches(selector):
