@@ -36,3 +36,16 @@ with browser() as chromium:
                 tab.run_to_end()
                 check_height(tab, (title, font, width, height))
                 pick_each_line(tab)
+
+    # Any font, in windows on both sides of each change of layout, with or without a row of your own.
+    for title in ["Warm-up", "Parked bus", "My situation 1"]:
+        if title == "My situation 1":
+            tab.click("Edit the play")
+            tab.click("Copy this situation")
+        tab.pick(title)
+        tab.run_to_end()
+        for font in range(16, 25):
+            for width in [360, 900, 901, 1366, 1920]:
+                for height in [320, 600, 800, 1080]:
+                    set_screen(tab, font, width, height)
+                    check_height(tab, (title, font, width, height))
