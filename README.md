@@ -169,6 +169,8 @@ game's functions or constants. So if you mean to change one of those, change it 
 - Biscuit sits for the first half second. A ball at someone's feet within 3 m always gets his attention.
 - The field is never taller than the screen, and leaves at least 44 px where a swipe scrolls, wherever
   the page is scrolled. On a phone held sideways, that's at each side.
+- At any font from 16 to 24 px, the play-by-play is at least 150 px tall, or shows all of its lines. The
+  page scrolls if there's no room for that.
 - Stars are won when a replay reaches its end, and add up over plays. The coach's play wins them too.
 - A play of your own is never replaced unless you agree, or you're told that it couldn't be read.
 - Each situation has its own Undo, which lasts until you reload or another tab changes that play.

@@ -27,6 +27,7 @@ with browser() as chromium:
     tab = chromium.open_tab()
     tab.pick("Parked bus")
     tab.click("Use the coach’s play")
+    tab.click("Dismiss")
 
     for font in [20, 24]:
         for width, height in [(1366, 625), (1280, 600)]:

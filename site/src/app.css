@@ -19,8 +19,10 @@ h1 :global(svg) { width: 1.2em; height: 1.2em; color: #c47f0e }
 .stage, aside { display: flex; flex-direction: column; gap: 10px; min-width: 0 }
 .outcome:empty { position: absolute }
 
+/* The play-by-play has what's left of the window. If that's too little to read, the page scrolls. */
 @media (min-width: 901px) {
-  aside.replaying { height: calc(100dvh - 112px - var(--own-row)); min-height: 480px }
+  aside.replaying { align-self: start; min-height: max(480px, 100dvh - 112px - var(--own-row)) }
+  aside :global(.entries) { height: max(150px, 9rem) }
 }
 
 @media (max-width: 1100px) {

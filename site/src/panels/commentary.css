@@ -1,6 +1,6 @@
-.commentary { flex: 1; min-height: 0 }
+.commentary { flex: 1 0 auto }
 ol { margin: 0; padding: 0; list-style: none }
-.entries { flex: 1; margin: 0 -6px; overflow-y: auto }
+.entries { flex: 1 0 auto; margin: 0 -6px; overflow-y: auto }
 
 .entry { position: relative; margin: 0 0 4px; padding: 6px 8px; border-radius: 8px }
 .entry:hover { background: var(--secondary) }
