@@ -1,6 +1,9 @@
 // A place that has been typed is taken, or the page says why not.
 import test_tabs { BrowserTab, css, open_tab }
-import ./steps { outcome, place_of, with_copy_of }
+import ./steps {
+  delete_open, draw, miss, open_title, outcome, pick_tab, place_of, put, shared_by, storage_of,
+  with_copy_of,
+}
 
 with test_tabs
 
@@ -74,4 +77,96 @@ test "a place that can't be taken gets its reason, and setting up goes on with t
     expect tab.is_visible(reason) and picked(tab) == ["Ana"] and place_of(tab, "Ana") == "22,26"
     expect tab.is_visible("Done") and tab.is_visible("Run the play") and tab.is_disabled("Undo")
   }
+}
+
+// Everything that takes Ana's two fields off the screen.
+type Way = done | run | run_key | list | next_key | field | add | duplicate | other_tab | link
+
+fn leave(tab: BrowserTab, way: Way) {
+  match way {
+    :done => tab.click("Done")
+    :run => tab.click("Run the play")
+    :run_key => tab.press_in("The field", "r")
+    :list => tab.click("Biscuit")
+    :next_key => tab.press_in("The field", "n")
+    :field => draw(tab, [(32.0, 8.0)])
+    :add => tab.click("Add Jo")
+    :duplicate => tab.click("Copy this situation")
+    :other_tab => pick_tab(tab, "Shadows")
+    :link => tab.visit(shared_by(open_tab("/", browser: "friend")))
+  }
+}
+
+test "however you leave a figure, their typed place is taken, and in their own situation" {
+  set_time_limit(2m)
+  (tab, way) = (setting_up(), each(Way.all))
+  tab.type(across, "30")
+  leave(tab, way)
+  expect picked(tab) != ["Ana"]
+  if way == :duplicate { expect place_of(tab, "Ana") == "30,26" }
+
+  for (title, place) in [("Warm-up", "22,26"), ("My situation 1", "30,26")] {
+    pick_tab(tab, title)
+    expect place_of(tab, "Ana") == place
+  }
+}
+
+test "however you leave a figure, you're told why their place can't be taken, and nothing is saved" {
+  set_time_limit(2m)
+  (tab, way) = (setting_up(), each(Way.all))
+  before = storage_of(tab)
+  (x, y, reason) = each(("19", "21", too_near_dev), ("", "26", not_tenths))
+  type_place(tab, x, y)
+  leave(tab, way)
+  expect tab.count(css(".toast", showing: reason)) == 1 and storage_of(tab) == before
+  if way is :other_tab | :link {
+    expect open_title(tab) != "My situation 1" and picked(tab) == []
+  } else {
+    expect open_title(tab) == "My situation 1" and picked(tab) == ["Ana"]
+  }
+}
+
+test "what was typed for a figure gives way to a later drag, and Undo doesn't bring it back" {
+  set_time_limit(2m)
+  tab = setting_up()
+  tab.type(across, each("30", "x"))
+  draw(tab, [(22.0, 26.0), (25.0, 28.0)])
+  expect tab.value(across) == "25.0"
+  for button in ["Undo", "Done"] { tab.click(button) }
+  expect place_of(tab, "Ana") == "22,26" and tab.is_visible("Set up")
+}
+
+test "a tab that missed another's change takes the place into the newest lineup" {
+  set_time_limit(2m)
+  tab = setting_up()
+  tab.type(across, "30")
+  miss(tab, other => {
+    other.click("Set up")
+    put(other, "Ben", "5", "5")
+  })
+
+  tab.click("Done")
+  expect place_of(tab, "Ana") == "30,26" and place_of(tab, "Ben") == "5,5"
+}
+
+test "a tab that missed a deletion says so, and does nothing to Warm-up in its place" {
+  set_time_limit(2m)
+  tab = setting_up()
+  tab.type(across, "30")
+  miss(tab, delete_open)
+  before = storage_of(tab)
+  leave(tab, each(Way.done, Way.run, Way.list, Way.add, Way.duplicate))
+  expect tab.is_visible("“My situation 1” was deleted in another tab.")
+    and storage_of(tab) == before
+  expect open_title(tab) == "Warm-up" and tab.is_visible("Run the play") and picked(tab) == []
+}
+
+test "a place can be typed with the reader's decimal comma, or in their digits" {
+  (language, typed) = each(("de", "30,5"), ("de", " 30.5 "), ("ar", "٣٠٫٥"), ("ja", "３０．５"))
+  tab = test_tabs.open_blank_tab()
+  tab.set_language(language)
+  tab.visit("/")
+  for button in ["Copy this situation", "Set up"] { tab.click(button) }
+  put(tab, "Ana", typed, "26")
+  expect place_of(tab, "Ana") == "30.5,26"
 }
