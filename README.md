@@ -240,6 +240,13 @@ And these are the rules:
 - Places are in tenths of a meter, on the pitch or its lines. A drag or a key stops at the line, and a
   typed place that's beyond it, or finer than a tenth, isn't taken. A teammate who's moved keeps their
   orders, and the spots of their run.
+- A typed place is taken, both numbers together, by "Move", "Done", running the play, copying the
+  situation, or picking or adding another figure. If it can't be, the page says why, and stays on that
+  figure, still setting up. The reason names both figures for an unfair place, gives the pitch's size for
+  one beyond it, and otherwise asks for meters to a tenth. A comma will do for the point.
+- Opening another situation takes a typed place too, or says why not, but opens either way. Going between
+  the two numbers takes nothing, and unchanged numbers leave the stars and Undo alone. If a drag, a key,
+  Undo or another tab moves that figure first, the fields follow them.
 - There are none to six defenders. Gus only keeps goal, and each of the others marks a teammate or
   minds the space where they start. One who's added or brought back appears on a fair spot and minds
   it, and Gus goes in goal if there's room. The order of setting up makes no difference to the move.

@@ -1,8 +1,9 @@
 // A place that has been typed is taken, or the page says why not.
 import test_tabs { BrowserTab, css, open_tab }
+import ./rules/coach
+import ./rules/link { SharedPlay }
 import ./steps {
-  delete_open, draw, miss, open_title, outcome, pick_tab, place_of, put, shared_by, storage_of,
-  with_copy_of,
+  delete_open, draw, miss, open_title, outcome, pick_tab, place_of, put, storage_of, with_copy_of,
 }
 
 with test_tabs
@@ -93,7 +94,10 @@ fn leave(tab: BrowserTab, way: Way) {
     :add => tab.click("Add Jo")
     :duplicate => tab.click("Copy this situation")
     :other_tab => pick_tab(tab, "Shadows")
-    :link => tab.visit(shared_by(open_tab("/", browser: "friend")))
+    :link => {
+      shared = SharedPlay { scenario: :shadows, plan: coach.opening_plan(:shadows) }
+      tab.visit("/#play={link.encode(shared)}")
+    }
   }
 }
 
@@ -169,4 +173,13 @@ test "a place can be typed with the reader's decimal comma, or in their digits" 
   for button in ["Copy this situation", "Set up"] { tab.click(button) }
   put(tab, "Ana", typed, "26")
   expect place_of(tab, "Ana") == "30.5,26"
+}
+
+test "a number that won't do is marked as it's typed, and deleting the situation doesn't complain" {
+  tab = setting_up()
+  tab.type(along, "31")
+  expect tab.count(css(".place [aria-invalid=true]")) == 1
+  expect tab.attribute(along, "aria-invalid") == "true"
+  delete_open(tab)
+  expect open_title(tab) == "Warm-up" and not tab.has_text(css("body"), "The pitch is")
 }

@@ -35,7 +35,7 @@ view OwnControls(id: Str) {
     // One button does both jobs, so that it keeps the focus.
     <button
       class="set-up"
-      on.click={if arranging.is_on { arranging.end() } else { arranging.begin() }}
+      on.click={if arranging.is_on { arranging.finish() } else { arranging.begin() }}
     >
       if arranging.is_on {
         <Icon name={icons.check}/>"Done"

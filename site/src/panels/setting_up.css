@@ -9,7 +9,6 @@ h3 small { margin-left: 4px; font-weight: 400 }
 .place span { font-size: 0.8rem }
 .place button { align-self: end }
 .place input { width: 100%; min-width: 0 }
-.place input:invalid { border-color: var(--destructive) }
 
 .duties { display: flex; align-items: center; gap: 8px }
 .duties > :first-child { flex: 1 }

@@ -1,13 +1,9 @@
 // The panel for setting up: who's playing, and the selected figure's place and job.
 import icons { Icon }
 import ../rules/cast { Mate, Rival }
-import ../rules/plan { Spot }
+import ../rules/meters { Entry }
 import ../state/arranging
 import ../state/playbook
-
-type Meters = Decimal(1)
-type Across = Meters where 0.0 <= it <= 44.0, "The pitch is 0 to 44 m across."
-type Along = Meters where 0.0 <= it <= 30.0, "The pitch is 0 to 30 m long."
 
 pub view SetupPanel() {
   live benched = Rival.all.filter(it => playbook.board.setup.post(it) is none)
@@ -19,14 +15,14 @@ pub view SetupPanel() {
         <button
           class="small"
           aria-pressed={figure == arranging.selected}
-          on.click={arranging.select(figure)}
+          on.click={arranging.pick(figure)}
         >
           {figure.label()}
         </button>
       }
     </div>
     <h3>"{arranging.selected.label()}’s place " <small class="muted">"in meters"</small></h3>
-    <PlaceForm key={arranging.selected} place={arranging.place}/>
+    <PlaceForm key={arranging.selected} entry={arranging.entry}/>
     if arranging.selected is :rival(rival) { <Duties key={rival} rival={rival}/> }
     <h3>"More defenders"</h3>
     <div class="choices">
@@ -40,41 +36,33 @@ pub view SetupPanel() {
   </section>
 }
 
-// The two numbers are taken together, since the place halfway between might not be fair.
-view PlaceForm(place: Spot) {
-  var across: Across? = none
-  var along: Along? = none
-
-  fn show(at: Spot) {
-    @across = Meters.units(at.x)
-    @along = Meters.units(at.y)
-  }
-
-  task follow {
-    restart on place
-
-    show(place)
-  }
-
-  fn submit() {
-    (some(x), some(y)) = (@across, @along) else return
-    arranging.move(arranging.selected, Spot { x: x.units, y: y.units })
-    show(arranging.place)
-  }
-
-  <form class="place" on.submit={submit()}>
+view PlaceForm(entry: Entry) {
+  <form class="place" on.submit={arranging.take_typed()}>
     <label>
-      <span>"From the left touchline"</span> <input
+      <span>"From the left touchline"</span>
+      <input
         inputmode="decimal"
-        required
-        value={edit @across}
+        aria-invalid={is_misfit(Entry { ..entry, along: "0" })}
+        value={entry.across}
+        on.input={arranging.set_typed(Entry { ..arranging.entry, across: value })}
       />
     </label>
     <label>
-      <span>"From the goal line"</span> <input inputmode="decimal" required value={edit @along}/>
+      <span>"From the goal line"</span>
+      <input
+        inputmode="decimal"
+        aria-invalid={is_misfit(Entry { ..entry, across: "0" })}
+        value={entry.along}
+        on.input={arranging.set_typed(Entry { ..arranging.entry, along: value })}
+      />
     </label>
     <button>"Move"</button>
   </form>
+}
+
+fn is_misfit(entry: Entry) -> Bool {
+  _ = entry.spot() catch _ { return true }
+  false
 }
 
 view Duties(rival: Rival) {

@@ -1,6 +1,7 @@
 // Setting up a situation of your own: the figure that's selected, and changes to the lineup.
 import widgets/toasts
 import ../rules/cast { Figure, Mate, Rival }
+import ../rules/meters { Entry }
 import ../rules/pitch { Point, distance }
 import ../rules/plan { Spot }
 import ../rules/play { Play }
@@ -23,6 +24,9 @@ tested claim if @is_on { playbook.situation is :own(_) }
 var picked = Figure.mate(:ana)
 var drag: Drag? = none
 
+// What's been typed for the selected figure's place, and not yet taken.
+var typed: Entry? = none
+
 pub live is_dragging = @drag is not none
 
 // Those who are playing.
@@ -39,7 +43,17 @@ live layout: setup.Layout = if @drag is some(held) and held.to is some(to) {
 }
 
 pub live draft = Play { lineup: @layout.lineup(), plan: playbook.board.plan }
-pub live place = spot_of(@selected)
+live place = spot_of(@selected)
+
+// What the two fields show.
+pub live entry = @typed else Entry.of(@place)
+
+// A drag, a key, Undo or another tab has the last word on a figure that it moves.
+task follow_the_figure {
+  restart on @selected, @place
+
+  @typed = none
+}
 
 fn spot_of(figure: Figure) -> Spot {
   @layout.place(figure) else panic("that figure isn't playing")
@@ -51,21 +65,57 @@ pub fn begin() {
   @is_on = true
 }
 
+// Returns false if setting up has to go on.
+pub fn finish() -> ignorable Bool {
+  if not take_typed() { return false }
+
+  end()
+  true
+}
+
 pub fn end() {
   playbook.end_gestures()
+  @typed = none
   @is_on = false
 }
 
-pub fn select(figure: Figure) {
+// Returns false if the figure that's selected has to stay so.
+pub fn pick(figure: Figure) -> ignorable Bool {
+  if figure != @selected and not take_typed() { return false }
+
+  select(figure)
+  true
+}
+
+fn select(figure: Figure) {
   if figure is :mate(mate) { playbook.select(mate) } else { playbook.end_gestures() }
   @picked = figure
 }
 
 pub fn select_next() {
-  select(@figures[((@figures.find(@selected) else 0) + 1) % @figures.size])
+  pick(@figures[((@figures.find(@selected) else 0) + 1) % @figures.size])
 }
 
-pub fn move(figure: Figure, to: Spot, adjustment: Adjustment? = none) {
+pub fn set_typed(entry: Entry) { @typed = entry }
+
+// Moves the selected figure to any place that's been typed, or else says why not and returns false.
+// The two numbers are taken together, since the place halfway between might not be fair.
+pub fn take_typed() -> ignorable Bool {
+  (figure, entered) = (copy @selected, copy @typed else return true)
+  playbook.catch_up()
+  if not @is_on or @selected != figure { return false }
+
+  to = entered.spot() catch misfit {
+    toasts.show(misfit.reason)
+    return false
+  }
+
+  @typed = none
+  move(figure, to)
+  playbook.board.setup.place(figure) == to
+}
+
+fn move(figure: Figure, to: Spot, adjustment: Adjustment? = none) {
   moved = setup.checked(playbook.board.setup.with_place(figure, to)) catch clash {
     return toasts.show(clash.reason())
   }
@@ -83,9 +133,8 @@ pub fn press(pointer: Int, at: Point) {
 
   figure = @figures.min_by(it => distance(spot_of(it).point(), at)) else return
   offset = spot_of(figure).point() - at
-  if offset.length() > pencil.grab_radius { return }
+  if offset.length() > pencil.grab_radius or not pick(figure) { return }
 
-  select(figure)
   @drag = Drag { pointer, figure, pressed: at, offset }
 }
 
@@ -115,8 +164,9 @@ pub fn set_job(rival: Rival, marks: Mate?) {
 }
 
 pub fn add(rival: Rival) {
-  select(:rival(rival))
-  playbook.set_up(setup.with_added(playbook.board.setup, rival))
+  if pick(:rival(rival)) {
+    playbook.set_up(setup.with_added(playbook.board.setup, rival))
+  }
 }
 
 pub fn remove(rival: Rival) { playbook.set_up(setup.without(playbook.board.setup, rival)) }

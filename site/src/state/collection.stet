@@ -3,11 +3,14 @@ import unicode
 import widgets/dialog
 import widgets/toasts
 import ../rules/situations { Board, Name }
+import ./arranging
 import ./playback
 import ./playbook
 import ./shelf
 
 pub fn copy_open() {
+  if not arranging.take_typed() { return }
+
   board = copy playbook.board
   playbook.catch_up()
   name = situations.unused_name(shelf.ids.filter_map(id => shelf.get(id)?.name))
@@ -55,6 +58,7 @@ pub action delete(id: Text) {
   question = "Delete “{playbook.title_of(:own(id))}”?"
   detail = "Its lineup, play and stars will go. This can’t be undone."
   if await dialog.confirm(question, detail, "Delete it", decline: "Keep it", is_destructive: true) {
+    arranging.end()
     playback.go_to(:built_in(:warm_up))
     shelf.delete(id)
   }

@@ -42,7 +42,8 @@ pub fn run_or_edit() {
 }
 
 fn run_play() {
-  arranging.end()
+  if not arranging.finish() { return }
+
   @watched = Replay(playbook.play)
   @origin = (playbook.situation, playbook.board.setup)
   @clock = 0.0
@@ -57,6 +58,8 @@ pub fn leave() {
 }
 
 pub fn go_to(situation: Situation) {
+  // A typed place that can't be taken gets its reason, and the other situation still opens.
+  if situation != playbook.situation { arranging.take_typed() }
   leave()
   playbook.open(situation)
 }
