@@ -36,10 +36,11 @@ for the keys.
   and misses the next kick.
 - **When does Biscuit count as fooled?** Only once a teammate has taken the kick that he bolted for,
   and he's at the place (within 1.5 m) with no ball there (none within 3 m of him, held or kicked).
-  Then he sniffs for a second under a "?", the play-by-play says "Decoy!", and a goal wins the decoy
-  star. While that kick is on its way, on the ground or in the air, he stays after it. If he's at the
-  place first he pulls up to meet it, and if it has gone by he goes on after it. The play-by-play
-  says that he bolts once at most for each kick.
+  He acts on what he saw a tick before, so that's when the 3 m is measured, and the ball may be nearer
+  by the time that he's fooled. Then he sniffs for a second under a "?", the play-by-play says "Decoy!",
+  and a goal wins the decoy star. While that kick is on its way, on the ground or in the air, he stays
+  after it. If he's at the place first he pulls up to meet it, and if it has gone by he goes on after it.
+  The play-by-play says that he bolts once at most for each kick.
 - **When does a defender "appear able" to intercept?** When they could get within reach of the ball,
   below head height, at some tick of its flight, given their momentum, reaction time and top speed.
   That's an estimate, so now and then a pass that appeared open is cut out.
@@ -91,10 +92,10 @@ The ball:
 Biscuit, the stars and the shading:
 
 - Once Biscuit has bolted for a kick, he doesn't sniff while it's on its way.
-- He starts to sniff just when he's at the place that he's running for, isn't after a kick that's still
-  on its way, and has no ball within 3 m. That he got there by bolting for a kick, so that a "Decoy!"
-  is a real one, is only tested.
-- A ball at someone's feet within 3 m of him always sets him chasing.
+- He starts to sniff just when, a tick before, he was at the place that he was running for, wasn't after
+  a kick that was still on its way, and had no ball within 3 m. That he got there by bolting for a kick,
+  so that a "Decoy!" is a real one, is only tested.
+- A ball at someone's feet within 3 m of him always has him chasing at the next tick.
 - Every goal earns the first star, and no star is earned without one. A goal earns the decoy star just
   when its play-by-play has a "Decoy!" line.
 - Each square meter goes to the side of a runner whom nobody would beat to its middle, by the game's
@@ -135,6 +136,11 @@ The proofs stop there, and these are **only tested**:
 - That a play runs to its end without a crash, and that each of the six can give all three stars.
 - That there's always a fair spot for another defender, that the order of setting up makes no
   difference, and that nothing you do in one situation changes another.
+- That all on the screen belongs to one situation, and that the six can't be set up. Every page test
+  checks after each step that a replay is of the open situation and lineup, and that only your own are
+  being set up.
+- That a tab is told of a deletion, that a typed place is taken or explained, that the field fits the
+  screen, and that the play-by-play is tall enough. Phones are emulated.
 - All else that the page shows and does, including which lineup and play it runs, the drawn shading,
   the "?", the rest of the play-by-play, saving plays and stars, reading old plays, asking before a
   play is replaced, Undo, names, the limit of 12, and links.
@@ -166,7 +172,8 @@ game's functions or constants. So if you mean to change one of those, change it 
   how passes are judged, and a hard kick can cross the edge of a defender's reach between two.
 - A kick surprises the defenders, who run straight on for up to 0.45 s. Then they can't be surprised
   again for 0.3 s, so quick passing doesn't stop them from defending.
-- Biscuit sits for the first half second. A ball at someone's feet within 3 m always gets his attention.
+- Biscuit acts on what he saw a tick before. He sits for the first half second, unless a ball, held or
+  kicked, comes within 3 m and gets him up. One at someone's feet that near always gets his attention.
 - The field is never taller than the screen, and leaves at least 44 px where a swipe scrolls, wherever
   the page is scrolled. On a phone held sideways, that's at each side.
 - At any font from 16 to 24 px, the play-by-play is at least 150 px tall, or shows all of its lines. The
@@ -272,7 +279,9 @@ And these are the rules:
 ## The code
 
 In site/src/, rules/ has the game, with no vars or views. state/ has what the page remembers, field/
-draws the SVG, and panels/ has the controls around it.
+draws the SVG, and panels/ has the controls around it. The scripts in test/ try what a simulated tab
+can't: a page that's restored on Back, real tabs side by side, and the browser's font. To run just one,
+use `stet build`, and then `SITE=site/tmp/site test/large_fonts.py`.
 
 The page uses Stet's look, icons, tabs, menus, dialogs, toasts, tooltips, shortcuts, extra/sortable
 and extra/undo. It leaves out extra/data_table, since the play-by-play is a story with nothing to sort

@@ -30,6 +30,13 @@ test "he sits for half a second, and then outruns a sprinter" {
   expect dog.after(30, sight).runner.velocity.x.is_near(9.0, 1e-9)
 }
 
+test "a ball that comes within 3 m gets him up in his first half second, held or kicked" {
+  dog = Dog(point(2.0, 10.0), point(40.0, 10.0))
+  since_kick = each(none, some(4))
+  expect dog.advance(seeing(Motion { at: point(5.1, 10.0) }, since_kick)).mood is :sitting(_)
+  expect dog.advance(seeing(Motion { at: point(5.0, 10.0) }, since_kick)).mood is not :sitting(_)
+}
+
 test "a decoy takes him to where it was going, though the ball has gone the other way" {
   lured = eager.advance(seeing(decoy, 0))
   elsewhere = held_at(point(40.0, 25.0))
