@@ -1,28 +1,22 @@
 // What the page says and draws about Biscuit, when he's fooled and when he isn't.
 import test_tabs { BrowserTab, css, open_tab }
-import ./steps { outcome, pick_tab, route }
+import ./steps { opened_at, outcome, pick_tab, route, stars_listed }
 
 with test_tabs
 
 const bolts = "0.55 s Biscuit bolts for where the ball is going."
 const took_anas_pass = "Ana checked every defender, and never thought of the dog."
 
-fn situation(title: Str) -> BrowserTab {
-  tab = open_tab("/")
-  pick_tab(tab, title)
-  tab
-}
-
 fn dog_lines(tab: BrowserTab) -> List<Text> { tab.texts(css(".about-dog button")) }
 
 test "a pass straight at Biscuit is no decoy" {
-  tab = situation("Good boy")
+  tab = opened_at("Good boy")
   expect outcome(tab) == "Biscuit has it!" and tab.is_visible(took_anas_pass)
   expect dog_lines(tab) == [bolts]
 }
 
 test "he waits under a lob, and is never puzzled" {
-  tab = situation("Good boy")
+  tab = opened_at("Good boy")
   tab.click("Add a backup")
   tab.click("Lob to Dev")
   tab.click("Remove Pass to Dev")
@@ -38,7 +32,7 @@ test "he waits under a lob, and is never puzzled" {
 }
 
 test "he takes a direct pass that he's early for, and no star is won" {
-  tab = situation("Good boy")
+  tab = opened_at("Good boy")
   pick_tab(tab, "Dev")
   for key in ["left", "left", "left", "up", "up", "up"] { tab.press_in("The field", key) }
   expect route(tab, "Dev") == "M21,10 18,7"
@@ -47,7 +41,7 @@ test "he takes a direct pass that he's early for, and no star is won" {
 }
 
 test "a long pass that he only just beats is no decoy" {
-  tab = situation("The corner")
+  tab = opened_at("The corner")
   tab.click("Add a pass or a shot")
   tab.click("Pass to Cleo")
   expect outcome(tab) == "Biscuit has it!" and tab.is_visible(took_anas_pass)
@@ -55,13 +49,12 @@ test "a long pass that he only just beats is no decoy" {
 }
 
 test "a real decoy is told once, puzzles him, and wins its star" {
-  tab = situation("Good boy")
+  tab = opened_at("Good boy")
   tab.drag(css(".pass .name", text: "Pass to Ben"), css(".pass .name", text: "Pass to Dev"))
   expect outcome(tab) == "Goal!" and tab.is_visible("Dev scores, with 5.75 s to spare.")
   expect dog_lines(tab).filter(line => line.contains("Decoy!"))
     == ["3.00 s Decoy! Biscuit finds only grass."]
-  expect tab.texts(css(".briefing li:has(.won)"))
-    == ["Score", "Score, and leave Biscuit sniffing for a decoy"]
+  expect stars_listed(tab) == ["Score", "Score, and leave Biscuit sniffing for a decoy"]
 
   tab.type("Replay time", "59")
   expect tab.count(css(".charge")) == 1 and tab.count(css(".puzzled")) == 0
@@ -70,7 +63,7 @@ test "a real decoy is told once, puzzles him, and wins its star" {
 }
 
 test "a pass that runs through him between two ticks is his" {
-  tab = situation("Good boy")
+  tab = opened_at("Good boy")
   tab.drag(css(".pass .name", text: "Pass to Ben"), css(".pass .name", text: "Pass to Dev"))
   pick_tab(tab, "Ben")
   tab.type("Holds it first", "5")

@@ -2,17 +2,11 @@
 import random
 import test_tabs { BrowserTab, css, open_tab, wait }
 import ./steps {
-  delete_open, miss, open_title, outcome, pick_tab, place_of, put, rename, storage_of, with_copy_of,
-  with_easy_copy,
+  delete_open, miss, open_title, outcome, pick_tab, place_of, put, rename, starred, stars_listed,
+  storage_of, time_shown, with_copy_of, with_easy_copy,
 }
 
 with test_tabs
-
-fn starred(tab: BrowserTab) -> List<Text> { tab.texts(css("[role=tab]:has(.won)")) }
-
-fn stars_listed(tab: BrowserTab) -> List<Text> { tab.texts(css(".briefing li:has(.won)")) }
-
-fn clock(tab: BrowserTab) -> Text { tab.texts(css(".clock"))[0] }
 
 fn told(tab: BrowserTab) -> List<Text> { tab.texts(css(".entry:not(.about-dog)")) }
 
@@ -25,7 +19,7 @@ test "moving Biscuit changes no reason, wins the copy a star, and leaves Good bo
 
   tab.click("Set up")
   put(tab, "Biscuit", "40.0", "28.0")
-  expect outcome(tab) == "Goal!" and clock(tab) == "2.25 s" and told(tab)[0] == anas_look
+  expect outcome(tab) == "Goal!" and time_shown(tab) == "2.25 s" and told(tab)[0] == anas_look
   expect told(tab)[1].starts_with("1.70 s Dev goes to a backup 1 Shoot left Refused Gus could")
   expect told(tab)[1].contains("2 Shoot right Chosen")
   expect stars_listed(tab) == ["Score"] and starred(tab) == ["My situation 1"]
@@ -61,7 +55,7 @@ test "a defender's place and job change the move, and with none Dev shoots left"
   set_time_limit(2m)
   tab = with_easy_copy()
   put(tab, "Hal", "23.0", "14.0")
-  expect tab.value("Job") == "cleo" and outcome(tab) == "Goal!" and clock(tab) == "4.25 s"
+  expect tab.value("Job") == "cleo" and outcome(tab) == "Goal!" and time_shown(tab) == "4.25 s"
   expect told(tab)[0].contains("1 Pass to Dev Refused Hal could")
   expect told(tab)[0].contains("2 Pass to Ben Chosen")
   expect told(tab)[1].starts_with("2.20 s Ben takes the first choice") and starred(tab) != []
@@ -69,7 +63,7 @@ test "a defender's place and job change the move, and with none Dev shoots left"
   tab.click("Set up")
   tab.click("Hal")
   tab.type("Job", "Marks Dev")
-  expect starred(tab) == [] and outcome(tab) == "Biscuit has it!" and clock(tab) == "4.30 s"
+  expect starred(tab) == [] and outcome(tab) == "Biscuit has it!" and time_shown(tab) == "4.30 s"
   expect told(tab)[1].contains("Ben sees nothing open")
 
   tab.click("Set up")
@@ -78,7 +72,7 @@ test "a defender's place and job change the move, and with none Dev shoots left"
     tab.click("Remove {name}")
   }
 
-  expect outcome(tab) == "Goal!" and clock(tab) == "2.20 s"
+  expect outcome(tab) == "Goal!" and time_shown(tab) == "2.20 s"
   expect told(tab)[1].contains("1 Shoot left Chosen Nobody is defending.")
 }
 

@@ -41,13 +41,34 @@ pub fn shared_by(tab: BrowserTab) -> Text {
   tab.copied()?.strip_prefix("https://page.test") else panic("that's no link to this site")
 }
 
-// A tab that has made a copy of one of the six, and has it open.
-pub fn with_copy_of(title: Str) -> BrowserTab {
+// A tab that has one of the six open.
+pub fn opened_at(title: Str) -> BrowserTab {
   tab = open_tab("/")
   pick_tab(tab, title)
+  tab
+}
+
+// A tab that has made a copy of one of the six, and has it open.
+pub fn with_copy_of(title: Str) -> BrowserTab {
+  tab = opened_at(title)
   tab.click("Copy this situation")
   tab
 }
+
+// A tab that's setting up a copy of one of the six.
+pub fn setting_up(title: Str) -> BrowserTab {
+  tab = with_copy_of(title)
+  tab.click("Set up")
+  tab
+}
+
+pub fn time_shown(tab: BrowserTab) -> Text { tab.texts(css(".clock"))[0] }
+
+// The stars that the open situation's briefing has as won.
+pub fn stars_listed(tab: BrowserTab) -> List<Text> { tab.texts(css(".briefing li:has(.won)")) }
+
+// The situations whose tabs show a star.
+pub fn starred(tab: BrowserTab) -> List<Text> { tab.texts(css("[role=tab]:has(.won)")) }
 
 pub fn own_names(tab: BrowserTab) -> List<Text> { tab.texts(css(".own [role=tab]")) }
 
@@ -70,11 +91,19 @@ pub fn storage_of(tab: BrowserTab) -> List<(Text, Text?)> {
   tab.stored_keys(:local).map(key => (key, tab.stored(:local, key)))
 }
 
-// While setting up, types a figure's place.
-pub fn put(tab: BrowserTab, name: Str, across: Str, along: Str) {
-  tab.click(css(".choices button", text: name))
+// The figure who's picked, or nobody if the tab isn't setting up.
+pub fn picked(tab: BrowserTab) -> List<Text> { tab.texts(css(".choices [aria-pressed=true]")) }
+
+// Fills in the picked figure's two fields, and goes no further.
+pub fn type_place(tab: BrowserTab, across: Str, along: Str) {
   tab.type("From the left touchline", across)
   tab.type("From the goal line", along)
+}
+
+// While setting up, moves a figure by typing their place.
+pub fn put(tab: BrowserTab, name: Str, across: Str, along: Str) {
+  tab.click(css(".choices button", text: name))
+  type_place(tab, across, along)
   tab.press("enter")
 }
 
@@ -108,8 +137,7 @@ pub fn miss(tab: BrowserTab, steps: fn(BrowserTab)) {
 
 // The copy of "Good boy" with Biscuit out of the way, where its opening play scores.
 pub fn with_easy_copy() -> BrowserTab {
-  tab = with_copy_of("Good boy")
-  tab.click("Set up")
+  tab = setting_up("Good boy")
   put(tab, "Biscuit", "40.0", "28.0")
   tab
 }

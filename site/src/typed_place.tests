@@ -3,7 +3,8 @@ import test_tabs { BrowserTab, css, open_tab }
 import ./rules/coach
 import ./rules/link { SharedPlay }
 import ./steps {
-  delete_open, draw, miss, open_title, outcome, pick_tab, place_of, put, storage_of, with_copy_of,
+  delete_open, draw, miss, open_title, outcome, pick_tab, picked, place_of, put, setting_up,
+  stars_listed, storage_of, type_place,
 }
 
 with test_tabs
@@ -15,38 +16,27 @@ const too_near_dev = "Ana and Dev have to start at least 2.0 m apart."
 const too_wide = "The pitch is 0 to 44 m across."
 const not_tenths = "Type a place in meters to a tenth, such as 22.5."
 
-fn setting_up() -> BrowserTab {
-  tab = with_copy_of("Warm-up")
-  tab.click("Set up")
-  tab
-}
-
-fn type_place(tab: BrowserTab, x: Str, y: Str) {
-  tab.type(across, x)
-  tab.type(along, y)
-}
-
-fn picked(tab: BrowserTab) -> List<Text> { tab.texts(css(".choices [aria-pressed=true]")) }
-
-fn stars(tab: BrowserTab) -> Int { tab.count(css(".briefing .won")) }
-
 test "Done and Run the play take a typed place, and one that's unchanged costs no stars" {
   set_time_limit(2m)
   tab = open_tab("/")
   for button in ["Use the coach’s play", "Copy this situation"] { tab.click(button) }
   expect outcome(tab) == "Goal!"
-  won = stars(tab)
+  won = stars_listed(tab).size
   for button in ["Set up", "Done", "Set up"] { tab.click(button) }
   type_place(tab, "22", "26.0")
   tab.click("Done")
-  expect won > 0 and stars(tab) == won and tab.is_disabled("Undo")
+  expect won > 0 and stars_listed(tab).size == won and tab.is_disabled("Undo")
 
   tab.click("Set up")
   tab.type(across, "30")
   tab.click("Done")
-  expect place_of(tab, "Ana") == "30,26" and stars(tab) == 0 and tab.is_visible("Set up")
+  expect place_of(tab, "Ana") == "30,26"
+    and stars_listed(tab).size == 0
+    and tab.is_visible("Set up")
   tab.click("Undo")
-  expect place_of(tab, "Ana") == "22,26" and stars(tab) == won and tab.is_disabled("Undo")
+  expect place_of(tab, "Ana") == "22,26"
+    and stars_listed(tab).size == won
+    and tab.is_disabled("Undo")
 
   tab.click("Set up")
   tab.type(across, "30")
@@ -56,7 +46,7 @@ test "Done and Run the play take a typed place, and one that's unchanged costs n
 }
 
 test "going between the two numbers takes nothing, and picking another figure takes both" {
-  tab = setting_up()
+  tab = setting_up("Warm-up")
   type_place(tab, "5", "5")
   tab.focus(across)
   expect place_of(tab, "Ana") == "22,26" and not tab.has_text(css("body"), "apart")
@@ -67,7 +57,7 @@ test "going between the two numbers takes nothing, and picking another figure ta
 }
 
 test "a place that can't be taken gets its reason, and setting up goes on with that figure" {
-  (tab, is_by_move) = (setting_up(), each(false, true))
+  (tab, is_by_move) = (setting_up("Warm-up"), each(false, true))
   for (x, y, button, reason) in [
     ("19", "21", "Done", too_near_dev),
     ("45", "26", "Run the play", too_wide),
@@ -103,7 +93,7 @@ fn leave(tab: BrowserTab, way: Way) {
 
 test "however you leave a figure, their typed place is taken, and in their own situation" {
   set_time_limit(2m)
-  (tab, way) = (setting_up(), each(Way.all))
+  (tab, way) = (setting_up("Warm-up"), each(Way.all))
   tab.type(across, "30")
   leave(tab, way)
   expect picked(tab) != ["Ana"]
@@ -117,7 +107,7 @@ test "however you leave a figure, their typed place is taken, and in their own s
 
 test "however you leave a figure, you're told why their place can't be taken, and nothing is saved" {
   set_time_limit(2m)
-  (tab, way) = (setting_up(), each(Way.all))
+  (tab, way) = (setting_up("Warm-up"), each(Way.all))
   before = storage_of(tab)
   (x, y, reason) = each(("19", "21", too_near_dev), ("", "26", not_tenths))
   type_place(tab, x, y)
@@ -132,7 +122,7 @@ test "however you leave a figure, you're told why their place can't be taken, an
 
 test "what was typed for a figure gives way to a later drag, and Undo doesn't bring it back" {
   set_time_limit(2m)
-  tab = setting_up()
+  tab = setting_up("Warm-up")
   tab.type(across, each("30", "x"))
   draw(tab, [(22.0, 26.0), (25.0, 28.0)])
   expect tab.value(across) == "25.0"
@@ -142,7 +132,7 @@ test "what was typed for a figure gives way to a later drag, and Undo doesn't br
 
 test "a tab that missed another's change takes the place into the newest lineup" {
   set_time_limit(2m)
-  tab = setting_up()
+  tab = setting_up("Warm-up")
   tab.type(across, "30")
   miss(tab, other => {
     other.click("Set up")
@@ -155,7 +145,7 @@ test "a tab that missed another's change takes the place into the newest lineup"
 
 test "a tab that missed a deletion says so, and does nothing to Warm-up in its place" {
   set_time_limit(2m)
-  tab = setting_up()
+  tab = setting_up("Warm-up")
   tab.type(across, "30")
   miss(tab, delete_open)
   before = storage_of(tab)
@@ -176,7 +166,7 @@ test "a place can be typed with the reader's decimal comma, or in their digits" 
 }
 
 test "a number that won't do is marked as it's typed, and deleting the situation doesn't complain" {
-  tab = setting_up()
+  tab = setting_up("Warm-up")
   tab.type(along, "31")
   expect tab.count(css(".place [aria-invalid=true]")) == 1
   expect tab.attribute(along, "aria-invalid") == "true"

@@ -1,20 +1,14 @@
 import test_tabs { BrowserTab, css }
-import ../steps { outcome, pick_tab, place_of, places, put, with_copy_of }
+import ../steps { outcome, pick_tab, picked, place_of, places, put, setting_up, with_copy_of }
 
 with test_tabs
-
-fn setting_up() -> BrowserTab {
-  tab = with_copy_of("Good boy")
-  tab.click("Set up")
-  tab
-}
 
 fn typed(tab: BrowserTab) -> (Text, Text) {
   (tab.value("From the left touchline"), tab.value("From the goal line"))
 }
 
 test "exactly the least gap is taken, and less is refused by name and adds nothing to Undo" {
-  tab = setting_up()
+  tab = setting_up("Good boy")
   good_boy = places(tab)
   expect typed(tab) == ("24.0", "27.0")
   put(tab, "Ana", "22.0", "20.9")
@@ -36,7 +30,7 @@ test "exactly the least gap is taken, and less is refused by name and adds nothi
 }
 
 test "a typed place can be on the lines, but not beyond them or finer than a tenth" {
-  tab = setting_up()
+  tab = setting_up("Good boy")
   for (x, y) in [
     ("44.1", "5"), ("5", "30.1"), ("-0.1", "5"), ("5.25", "5"), ("", "5"), ("x", "5"),
   ] {
@@ -51,12 +45,12 @@ test "a typed place can be on the lines, but not beyond them or finer than a ten
 }
 
 test "a defender can be given a job, removed and brought back, and Gus only keeps goal" {
-  tab = setting_up()
+  tab = setting_up("Good boy")
   tab.click("Ivy")
   tab.type("Job", "Marks Cleo")
   expect tab.count(css(".marking")) == 2 and tab.count(css(".zone")) == 0
   tab.click("Remove Ivy")
-  expect tab.texts(css(".choices [aria-pressed=true]")) == ["Ana"]
+  expect picked(tab) == ["Ana"]
   tab.click("Add Ivy")
   expect tab.value("Job") == "" and tab.attribute(css(".zone"), "cx") == "17"
   tab.click("Hal")
@@ -83,7 +77,7 @@ test "the lineup and the play share one Undo" {
 }
 
 test "setting up ends when the play is run or another situation is opened, and the six have none" {
-  tab = setting_up()
+  tab = setting_up("Good boy")
   _ = outcome(tab)
   tab.click("Set up")
   expect tab.is_visible("Run the play") and tab.is_visible("Move")

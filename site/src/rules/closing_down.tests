@@ -2,6 +2,7 @@
 import ./cast { Mate, Rival }
 import ./coach
 import ./defense { Defender }
+import ./drills { bottom_right }
 import ./game { ClosingDown, Game, play_out }
 import ./pitch { Point, distance, point }
 import ./plan { Leg, Orders, Plan, Spot, Tenths }
@@ -12,14 +13,12 @@ import ./setup
 import ./stars
 import ./story
 
-const far_corner = point(44.0, 30.0)
-
 // Ana is ticked and has no passes, and her teammates are out of the way.
-fn drill(
+fn ticked_ana(
   ana: Point,
   defenders: List<Defender>,
   hold: Tenths = 20,
-  dog: Point = far_corner,
+  dog: Point = bottom_right,
 ) -> Play {
   starts = [ana, point(0.0, 30.0), point(4.0, 30.0), point(8.0, 30.0)]
   plan = Plan { ana: Orders { hold, sooner_if_closed_down: true } }
@@ -32,11 +31,11 @@ test "exactly 4.0 m counts in every direction, and a millimeter more doesn't" {
   (across, along) = each((0, 40), (40, 0), (24, 32), (-32, 24), (-24, -32))
   for x in 100..140 {
     (ana, hal) = (Spot { x, y: x - 3 }.point(), Spot { x: x + across, y: x - 3 + along }.point())
-    expect Game(drill(ana, [marker(:hal, hal.x, hal.y)])).closed_down
+    expect Game(ticked_ana(ana, [marker(:hal, hal.x, hal.y)])).closed_down
       == ClosingDown { by: :hal, tick: 0 }
 
     farther = hal + (hal - ana) * 0.00025
-    expect Game(drill(ana, [marker(:hal, farther.x, farther.y)])).look is none
+    expect Game(ticked_ana(ana, [marker(:hal, farther.x, farther.y)])).look is none
   }
 }
 
@@ -46,7 +45,7 @@ test "a run that stops exactly 4.0 m from Gus is closed down as it gets there" {
     (point(22.0, 1.5), point(22.0, 10.0), Spot { x: 220, y: 55 }),
     (point(22.9, 1.2), point(28.0, 8.0), Spot { x: 253, y: 44 }),
   )
-  var play = drill(from, [Defender(:gus, :keep_goal, gus)])
+  var play = ticked_ana(from, [Defender(:gus, :keep_goal, gus)])
   play.plan.ana.legs = [Leg { route: [to] }]
   expect play_out(play)[30].closed_down == ClosingDown { by: :gus, tick: 14 }
 }
@@ -62,18 +61,18 @@ test "the nearest closes her down, and on a tie the first in alphabetical order"
       marker(:kit, kits_x + shift, 10.0),
     ]
     for listed in [copy defenders, defenders.reversed()] {
-      expect Game(drill(point(10.1 + shift, 10.0), listed)).closed_down?.by == closer
+      expect Game(ticked_ana(point(10.1 + shift, 10.0), listed)).closed_down?.by == closer
     }
   }
 }
 
 test "Biscuit closes nobody down" {
-  frames = play_out(drill(point(22.0, 20.0), [], dog: point(22.0, 15.0)))
+  frames = play_out(ticked_ana(point(22.0, 20.0), [], dog: point(22.0, 15.0)))
   expect frames.last()?.possession == :held(:dog) and frames.all(it => it.look is none)
 }
 
 test "a ball that's lost at the tick when she'd be closed down is still lost" {
-  var play = drill(point(22.0, 20.0), [marker(:hal, 22.0, 24.1)])
+  var play = ticked_ana(point(22.0, 20.0), [marker(:hal, 22.0, 24.1)])
   play.plan.ana.passes = [:shot(:left)]
   var before = Game(play)
   expect before.look is none and before.next(play).look is none

@@ -1,17 +1,10 @@
 import random
+import ./drills { bottom_right, drill, top_right }
 import ./pitch { Point, point }
 import ./plan { Leg, Orders, Pass, Plan, Spot, Tenths }
 import ./play { Lineup }
 import ./samples { any_play }
 import ./scenarios { Scenario }
-
-const far_corner = point(44.0, 0.0)
-
-// Ana is at (22, 24), and Ben is 16 m ahead of her, in front of an empty goal.
-fn drill(plan: Plan, defenders: List<Defender>, dog: Point) -> List<Game> {
-  starts = [point(22.0, 24.0), point(22.0, 8.0), point(6.0, 24.0), point(0.0, 0.0)]
-  play_out(Play { lineup: Lineup { starts, defenders, dog }, plan })
-}
 
 fn holders(frames: [Game]) -> List<(Int, Holder)> {
   frames.filter_map(it => if it.possession is :held(holder) and it.since == it.tick {
@@ -27,7 +20,7 @@ const through_ben = Plan {
 }
 
 test "each player keeps the ball for their time, and an open shot scores" {
-  frames = drill(through_ben, [], far_corner)
+  frames = drill(through_ben, [], top_right)
   expect holders(frames) == [(0, :mate(:ana)), (22, :mate(:ben))]
   expect frames.filter(it => it.look is not none).map(it => it.tick) == [2, 32]
   expect frames.last()?.possession == :in_net
@@ -44,7 +37,7 @@ test "every hold that the slider offers is kept to the tick, by each player" {
 }
 
 test "a defender in the lane sends the ball to the backup" {
-  frames = drill(through_ben, [Defender(:hal, :mark(:ben), point(22.0, 12.0))], far_corner)
+  frames = drill(through_ben, [Defender(:hal, :mark(:ben), point(22.0, 12.0))], top_right)
   expect holders(frames)[1] == (22, :mate(:cleo))
 }
 
@@ -56,7 +49,7 @@ test "a dog in the lane doesn't, and he gets the ball" {
 
 test "a pass that appeared open can still be cut out" {
   first_time = Plan { ana: Orders { passes: [:ground(:ben)], hold: 0 } }
-  frames = drill(first_time, [Defender(:hal, :mark(:cleo), point(25.0, 9.0))], far_corner)
+  frames = drill(first_time, [Defender(:hal, :mark(:cleo), point(25.0, 9.0))], top_right)
 
   // Hal starts too near Ben, and Ana waits until he has come out toward her.
   expect frames[frames.size - 2].possession is :in_flight(_)
@@ -115,7 +108,7 @@ test "the way between two ticks counts only for a kicked ball that's low at both
 
 test "a kick that passes the dog is his, even as it reaches a teammate or the goal" {
   plan = Plan { ana: Orders { passes: [each(Pass.ground(:ben), Pass.shot(:left))], hold: 0 } }
-  frames = drill(plan, [], point(44.0, 30.0))
+  frames = drill(plan, [], bottom_right)
   arrival = frames.find_where(it => it.possession is not :in_flight(_)) else panic("it never came")
   var before = copy frames[arrival - 1]
 
@@ -182,13 +175,13 @@ test "no low kick gets through the dog's reach, and he gets no ball that stays o
 }
 
 test "the whistle goes after ten seconds" {
-  game = drill(Plan {}, [], far_corner)[0]
+  game = drill(Plan {}, [], top_right)[0]
   expect not Game { ..game, tick: 199 }.is_over() and Game { ..game, tick: 200 }.is_over()
 }
 
 test "a shot that gets there as the whistle goes is a goal, and one that's a tick later isn't" {
   play = Play { ..any_play(0), plan: Plan {} }
-  kicked = drill(Plan { ana: Orders { passes: [:shot(:left)], hold: 0 } }, [], far_corner)[0]
+  kicked = drill(Plan { ana: Orders { passes: [:shot(:left)], hold: 0 } }, [], top_right)[0]
   :in_flight(shot) = kicked.possession else panic("Ana didn't shoot")
   for late in 0..=1 {
     last = Game { ..kicked, tick: 199, since: 200 - shot.kick.ticks + late }.next(play)
@@ -199,7 +192,7 @@ test "a shot that gets there as the whistle goes is a goal, and one that's a tic
 test "a shot along the goal line scores through the post, unless the keeper is in its way" {
   plan = Plan { ana: Orders { passes: [:shot(:right)], hold: 0 } }
   starts = [point(10.0, 0.0), point(0.0, 30.0), point(0.0, 30.0), point(0.0, 30.0)]
-  open_goal = Lineup { starts, defenders: [], dog: point(44.0, 30.0) }
+  open_goal = Lineup { starts, defenders: [], dog: bottom_right }
   expect play_out(Play { lineup: open_goal, plan }).last()?.possession == :in_net
 
   kept = Lineup { ..open_goal, defenders: [Defender(:gus, :keep_goal, point(22.0, 1.5))] }

@@ -1,18 +1,10 @@
 import ./dog { Dog }
+import ./drills { drill, top_right }
 import ./pitch { Point, point }
 import ./plan { Orders, Plan }
-import ./play { Lineup, Play }
 import ./samples { any_play }
 
-// Ana is at (22, 24). Ben is 16 m ahead of her, and Cleo is 16 m to her left.
-fn drill(plan: Plan, defenders: List<Defender>, dog: Point) -> List<Game> {
-  starts = [point(22.0, 24.0), point(22.0, 8.0), point(6.0, 24.0), point(0.0, 0.0)]
-  game.play_out(Play { lineup: Lineup { starts, defenders, dog }, plan })
-}
-
 fn hal_at(x: F64, y: F64) -> Defender { Defender(:hal, :mark(:ben), point(x, y)) }
-
-const far_corner = point(44.0, 0.0)
 
 const with_backups = Plan {
   ana: Orders { passes: [:ground(:ben), :ground(:cleo), :lob(:dev)], hold: 0 },
@@ -23,7 +15,7 @@ test "each pass on the list gets its ruling and its reason" {
   // The ball is within Hal's reach after 0.25 s, when it has gone 4.9 m. Ivy is 5 m from Cleo, and
   // can cover 3.3 of them in the second that the pass takes.
   ivy = Defender(:ivy, :mark(:cleo), point(6.0, 19.0))
-  entry = entries(drill(with_backups, [hal_at(22.0, 18.0), ivy], far_corner))[0]
+  entry = entries(drill(with_backups, [hal_at(22.0, 18.0), ivy], top_right))[0]
   expect entry.title == "Ana goes to a backup"
   expect entry.verdicts == [
     Verdict { pass: "Pass to Ben", ruling: :refused, reason: "Hal could cut it out after 5 m." },
@@ -111,23 +103,23 @@ test "an ending names the teammate who had the ball last" (seed: u32) {
 }
 
 test "each ending names who did what" {
-  expect ending(drill(with_backups, [], far_corner)).detail == "Ben scores, with 8.55 s to spare."
+  expect ending(drill(with_backups, [], top_right)).detail == "Ben scores, with 8.55 s to spare."
   expect ending(drill(with_backups, [], point(22.0, 12.0))).detail.starts_with("Ana checked every")
-  expect ending(drill(Plan {}, [], far_corner)).detail.starts_with("He took it from Ana’s feet")
-  expect ending(drill(Plan {}, [hal_at(22.0, 18.0)], far_corner)).detail
+  expect ending(drill(Plan {}, [], top_right)).detail.starts_with("He took it from Ana’s feet")
+  expect ending(drill(Plan {}, [hal_at(22.0, 18.0)], top_right)).detail
     .starts_with("Hal took it before Ana")
 }
 
 test "a pass that's cut out, and a move that runs out of time, are told as such" {
-  kicked = drill(with_backups, [], far_corner)[0]
+  kicked = drill(with_backups, [], top_right)[0]
   cut_out = Game { ..kicked, possession: :held(:rival(:jo)), tick: 1, look: none }
   expect ending([kicked, cut_out]).detail.starts_with("It looked open to Ana, but Jo")
   expect ending([kicked, Game { ..kicked, tick: 200 }]).headline == "Full time"
 }
 
 test "going straight from one kick to the next is a second bolt" {
-  kicked = drill(with_backups, [], far_corner)[0]
-  charging = Game { ..kicked, dog: Dog { ..kicked.dog, mood: :charging(far_corner) } }
+  kicked = drill(with_backups, [], top_right)[0]
+  charging = Game { ..kicked, dog: Dog { ..kicked.dog, mood: :charging(top_right) } }
   expect dog_news(charging, Game { ..charging, tick: 1 }) == bolt_line
   expect dog_news(Game { ..charging, tick: 1 }, Game { ..charging, tick: 2 }) is none
 }

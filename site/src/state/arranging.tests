@@ -1,15 +1,9 @@
 import test_tabs { BrowserTab, css, open_blank_tab, open_tab }
 import ../steps {
-  delete_open, draw, pick_tab, place_of, places, put, route, storage_of, with_copy_of,
+  delete_open, draw, pick_tab, place_of, places, put, route, setting_up, storage_of, with_copy_of,
 }
 
 with test_tabs
-
-fn setting_up() -> BrowserTab {
-  tab = with_copy_of("Warm-up")
-  tab.click("Set up")
-  tab
-}
 
 test "a teammate who's dragged keeps her passes and the end of her run, and it's one step" {
   tab = with_copy_of("Warm-up")
@@ -38,7 +32,7 @@ test "a teammate who's dragged keeps her passes and the end of her run, and it's
 }
 
 test "a drag may cross others and stops at the lines, but can't end too close to anyone" {
-  tab = setting_up()
+  tab = setting_up("Warm-up")
   draw(tab, [(4.0, 27.0), (10.0, 17.0), (18.0, 26.0)])
   expect tab.is_visible("Ana and Biscuit have to start at least 5.0 m apart.")
   expect place_of(tab, "Biscuit") == "4,27" and tab.is_disabled("Undo")
@@ -47,7 +41,7 @@ test "a drag may cross others and stops at the lines, but can't end too close to
 }
 
 test "a tap only selects, even if it slips, and nothing draws a run" {
-  tab = setting_up()
+  tab = setting_up("Warm-up")
   before = storage_of(tab)
   draw(tab, [(33.0, 8.5), (33.3, 8.8)])
   draw(tab, [(40.0, 14.0), (42.0, 20.0)])
@@ -56,7 +50,7 @@ test "a tap only selects, even if it slips, and nothing draws a run" {
 }
 
 test "of two who stand 2 m apart, a press picks the nearer, to move or to draw from" {
-  tab = setting_up()
+  tab = setting_up("Warm-up")
   put(tab, "Dev", "24", "26")
   draw(tab, [(24.0, 26.0), (24.0, 20.0)])
   expect place_of(tab, "Dev") == "24,20" and place_of(tab, "Ana") == "22,26"
@@ -67,7 +61,7 @@ test "of two who stand 2 m apart, a press picks the nearer, to move or to draw f
 }
 
 test "the keys pick a figure and move it a meter or a tenth, as one step, and only while it's fair" {
-  tab = setting_up()
+  tab = setting_up("Warm-up")
   for _ in 0..5 { tab.press("n") }
   for key in ["up", "shift+up", "down", "shift+left", "left", "down"] {
     tab.press_in("The field", key)
@@ -101,7 +95,7 @@ type Interruption = escape | run | deletion
 
 test "a drag that's over an unfair spot comes to nothing if it's interrupted" {
   set_time_limit(2m)
-  tab = setting_up()
+  tab = setting_up("Warm-up")
   before = places(tab)
   tab.point_at("The field", 4.0, 27.0)
   tab.pointer_down()

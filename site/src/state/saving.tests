@@ -4,7 +4,7 @@ import ../rules/coach
 import ../rules/link { SharedPlay }
 import ../rules/plan { Orders, Plan }
 import ../rules/scenarios { Scenario }
-import ../steps { pick_tab, plan_shown }
+import ../steps { pick_tab, plan_shown, starred, storage_of }
 
 with test_tabs
 
@@ -67,7 +67,7 @@ test "a damaged play costs just its own situation, and its text is kept" {
   expect errors(tab) == [error_for(:warm_up)]
   expect plan_in(tab, :good_boy) == own_plan(:good_boy)
   expect plan_in(tab, :warm_up) == coach.opening_plan(:warm_up)
-  expect tab.texts(css("[role=tab]:has(.won)")) == ["Shadows"]
+  expect starred(tab) == ["Shadows"]
 
   for hold in ["7", "8"] { tab.type("Holds it first", hold) }
   tab.reload()
@@ -113,16 +113,12 @@ test "whichever play is damaged and however, it's named and the other five stay"
   expect stored_texts(tab).has(damaged)
 }
 
-fn snapshot(tab: BrowserTab) -> List<(Text, Text?)> {
-  tab.stored_keys(:local).map(key => (key, tab.stored(:local, key)))
-}
-
 test "two tabs that save different situations at the same instant both keep their plays" {
   (one, other) = (opened_with(old_text(Scenario.all)), open_tab("/"))
   pick_tab(other, "Shadows")
-  before = snapshot(one)
+  before = storage_of(one)
   one.type("Holds it first", "7")
-  written = snapshot(one).filter(it => not before.has(it))
+  written = storage_of(one).filter(it => not before.has(it))
 
   // A browser has no lock, so the other tab can save before the first one's write gets there.
   for (key, _) in written {

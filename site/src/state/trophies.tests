@@ -1,9 +1,7 @@
 import test_tabs { BrowserTab, css, open_tab }
-import ../steps { outcome, pick_tab }
+import ../steps { outcome, pick_tab, starred, stars_listed }
 
 with test_tabs
-
-fn stars_listed(tab: BrowserTab) -> List<Text> { tab.texts(css(".briefing li:has(.won)")) }
 
 test "stars come at the end of the replay, and last through a later miss and a reload" {
   tab = open_tab("/")
@@ -19,7 +17,7 @@ test "stars come at the end of the replay, and last through a later miss and a r
   expect outcome(tab) == "Tackled" and tab.is_visible("Ana has no passes listed")
   tab.reload()
   expect stars_listed(tab).size == 3
-  expect tab.texts(css("[role=tab]:has(.won)")) == ["Shadows"]
+  expect starred(tab) == ["Shadows"]
 }
 
 test "a goal earns just its own stars, and leads on to the next situation" {
