@@ -41,7 +41,7 @@ pub fn shared_by(tab: BrowserTab) -> Text {
   tab.copied()?.strip_prefix("https://page.test") else panic("that's no link to this site")
 }
 
-// A tab that has one of the six open.
+// A new tab that has this situation open.
 pub fn opened_at(title: Str) -> BrowserTab {
   tab = open_tab("/")
   pick_tab(tab, title)
@@ -90,6 +90,9 @@ pub fn delete_open(tab: BrowserTab) {
 pub fn storage_of(tab: BrowserTab) -> List<(Text, Text?)> {
   tab.stored_keys(:local).map(key => (key, tab.stored(:local, key)))
 }
+
+// The teammate whose orders are showing, or nobody if the tab isn't drawing.
+pub fn orders_shown(tab: BrowserTab) -> List<Text> { tab.texts(css(".team [aria-selected=true]")) }
 
 // The figure who's picked, or nobody if the tab isn't setting up.
 pub fn picked(tab: BrowserTab) -> List<Text> { tab.texts(css(".choices [aria-pressed=true]")) }

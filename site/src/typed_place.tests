@@ -1,5 +1,5 @@
 // A place that has been typed is taken, or the page says why not.
-import test_tabs { BrowserTab, css, open_tab }
+import test_tabs { BrowserTab, css, open_tab, wait }
 import ./rules/coach
 import ./rules/link { SharedPlay }
 import ./steps {
@@ -172,4 +172,30 @@ test "a number that won't do is marked as it's typed, and deleting the situation
   expect tab.attribute(along, "aria-invalid") == "true"
   delete_open(tab)
   expect open_title(tab) == "Warm-up" and not tab.has_text(css("body"), "The pitch is")
+}
+
+fn marked(tab: BrowserTab) -> List<Bool> {
+  [across, along].map(field => tab.attribute(field, "aria-invalid") == "true")
+}
+
+test "each number is marked by itself, and both wait through the open tab and a declined Delete" {
+  tab = setting_up("Warm-up")
+  for (field, text, wanted) in [
+    (across, "45", [true, false]),
+    (along, "x", [true, true]),
+    (across, "30", [false, true]),
+    (along, "26", [false, false]),
+  ] {
+    tab.type(field, text)
+    expect marked(tab) == wanted
+  }
+
+  // The message about the copy goes first.
+  wait(5s)
+  pick_tab(tab, "My situation 1")
+  for button in ["Delete", "Keep it"] { tab.click(button) }
+  expect tab.value(across) == "30" and tab.value(along) == "26"
+  expect place_of(tab, "Ana") == "22,26" and tab.count(css(".toast")) == 0
+  tab.click("Done")
+  expect place_of(tab, "Ana") == "30,26"
 }

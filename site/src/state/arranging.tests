@@ -1,6 +1,7 @@
 import test_tabs { BrowserTab, css, open_blank_tab, open_tab }
 import ../steps {
-  delete_open, draw, pick_tab, place_of, places, put, route, setting_up, storage_of, with_copy_of,
+  delete_open, draw, orders_shown, pick_tab, picked, place_of, places, put, route, setting_up,
+  storage_of, with_copy_of,
 }
 
 with test_tabs
@@ -116,4 +117,25 @@ test "a drag that's over an unfair spot comes to nothing if it's interrupted" {
   tab.point_at("The field", 30.0, 28.0)
   tab.pointer_up()
   expect places(tab) == before and storage_of(tab) == saved
+}
+
+test "the pick begins on the teammate whose orders were showing, and follows Undo, Redo and N" {
+  tab = with_copy_of("Warm-up")
+  pick_tab(tab, "Cleo")
+  tab.click("Set up")
+  expect picked(tab) == ["Cleo"]
+  tab.click("Add Jo")
+  expect picked(tab) == ["Jo"] and place_of(tab, "Jo") == "17,5"
+  for (button, name) in [("Undo", "Cleo"), ("Redo", "Jo")] {
+    tab.click(button)
+    expect picked(tab) == [name]
+  }
+
+  for name in ["Biscuit", "Ana", "Ben"] {
+    tab.press("n")
+    expect picked(tab) == [name]
+  }
+
+  tab.click("Done")
+  expect orders_shown(tab) == ["Ben"]
 }

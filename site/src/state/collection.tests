@@ -1,5 +1,7 @@
 import test_tabs { css, open_tab, role }
-import ../steps { delete_open, open_title, outcome, own_names, pick_tab, route, with_copy_of }
+import ../steps {
+  delete_open, open_title, outcome, own_names, pick_tab, picked, place_of, route, with_copy_of,
+}
 
 with test_tabs
 
@@ -97,4 +99,18 @@ test "Delete asks first and opens Warm-up, and the next copy takes the free numb
   tab.click("Copy this situation")
   tab.reload()
   expect own_names(tab) == ["My situation 2", "My situation 1"]
+}
+
+test "a copy that there's no room for still takes a typed place, and setting up goes on" {
+  set_time_limit(2m)
+  tab = open_tab("/")
+  for _ in 0..12 { tab.click("Copy this situation") }
+  tab.click("Set up")
+  tab.type("From the left touchline", "30")
+  tab.click("Copy this situation")
+  expect tab.is_visible(no_room) and own_names(tab).size == 12
+  expect open_title(tab) == "My situation 12" and picked(tab) == ["Ana"]
+  expect place_of(tab, "Ana") == "30,26"
+  tab.click("Undo")
+  expect place_of(tab, "Ana") == "22,26" and tab.is_disabled("Undo")
 }

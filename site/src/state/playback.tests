@@ -1,4 +1,5 @@
 import test_tabs { BrowserTab, css, open_tab, wait }
+import ../steps { orders_shown, outcome, pick_tab, time_shown, with_copy_of }
 
 with test_tabs
 
@@ -58,4 +59,34 @@ test "editing, or opening another situation, ends the replay" {
   tab.click(each("Edit the play", css("[role=tab]", showing: "Shadows")))
   wait(3s)
   expect tab.is_visible("Run the play") and not tab.is_visible("Replay time")
+}
+
+test "a rehearsal outlasts a change of orders and Done, but not Set up or another situation" {
+  tab = with_copy_of("Warm-up")
+  tab.type("Rehearsal time", "20")
+  pick_tab(tab, "Ben")
+  tab.type("Holds it first", "7")
+  expect time_shown(tab) == "1.00 s"
+  tab.click("Set up")
+  expect time_shown(tab) == "0.00 s"
+  tab.type("Rehearsal time", "20")
+  tab.click("Done")
+  expect time_shown(tab) == "1.00 s" and orders_shown(tab) == ["Ben"]
+  pick_tab(tab, "Shadows")
+  expect time_shown(tab) == "0.00 s" and orders_shown(tab) == ["Ana"]
+}
+
+const boxes = ["Slow", "Pause at kicks", "Shade who gets there first"]
+
+test "the replay's boxes last until a reload, and the open situation's own tab ends no replay" {
+  tab = running()
+  for box in boxes { tab.click(box) }
+  pick_tab(tab, "Good boy")
+  expect outcome(tab) == "Biscuit has it!"
+  expect boxes.map(box => tab.is_checked(box)) == [true, false, false]
+  pick_tab(tab, "Good boy")
+  expect tab.is_visible("Biscuit has it!") and tab.is_visible("Replay time")
+  tab.reload()
+  tab.click("Run the play")
+  expect boxes.map(box => tab.is_checked(box)) == [false, true, true]
 }

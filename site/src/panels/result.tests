@@ -1,0 +1,23 @@
+import test_tabs { css }
+import ../steps { opened_at, orders_shown, outcome, pick_tab, time_shown }
+
+with test_tabs
+
+test "a pass that's cut out says so, and Try again goes back to the orders that were showing" {
+  tab = opened_at("Shadows")
+  tab.click("Use the coach’s play")
+  pick_tab(tab, "Dev")
+  tab.type("Holds it first", "1")
+  expect outcome(tab) == "Cut out" and time_shown(tab) == "2.75 s"
+  expect tab.is_visible("It looked open to Dev, but Ivy was quicker than expected.")
+  tab.click("Try again")
+  expect orders_shown(tab) == ["Dev"] and time_shown(tab) == "0.00 s"
+}
+
+test "a goal in the last of the six has no Next" {
+  tab = opened_at("Parked bus")
+  tab.click("Use the coach’s play")
+  expect outcome(tab) == "Goal!" and time_shown(tab) == "4.40 s"
+  expect tab.is_visible("Cleo scores, with 5.60 s to spare.")
+  expect tab.count(css(".result button")) == 0
+}
