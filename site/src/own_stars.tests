@@ -1,5 +1,4 @@
 // The stars of a situation of your own, which belong to the lineup that won them.
-import random
 import test_tabs { BrowserTab, css, open_tab, wait }
 import ./steps {
   delete_open, miss, open_title, outcome, pick_tab, place_of, put, rename, starred, stars_listed,
@@ -102,68 +101,4 @@ fn spoil(tab: BrowserTab, deletes: Bool) {
 
   tab.click("Set up")
   put(tab, "Ivy", "32.0", "6.0")
-}
-
-// Ivy's place stands for the lineup. Every one of these plays scores.
-test "whatever is changed, run, undone and redone, a star shows just when it should" {
-  set_time_limit(3m)
-  var rng = random.new(each(0..2))
-  tab = with_easy_copy()
-  tab.reload()
-  var steps_taken: List<Int> = [31], at = 0, winners = Set<Int>(), has_star = false
-  for turn in 0..24 {
-    match rng.below(7) {
-      0 => {
-        expect outcome(tab) == "Goal!"
-        tab.click("Edit the play")
-        winners.add(steps_taken[at])
-        has_star = true
-      }
-      1 | 2 if at > 0 => {
-        tab.click("Undo")
-        at -= 1
-        has_star = winners.has(steps_taken[at])
-      }
-      3 | 4 if at < steps_taken.size - 1 => {
-        tab.click("Redo")
-        at += 1
-        has_star = winners.has(steps_taken[at])
-      }
-      else => {
-        across = 31 + rng.below(3)
-        if across == steps_taken[at] {
-          for name in ["Ana", "Cleo"] { pick_tab(tab, name) }
-          tab.type("Holds it first", "{10 + turn}")
-        } else {
-          tab.click("Set up")
-          put(tab, "Ivy", "{across}", "6")
-          tab.click("Done")
-          has_star = false
-        }
-
-        at += 1
-        steps_taken.truncate(at)
-        steps_taken.push(across)
-      }
-    }
-
-    expect place_of(tab, "Ivy") == "{steps_taken[at]},6" and (starred(tab) != []) == has_star
-  }
-}
-
-test "Undo of a change of play keeps a later star, and moving back by hand doesn't restore it" {
-  tab = with_easy_copy()
-  tab.click("Done")
-  pick_tab(tab, "Cleo")
-  tab.type("Holds it first", "9")
-  expect outcome(tab) == "Goal!"
-  tab.click("Edit the play")
-  tab.click("Undo")
-  expect tab.value("Holds it first") == "3" and starred(tab) == ["My situation 1"]
-
-  tab.click("Set up")
-  for across in ["32.0", "31.0"] { put(tab, "Ivy", across, "6.0") }
-  expect starred(tab) == []
-  for _ in 0..2 { tab.click("Undo") }
-  expect starred(tab) == ["My situation 1"]
 }

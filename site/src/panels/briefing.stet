@@ -6,6 +6,7 @@ import ../rules/plan { Plan }
 import ../rules/scenarios
 import ../rules/stars { Star }
 import ../state/arranging
+import ../state/boards
 import ../state/collection
 import ../state/playbook
 import ../state/trophies
@@ -29,7 +30,7 @@ view OwnControls(id: Str) {
     <input
       aria-label="Name"
       data-tip="Rename"
-      value={playbook.title_of(:own(id))}
+      value={boards.title_of(:own(id))}
       on.change={collection.rename(id, value)}
     />
     // One button does both jobs, so that it keeps the focus.

@@ -2,6 +2,7 @@
 import widgets/tabs
 import ../rules/scenarios { Scenario }
 import ../rules/situations { Situation }
+import ../state/boards
 import ../state/playback
 import ../state/playbook
 import ../state/shelf
@@ -38,7 +39,7 @@ view Row(id: HtmlName, label: Str, items: [Situation]) {
   >
     view label(situation) {
       <span class="title" id={if situation == playbook.situation { "open-title" } else { none }}>
-        <span class="name">{playbook.title_of(situation)}</span>
+        <span class="name">{boards.title_of(situation)}</span>
         <StarRow won={trophies.won_in(situation)}/>
       </span>
     }

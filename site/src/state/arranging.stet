@@ -6,9 +6,10 @@ import ../rules/pitch { Point, distance }
 import ../rules/plan { Spot }
 import ../rules/play { Play }
 import ../rules/setup
+import ./history { Adjustment }
 import ./pencil
 import ./playback
-import ./playbook { Adjustment }
+import ./playbook
 
 // A tap that slips less than this only selects its figure, and so costs no stars.
 const slip = 0.6
@@ -102,8 +103,7 @@ pub fn set_typed(entry: Entry) { @typed = entry }
 // The two numbers are taken together, since the place halfway between might not be fair.
 pub fn take_typed() -> ignorable Bool {
   (figure, entered) = (copy @selected, copy @typed else return true)
-  playbook.catch_up()
-  if not @is_on or @selected != figure { return false }
+  if playbook.catch_up() == :loss or @selected != figure { return false }
 
   to = entered.spot() catch misfit {
     toasts.show(misfit.reason)

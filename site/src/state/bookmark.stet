@@ -3,6 +3,7 @@
 import storage
 import ../rules/scenarios { Scenario }
 import ../rules/situations { Situation }
+import ./boards
 import ./deletions
 import ./playbook
 import ./shelf
@@ -26,7 +27,7 @@ task tell_of_deletion_while_unloaded {
 }
 
 task keep {
-  restart on playbook.situation, playbook.title_of(playbook.situation)
+  restart on playbook.situation, boards.title_of(playbook.situation)
 
   loop {
     write(playbook.situation)
@@ -42,5 +43,5 @@ fn write(open: Situation) {
   id = if open is :own(it) { it } else { "" }
   if @opened.value != scenario { @opened.set(scenario) }
   if @opened_own.value != id { @opened_own.set(id) }
-  if open is :own(_) { @opened_name.set(playbook.title_of(open)) }
+  if open is :own(_) { @opened_name.set(boards.title_of(open)) }
 }

@@ -4,6 +4,7 @@ import widgets/dialog
 import widgets/toasts
 import ../rules/situations { Board, Name }
 import ./arranging
+import ./boards
 import ./playback
 import ./playbook
 import ./shelf
@@ -55,7 +56,7 @@ pub fn rename(id: Str, typed: Str) {
 pub action delete(id: Text) {
   skip if running
 
-  question = "Delete “{playbook.title_of(:own(id))}”?"
+  question = "Delete “{boards.title_of(:own(id))}”?"
   detail = "Its lineup, play and stars will go. This can’t be undone."
   if await dialog.confirm(question, detail, "Delete it", decline: "Keep it", is_destructive: true) {
     arranging.end()

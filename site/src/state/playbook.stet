@@ -1,64 +1,38 @@
 // The situation that's open, its board, and the player whose orders are being written.
 import storage
-import extra/undo
 import widgets/dialog
 import ../rules/cast { Mate }
 import ../rules/plan { Orders, Plan }
 import ../rules/scenarios { Scenario }
 import ../rules/setup { Setup }
-import ../rules/situations { Board, Prize, Situation }
+import ../rules/situations { Board, Situation }
 import ./arranging
+import ./boards
 import ./bookmark
 import ./deletions
+import ./history { Adjustment, Way }
 import ./pencil
 import ./playback
-import ./saving
 import ./shelf
-
-// A change that's made in many small steps, which Undo takes back together.
-pub type Adjustment = wait(leg: Int) | hold | nudge | place
-
-// A situation's steps of Undo, and the board that this tab left it with. `prizes` aren't in the
-// steps, since a star that's won now also belongs to the other steps that have this lineup.
-data Trail { history: undo.History<Board>, board: Board, prizes: List<Prize> = [] }
 
 // Only `switch_to` changes this.
 pub var situation = bookmark.situation()
 
 pub var selected = Mate.ana
 
-var trails = Map<Situation, Trail>()
-var adjusting: Adjustment? = none
-
-live plays = saving.saved_plays(on.outside_change: forget_stale_trails())
-
 live other_tabs = storage.watch(shelf.prefix, on.outside_change: catch_up())
 
-pub live board = board_of(@situation) else panic("the open situation is always there")
+pub live board = boards.get(@situation) else panic("the open situation is always there")
 pub live play = @board.play()
 
 pub live orders = @play.plan.orders(@selected)
 pub live start = @play.lineup.start(@selected)
-pub live can_undo = @trails.get(@situation)?.history.can_undo() else false
-pub live can_redo = @trails.get(@situation)?.history.can_redo() else false
-
-fn board_of(wanted: Situation) -> Board? {
-  match wanted {
-    :built_in(scenario) => Board { setup: scenario.setup(), plan: @plays.plan_for(scenario) }
-    :own(id) => shelf.get(id)?.board
-  }
-}
-
-pub fn title_of(wanted: Situation) -> Text {
-  match wanted {
-    :built_in(scenario) => scenario.title
-    :own(id) => shelf.get(id)?.name else ""
-  }
-}
+pub live can_undo = history.can_go(@situation, :back)
+pub live can_redo = history.can_go(@situation, :forward)
 
 pub fn open(chosen: Situation) {
   catch_up()
-  if chosen != @situation and board_of(chosen) is not none { switch_to(chosen) }
+  if chosen != @situation and boards.get(chosen) is not none { switch_to(chosen) }
 }
 
 // What was under way mustn't land on the situation that opens in its place.
@@ -78,9 +52,9 @@ pub fn select(mate: Mate) {
 // there is one of the `expendable`. Returns false if the answer is no, or the situation is gone.
 pub fn replace_plan(offered: Plan, expendable: [Plan], question: Str, accept: Str) -> Bool {
   meant = copy @situation
-  catch_up()
-  if @situation == meant and not expendable.has(@play.plan) {
-    detail = "It will take the place of your own play for “{title_of(@situation)}”."
+  if catch_up() == :loss { return false }
+  if not expendable.has(@play.plan) {
+    detail = "It will take the place of your own play for “{boards.title_of(@situation)}”."
     if not await dialog.confirm(question, detail, accept, decline: "Keep mine") { return false }
   }
 
@@ -94,12 +68,13 @@ pub fn replace_plan(offered: Plan, expendable: [Plan], question: Str, accept: St
 fn set_board(changed: Board, adjustment: Adjustment? = none) {
   if changed == @board { return }
 
-  is_new_step = adjustment is none or adjustment != @adjusting
-  @adjusting = adjustment
-  revise(it => {
-    if is_new_step { it.history.record(it.board) }
-    it.board = changed
-  })
+  is_new_step = history.begin_change(adjustment)
+
+  // A change to a board that's out of date would wipe out the newer one.
+  if catch_up() != :nothing { return }
+
+  history.record(@situation, @board, changed, is_new_step)
+  boards.save(@situation, changed)
 }
 
 pub fn set_up(changed: Setup, adjustment: Adjustment? = none) {
@@ -118,72 +93,40 @@ pub fn change_orders(change: fn(edit Orders), adjustment: Adjustment? = none) {
   set_orders(changed, adjustment)
 }
 
-pub fn undo_change() {
+pub fn undo_change() { retrace(:back) }
+pub fn redo_change() { retrace(:forward) }
+
+fn retrace(way: Way) {
   end_gestures()
-  if @can_undo {
-    revise(it => _ = it.history.undo(edit it.board), restores_stars: true)
+  if not history.can_go(@situation, way) or catch_up() != :nothing { return }
+
+  if history.go(@situation, way) is some(restored) {
+    boards.save(@situation, restored, restores_stars: true)
   }
 }
 
-pub fn redo_change() {
-  end_gestures()
-  if @can_redo {
-    revise(it => _ = it.history.redo(edit it.board), restores_stars: true)
-  }
-}
-
-// Changes the open situation's trail, and saves the board that it then has.
-fn revise(change: fn(edit Trail), restores_stars: Bool = false) {
-  // A change to a board that's out of date would wipe out the newer one.
-  (revised, drawn) = (copy @situation, copy @board)
-  catch_up()
-  if @situation != revised or @board != drawn { return }
-
-  fresh = Trail { history: undo.History<Board>.new(), board: drawn }
-  edit trail = @trails.get_or_insert(revised, fresh)
-  change(edit trail)
-
-  changed = copy trail.board
-  match revised {
-    :built_in(scenario) => @plays.save(scenario, changed.plan)
-    :own(id) => {
-      own = shelf.get(id) else panic("the open situation is always there")
-      trail.prizes += own.prizes.filter(it => not trail.prizes.has(it))
-      revision = if restores_stars {
-        own.restored_to(changed, trail.prizes)
-      } else {
-        own.changed_to(changed)
-      }
-
-      shelf.change(id, it => it = revision)
-    }
-  }
-}
+// What a tab had missed about its open situation: nothing, a `change` to the board, or the `loss`
+// of the situation, which opens Warm-up in its place.
+pub type Missed = nothing | change | loss
 
 // Takes in any save that this tab has missed, as it may while it's frozen.
-pub fn catch_up() {
-  (title, was_set_up) = (title_of(@situation), copy @board.setup)
-  @plays.catch_up()
-  if not shelf.read_again() { return }
+pub fn catch_up() -> ignorable Missed {
+  (title, before) = (boards.title_of(@situation), copy @board)
+  boards.read_again()
 
   if @situation is :own(id) and shelf.get(id) is none {
     if not shelf.is_damaged(id) { deletions.tell(id, title) }
     switch_to(:built_in(:warm_up))
+    return :loss
   }
 
-  forget_stale_trails()
-  if @board.setup != was_set_up { playback.leave() }
+  if @board.setup != before.setup { playback.leave() }
+  if @board == before { :nothing } else { :change }
 }
 
 // Drops any stroke or drag, and makes the next change a step of Undo by itself.
 pub fn end_gestures() {
   pencil.cancel()
   arranging.cancel_drag()
-  @adjusting = none
-}
-
-// If another tab has changed a board, Undo here mustn't wipe that out.
-fn forget_stale_trails() {
-  @trails.retain((its_own, trail) => trail.board == board_of(its_own))
-  @adjusting = none
+  history.end_adjustment()
 }

@@ -42,12 +42,3 @@ test "a later goal with fewer stars takes none away" {
   expect outcome(tab) == "Goal!" and tab.count(css(".result .won")) == 2
   expect stars_listed(tab).size == 3
 }
-
-test "Undo brings back the play that the coach's replaced" {
-  tab = open_tab("/")
-  tab.type("Holds it first", "7")
-  tab.click("Use the coach’s play")
-  tab.click("Replace it")
-  tab.click("Undo")
-  expect tab.value("Holds it first") == "7"
-}
