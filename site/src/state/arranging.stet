@@ -6,16 +6,13 @@ import ../rules/pitch { Point, distance }
 import ../rules/plan { Spot }
 import ../rules/play { Play }
 import ../rules/setup
+import ./gesture { Drag, grab_radius }
 import ./history { Adjustment }
-import ./pencil
 import ./playback
 import ./playbook
 
 // A tap that slips less than this only selects its figure, and so costs no stars.
 const slip = 0.6
-
-// The figure keeps its `offset` from the pointer. `to` is none until the pointer has really moved.
-data Drag { pointer: Int, figure: Figure, pressed: Point, offset: Point, to: Spot? = none }
 
 pub var is_on = false
 
@@ -23,12 +20,9 @@ pub var is_on = false
 tested claim if @is_on { playbook.situation is :own(_) }
 
 var picked = Figure.mate(:ana)
-var drag: Drag? = none
 
 // What's been typed for the selected figure's place, and not yet taken.
 var typed: Entry? = none
-
-pub live is_dragging = @drag is not none
 
 // Those who are playing.
 pub live figures = cast.figures.filter(it => playbook.board.setup.place(it) is not none)
@@ -37,8 +31,8 @@ pub live figures = cast.figures.filter(it => playbook.board.setup.place(it) is n
 pub live selected = if @figures.has(@picked) { @picked } else { Figure.mate(playbook.selected) }
 
 // Where everyone is drawn. The lineup isn't changed until the drag is over, and only if it's fair.
-live layout: setup.Layout = if @drag is some(held) and held.to is some(to) {
-  playbook.board.setup.with_place(held.figure, to)
+live layout: setup.Layout = if gesture.held is some(:drag(drag)) and drag.to is some(to) {
+  playbook.board.setup.with_place(drag.figure, to)
 } else {
   playbook.board.setup
 }
@@ -111,11 +105,11 @@ pub fn take_typed() -> ignorable Bool {
   }
 
   @typed = none
-  move(figure, to)
+  move_figure(figure, to)
   playbook.board.setup.place(figure) == to
 }
 
-fn move(figure: Figure, to: Spot, adjustment: Adjustment? = none) {
+fn move_figure(figure: Figure, to: Spot, adjustment: Adjustment? = none) {
   moved = setup.checked(playbook.board.setup.with_place(figure, to)) catch clash {
     return toasts.show(clash.reason())
   }
@@ -124,40 +118,28 @@ fn move(figure: Figure, to: Spot, adjustment: Adjustment? = none) {
 }
 
 pub fn nudge(step: Point) {
-  cancel_drag()
-  move(@selected, Spot.nearest(@place.point() + step), adjustment: :place)
+  gesture.drop()
+  move_figure(@selected, Spot.nearest(@place.point() + step), adjustment: :place)
 }
 
 pub fn press(pointer: Int, at: Point) {
-  if @drag is some(held) and held.pointer != pointer { return }
-
   figure = @figures.min_by(it => distance(spot_of(it).point(), at)) else return
   offset = spot_of(figure).point() - at
-  if offset.length() > pencil.grab_radius or not pick(figure) { return }
+  if offset.length() > grab_radius or not pick(figure) { return }
 
-  @drag = Drag { pointer, figure, pressed: at, offset }
+  gesture.begin(pointer, :drag(Drag { figure, pressed: at, offset }))
 }
 
-pub fn drag_to(pointer: Int, at: Point) {
-  if edit @drag is some(held) and held.pointer == pointer {
-    has_moved = held.to is not none or distance(held.pressed, at) >= slip
-    if has_moved { held.to = Spot.nearest(at + held.offset) }
+pub fn move(drag: Drag, at: Point) {
+  has_moved = drag.to is not none or distance(drag.pressed, at) >= slip
+  if has_moved {
+    gesture.update(:drag(Drag { ..drag, to: Spot.nearest(at + drag.offset) }))
   }
 }
 
-pub fn lift(pointer: Int) {
-  held = copy @drag else return
-  if held.pointer != pointer { return }
-
-  cancel_drag()
-  if held.to is some(to) { move(held.figure, to) }
+pub fn lift(drag: Drag) {
+  if drag.to is some(to) { move_figure(drag.figure, to) }
 }
-
-pub fn interrupt(pointer: Int) {
-  if @drag?.pointer == pointer { cancel_drag() }
-}
-
-pub fn cancel_drag() { @drag = none }
 
 pub fn set_job(rival: Rival, marks: Mate?) {
   playbook.set_up(setup.with_job(playbook.board.setup, rival, marks))

@@ -2,7 +2,7 @@
 import widgets/shortcuts { Command }
 import ../rules/cast { Mate }
 import ./arranging
-import ./pencil
+import ./gesture
 import ./playback
 import ./playbook
 
@@ -41,7 +41,7 @@ fn applies(shortcut: Shortcut) -> Bool {
   match shortcut {
     :run_or_edit | :help => true
     :play_or_pause => playback.watched is not none
-    :drop_stroke => pencil.is_drawing or arranging.is_dragging
+    :drop_stroke => gesture.is_under_way
     :next_mate | :undo | :redo => playback.watched is none
   }
 }

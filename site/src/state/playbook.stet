@@ -10,8 +10,8 @@ import ./arranging
 import ./boards
 import ./bookmark
 import ./deletions
+import ./gesture
 import ./history { Adjustment, Way }
-import ./pencil
 import ./playback
 import ./shelf
 
@@ -126,7 +126,6 @@ pub fn catch_up() -> ignorable Missed {
 
 // Drops any stroke or drag, and makes the next change a step of Undo by itself.
 pub fn end_gestures() {
-  pencil.cancel()
-  arranging.cancel_drag()
+  gesture.drop()
   history.end_adjustment()
 }
