@@ -13,7 +13,7 @@ import ./panels/result { Result }
 import ./panels/setting_up { SetupPanel }
 import ./panels/situation_tabs { SituationTabs }
 import ./panels/transport { Transport }
-import ./state/arranging
+import ./state/activity
 import ./state/commands
 import ./state/playback
 import ./state/playbook
@@ -29,18 +29,20 @@ view Page() {
     <SituationTabs/>
     <tabs.Panel id={situation_tabs.open_row} class="board">
       <Stage/>
-      <aside class.replaying={playback.watched is not none}>
+      <aside class.replaying={activity.is_watching}>
         <Briefing/>
         <div id="outcome" class="outcome" role="status">
-          if playback.is_at_end and playback.watched is some(replay) { <Result replay={replay}/> }
+          if playback.is_at_end and activity.mode is :watching(trial) {
+            <Result replay={trial.replay}/>
+          }
         </div>
-        if playback.watched is none {
+        match activity.mode {
           // With the key, a slider that's held can't carry on in a situation that opens under it.
-          if arranging.is_on { <SetupPanel/> } else { <OrdersPanel key={playbook.situation}/> }
-          <Presets/>
-        } else {
-          <Commentary/>
+          :drawing => <OrdersPanel key={playbook.situation}/>
+          :setting_up(_) => <SetupPanel/>
+          :watching(_) => <Commentary/>
         }
+        if not activity.is_watching { <Presets/> }
       </aside>
     </tabs.Panel>
     if commands.shows_help { <Help on.close={commands.set_shows_help(false)}/> }

@@ -1,7 +1,8 @@
+import ../state/activity
 import ../state/arranging
+import ../state/clock
 import ../state/pencil
 import ../state/playback
-import ../state/playbook
 import ./action { Action }
 import ./chalkboard { Chalkboard }
 import ./input
@@ -9,13 +10,11 @@ import ./park
 import ./shading { Shading }
 import ./shapes
 
-live is_editing = playback.watched is none
-
 pub view Field() {
   <svg
     class="field"
-    class.editing={@is_editing}
-    class.arranging={arranging.is_on}
+    class.editing={not activity.is_watching}
+    class.arranging={activity.is_setting_up}
     viewBox="{shapes.left} {shapes.top} {shapes.width} {shapes.height}"
     role="application"
     aria-label="The field"
@@ -29,12 +28,21 @@ pub view Field() {
     <park.Grass/>
     if playback.is_shaded and playback.patches is some(patches) { <Shading patches={patches}/> }
     <park.Markings/>
-    if playback.watched is some(replay) {
-      <Action game={replay.at(playback.clock)} look={replay.look_at(playback.tick)}/>
-    } else if arranging.is_on {
-      <Chalkboard play={arranging.draft} selected={arranging.selected} tick={playback.tick}/>
-    } else {
-      <Chalkboard play={pencil.draft} selected={:mate(playbook.selected)} tick={playback.tick}/>
+    match activity.mode {
+      :drawing => <Chalkboard
+        play={pencil.draft}
+        selected={:mate(activity.selected)}
+        tick={clock.tick}
+      />
+      :setting_up(_) => <Chalkboard
+        play={arranging.draft}
+        selected={arranging.picked}
+        tick={clock.tick}
+      />
+      :watching(trial) => <Action
+        game={trial.replay.at(clock.ticks)}
+        look={trial.replay.look_at(clock.tick)}
+      />
     }
   </svg>
 }

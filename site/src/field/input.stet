@@ -1,10 +1,10 @@
 // What the pointer and the keys do on the field.
 import widgets/toasts
 import ../rules/pitch { Point, point }
+import ../state/activity
 import ../state/arranging
 import ../state/gesture
 import ../state/pencil
-import ../state/playback
 import ./shapes
 
 // An event has pixels on the screen, and the field may be drawn at any size.
@@ -12,16 +12,17 @@ fn place_of(event: PointerEvent) -> Point {
   point(shapes.left, shapes.top) + point(event.x, event.y) * (shapes.width / max(event.width, 1.0))
 }
 
-// During a replay, a finger on the field is probably scrolling, and needs no hint.
 pub fn press(event: PointerEvent) {
   if event.button != 0 or gesture.ignores(event.id) { return }
 
-  if arranging.is_on {
-    arranging.press(event.id, place_of(event))
-  } else if playback.watched is none {
-    pencil.press(event.id, place_of(event))
-  } else if not event.touch {
-    toasts.show("This is the replay. Press “Edit the play” to draw.", duration: 3s)
+  match activity.mode {
+    :drawing => pencil.press(event.id, place_of(event))
+    :setting_up(_) => arranging.press(event.id, place_of(event))
+
+    // A finger on the replay is probably scrolling, and needs no hint.
+    :watching(_) => if not event.touch {
+      toasts.show("This is the replay. Press “Edit the play” to draw.", duration: 3s)
+    }
   }
 }
 
@@ -59,18 +60,18 @@ table arrow_step(key: Str) -> Point? {
 }
 
 pub fn press_key(event: KeyEvent) {
-  if playback.watched is not none or event.alt or event.ctrl or event.meta { return }
+  if event.alt or event.ctrl or event.meta { return }
 
-  if arrow_step(event.key) is some(step) {
-    event.prevent_default()
-    if arranging.is_on {
-      arranging.nudge(if event.shift { step / 10.0 } else { step })
-    } else if event.shift {
-      pencil.turn(step)
-    } else {
-      pencil.nudge(step)
+  match (activity.mode, arrow_step(event.key)) {
+    (:drawing, some(step)) => {
+      event.prevent_default()
+      if event.shift { pencil.turn(step) } else { pencil.nudge(step) }
     }
-  } else if event.key == "Enter" and not arranging.is_on {
-    pencil.begin_leg()
+    (:drawing, none) if event.key == "Enter" => pencil.begin_leg()
+    (:setting_up(_), some(step)) => {
+      event.prevent_default()
+      arranging.nudge(if event.shift { step / 10.0 } else { step })
+    }
+    else => {}
   }
 }

@@ -5,6 +5,7 @@ import ../rules/coach
 import ../rules/plan { Plan }
 import ../rules/scenarios
 import ../rules/stars { Star }
+import ../state/activity
 import ../state/arranging
 import ../state/boards
 import ../state/collection
@@ -36,9 +37,9 @@ view OwnControls(id: Str) {
     // One button does both jobs, so that it keeps the focus.
     <button
       class="set-up"
-      on.click={if arranging.is_on { arranging.finish() } else { arranging.begin() }}
+      on.click={if activity.is_setting_up { arranging.try_to_finish() } else { arranging.begin() }}
     >
-      if arranging.is_on {
+      if activity.is_setting_up {
         <Icon name={icons.check}/>"Done"
       } else {
         <Icon name={icons.move}/>"Set up"

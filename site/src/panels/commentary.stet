@@ -2,11 +2,12 @@
 import icons { Icon }
 import ../rules/pitch { seconds_at }
 import ../rules/story { Entry }
+import ../state/clock
 import ../state/playback
 
 pub view Commentary() {
-  live shown = playback.entries.filter(it => it.tick <= playback.farthest_tick)
-  live current_tick = @shown.last_where(it => it.tick <= playback.tick and not it.is_dog)?.tick
+  live shown = playback.entries.filter(it => it.tick <= clock.farthest_tick)
+  live current_tick = @shown.last_where(it => it.tick <= clock.tick and not it.is_dog)?.tick
 
   <section class="panel commentary">
     <h2>"Play by play"</h2>

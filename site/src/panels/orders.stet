@@ -6,6 +6,7 @@ import widgets/tabs
 import ../rules/cast { Mate }
 import ../rules/plan { Leg, Pace, Pass, Tenths }
 import ../rules/runs { Stretch }
+import ../state/activity
 import ../state/playbook
 
 pub view OrdersPanel() {
@@ -15,14 +16,14 @@ pub view OrdersPanel() {
       class="team"
       aria-label="Teammates"
       items={Mate.all}
-      selected={playbook.selected}
-      on.select={playbook.select(value)}
+      selected={activity.selected}
+      on.select={activity.select(value)}
     >
       view label(mate) { {mate.label} }
     </tabs.Tabs>
     <tabs.Panel id="team" class="orders">
-      <RunOrders key={playbook.selected}/>
-      <PassOrders key={playbook.selected}/>
+      <RunOrders key={activity.selected}/>
+      <PassOrders key={activity.selected}/>
     </tabs.Panel>
   </section>
 }
@@ -36,7 +37,7 @@ view RunOrders() {
   }
   if @legs.is_empty() {
     <p class="muted">
-      "Stands still. Drag from {playbook.selected.label} on the field to draw a run."
+      "Stands still. Drag from {activity.selected.label} on the field to draw a run."
     </p>
   } else if @legs.size < plan.max_legs {
     <p class="muted">"Tap or drag on the grass to add a leg."</p>
@@ -76,12 +77,12 @@ view LegRow(index: Int, leg: Leg, stretch: Stretch) {
 
 view PassOrders() {
   live passes = playbook.orders.passes
-  live unlisted = plan.passes_for(playbook.selected).filter(it => not @passes.has(it))
+  live unlisted = plan.passes_for(activity.selected).filter(it => not @passes.has(it))
   live is_full = @passes.size == plan.max_passes
 
   <h3>"Passes " <small class="muted">"The first that looks open is played."</small></h3>
   if @passes.is_empty() {
-    <p class="muted">"None yet, so {playbook.selected.label} will keep the ball."</p>
+    <p class="muted">"None yet, so {activity.selected.label} will keep the ball."</p>
   }
   <Sortable
     class="passes"

@@ -4,6 +4,7 @@ import ../rules/replay { Replay }
 import ../rules/scenarios { Scenario }
 import ../rules/stars
 import ../rules/story { Winner }
+import ../state/activity
 import ../state/playback
 import ../state/playbook
 import ./briefing { StarRow }
@@ -35,7 +36,7 @@ pub view Result(replay: Replay) {
     </h2>
     <p>{@ending.detail}</p>
     if @ending.winner != :team {
-      <button on.click={playback.leave()}>"Try again"</button>
+      <button on.click={activity.rewind()}>"Try again"</button>
     } else if playbook.situation is :built_in(scenario)
         and Scenario.all.get(Int(scenario) + 1) is some(next) {
       <button on.click={playback.go_to(:built_in(next))}>"Next: {next.title}"</button>

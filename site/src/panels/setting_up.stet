@@ -2,6 +2,7 @@
 import icons { Icon }
 import ../rules/cast { Mate, Rival }
 import ../rules/meters { Entry }
+import ../state/activity
 import ../state/arranging
 import ../state/playbook
 
@@ -14,16 +15,16 @@ pub view SetupPanel() {
       for figure in arranging.figures key figure.label() {
         <button
           class="small"
-          aria-pressed={figure == arranging.selected}
-          on.click={arranging.pick(figure)}
+          aria-pressed={figure == arranging.picked}
+          on.click={arranging.try_to_pick(figure)}
         >
           {figure.label()}
         </button>
       }
     </div>
-    <h3>"{arranging.selected.label()}’s place " <small class="muted">"in meters"</small></h3>
-    <PlaceForm key={arranging.selected} entry={arranging.entry}/>
-    if arranging.selected is :rival(rival) { <Duties key={rival} rival={rival}/> }
+    <h3>"{arranging.picked.label()}’s place " <small class="muted">"in meters"</small></h3>
+    <PlaceForm key={arranging.picked} entry={arranging.entry}/>
+    if arranging.picked is :rival(rival) { <Duties key={rival} rival={rival}/> }
     <h3>"More defenders"</h3>
     <div class="choices">
       for rival in @benched {
@@ -44,7 +45,7 @@ view PlaceForm(entry: Entry) {
         inputmode="decimal"
         aria-invalid={is_misfit(Entry { ..entry, along: "0" })}
         value={entry.across}
-        on.input={arranging.set_typed(Entry { ..arranging.entry, across: value })}
+        on.input={activity.set_typed(Entry { ..arranging.entry, across: value })}
       />
     </label>
     <label>
@@ -53,7 +54,7 @@ view PlaceForm(entry: Entry) {
         inputmode="decimal"
         aria-invalid={is_misfit(Entry { ..entry, across: "0" })}
         value={entry.along}
-        on.input={arranging.set_typed(Entry { ..arranging.entry, along: value })}
+        on.input={activity.set_typed(Entry { ..arranging.entry, along: value })}
       />
     </label>
     <button>"Move"</button>

@@ -1,6 +1,8 @@
 // The controls under the field.
 import icons { Icon }
 import ../rules/pitch { seconds_at }
+import ../state/activity
+import ../state/clock
 import ../state/playback
 import ../state/playbook
 
@@ -8,14 +10,14 @@ pub view Transport() {
   <div class="transport">
     // One button does both jobs, so that it keeps the focus.
     <button class="primary go" on.click={playback.run_or_edit()}>
-      if playback.watched is none {
-        <Icon name={icons.play}/>"Run the play"
-      } else {
+      if activity.is_watching {
         <Icon name={icons.pencil}/>"Edit the play"
+      } else {
+        <Icon name={icons.play}/>"Run the play"
       }
     </button>
-    if playback.watched is some(replay) {
-      <ReplayControls last_tick={replay.last_tick()}/>
+    if activity.mode is :watching(trial) {
+      <ReplayControls last_tick={trial.replay.last_tick()}/>
     } else {
       <Timeline label="Rehearsal time" last_tick={pitch.last_tick}/>
       <UndoButtons/>
@@ -47,12 +49,12 @@ view UndoButtons() {
 view ReplayControls(last_tick: Int) {
   <button
     class="icon"
-    aria-label={if playback.is_playing { "Pause" } else { "Play" }}
+    aria-label={if clock.is_running { "Pause" } else { "Play" }}
     on.click={playback.play_or_pause()}
   >
     <Icon
       name={
-        if playback.is_playing {
+        if clock.is_running {
           icons.pause
         } else if playback.is_at_end {
           icons.rotate_ccw
@@ -78,17 +80,17 @@ view ReplayControls(last_tick: Int) {
 }
 
 view Timeline(label: Str, last_tick: Int) {
-  live time = "{seconds_at(playback.tick).to_fixed(2)} s"
+  live time = "{seconds_at(clock.tick).to_fixed(2)} s"
 
   <div class="timeline">
-    if playback.watched is none { <span class="muted">"Rehearse"</span> }
+    if not activity.is_watching { <span class="muted">"Rehearse"</span> }
     <input
       type="range"
       aria-label={label}
       aria-valuetext={@time}
       min="0"
       max={last_tick}
-      value={playback.tick}
+      value={clock.tick}
       on.input={playback.seek(value)}
     />
     <span class="clock">{@time}</span>

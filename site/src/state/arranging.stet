@@ -1,4 +1,4 @@
-// Setting up a situation of your own: the figure that's selected, and changes to the lineup.
+// Setting up a situation of your own: the figure who's picked, and changes to the lineup.
 import widgets/toasts
 import ../rules/cast { Figure, Mate, Rival }
 import ../rules/meters { Entry }
@@ -6,29 +6,28 @@ import ../rules/pitch { Point, distance }
 import ../rules/plan { Spot }
 import ../rules/play { Play }
 import ../rules/setup
+import ./activity { Pick }
 import ./gesture { Drag, grab_radius }
 import ./history { Adjustment }
-import ./playback
 import ./playbook
 
-// A tap that slips less than this only selects its figure, and so costs no stars.
+// A tap that slips less than this only picks its figure, and so costs no stars.
 const slip = 0.6
 
-pub var is_on = false
-
 // The six can never be set up.
-tested claim if @is_on { playbook.situation is :own(_) }
+tested claim if activity.is_setting_up { playbook.situation is :own(_) }
 
-var picked = Figure.mate(:ana)
-
-// What's been typed for the selected figure's place, and not yet taken.
-var typed: Entry? = none
+live pick: Pick? = if activity.mode is :setting_up(it) { it } else { none }
 
 // Those who are playing.
 pub live figures = cast.figures.filter(it => playbook.board.setup.place(it) is not none)
 
 // Undo or another tab can take the picked defender off.
-pub live selected = if @figures.has(@picked) { @picked } else { Figure.mate(playbook.selected) }
+pub live picked: Figure = if @pick is some(it) and @figures.has(it.figure) {
+  it.figure
+} else {
+  :mate(activity.selected)
+}
 
 // Where everyone is drawn. The lineup isn't changed until the drag is over, and only if it's fair.
 live layout: setup.Layout = if gesture.held is some(:drag(drag)) and drag.to is some(to) {
@@ -38,16 +37,17 @@ live layout: setup.Layout = if gesture.held is some(:drag(drag)) and drag.to is 
 }
 
 pub live draft = Play { lineup: @layout.lineup(), plan: playbook.board.plan }
-live place = spot_of(@selected)
+live place = spot_of(@picked)
 
 // What the two fields show.
-pub live entry = @typed else Entry.of(@place)
+pub live entry = @pick?.typed else Entry.of(@place)
 
 // A drag, a key, Undo or another tab has the last word on a figure that it moves.
 task follow_the_figure {
-  restart on @selected, @place
+  run while activity.is_setting_up
+  restart on @picked, @place
 
-  @typed = none
+  activity.set_typed(none)
 }
 
 fn spot_of(figure: Figure) -> Spot {
@@ -55,56 +55,42 @@ fn spot_of(figure: Figure) -> Spot {
 }
 
 pub fn begin() {
-  playback.leave()
-  select(:mate(playbook.selected))
-  @is_on = true
+  activity.rewind()
+  activity.enter(:setting_up(Pick { figure: :mate(activity.selected) }))
 }
 
-// Returns false if setting up has to go on.
-pub fn finish() -> ignorable Bool {
+// Goes back to drawing, unless there's a typed place that can't be taken.
+pub fn try_to_finish() -> ignorable Bool {
   if not take_typed() { return false }
 
-  end()
+  activity.enter(:drawing)
   true
 }
 
-pub fn end() {
-  playbook.end_gestures()
-  @typed = none
-  @is_on = false
-}
+// Picks the figure, unless another has a typed place that can't be taken.
+pub fn try_to_pick(figure: Figure) -> ignorable Bool {
+  if figure != @picked and not take_typed() { return false }
 
-// Returns false if the figure that's selected has to stay so.
-pub fn pick(figure: Figure) -> ignorable Bool {
-  if figure != @selected and not take_typed() { return false }
-
-  select(figure)
+  activity.set_picked(figure)
   true
 }
 
-fn select(figure: Figure) {
-  if figure is :mate(mate) { playbook.select(mate) } else { playbook.end_gestures() }
-  @picked = figure
+pub fn pick_next() {
+  try_to_pick(@figures[((@figures.find(@picked) else 0) + 1) % @figures.size])
 }
 
-pub fn select_next() {
-  pick(@figures[((@figures.find(@selected) else 0) + 1) % @figures.size])
-}
-
-pub fn set_typed(entry: Entry) { @typed = entry }
-
-// Moves the selected figure to any place that's been typed, or else says why not and returns false.
+// Moves the picked figure to any place that's been typed, or else says why not and returns false.
 // The two numbers are taken together, since the place halfway between might not be fair.
 pub fn take_typed() -> ignorable Bool {
-  (figure, entered) = (copy @selected, copy @typed else return true)
-  if playbook.catch_up() == :loss or @selected != figure { return false }
+  (figure, entered) = (copy @picked, copy @pick?.typed else return true)
+  if playbook.catch_up() == :loss or @picked != figure { return false }
 
   to = entered.spot() catch misfit {
     toasts.show(misfit.reason)
     return false
   }
 
-  @typed = none
+  activity.set_typed(none)
   move_figure(figure, to)
   playbook.board.setup.place(figure) == to
 }
@@ -119,13 +105,13 @@ fn move_figure(figure: Figure, to: Spot, adjustment: Adjustment? = none) {
 
 pub fn nudge(step: Point) {
   gesture.drop()
-  move_figure(@selected, Spot.nearest(@place.point() + step), adjustment: :place)
+  move_figure(@picked, Spot.nearest(@place.point() + step), adjustment: :place)
 }
 
 pub fn press(pointer: Int, at: Point) {
   figure = @figures.min_by(it => distance(spot_of(it).point(), at)) else return
   offset = spot_of(figure).point() - at
-  if offset.length() > grab_radius or not pick(figure) { return }
+  if offset.length() > grab_radius or not try_to_pick(figure) { return }
 
   gesture.begin(pointer, :drag(Drag { figure, pressed: at, offset }))
 }
@@ -146,7 +132,7 @@ pub fn set_job(rival: Rival, marks: Mate?) {
 }
 
 pub fn add(rival: Rival) {
-  if pick(:rival(rival)) {
+  if try_to_pick(:rival(rival)) {
     playbook.set_up(setup.with_added(playbook.board.setup, rival))
   }
 }

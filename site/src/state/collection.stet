@@ -3,6 +3,7 @@ import unicode
 import widgets/dialog
 import widgets/toasts
 import ../rules/situations { Board, Name }
+import ./activity
 import ./arranging
 import ./boards
 import ./playback
@@ -59,7 +60,8 @@ pub action delete(id: Text) {
   question = "Delete “{boards.title_of(:own(id))}”?"
   detail = "Its lineup, play and stars will go. This can’t be undone."
   if await dialog.confirm(question, detail, "Delete it", decline: "Keep it", is_destructive: true) {
-    arranging.end()
+    // A place that was typed goes with it, and needs no message.
+    activity.start_afresh()
     playback.go_to(:built_in(:warm_up))
     shelf.delete(id)
   }

@@ -1,6 +1,7 @@
 // The keyboard's shortcuts, and the help that lists them.
 import widgets/shortcuts { Command }
 import ../rules/cast { Mate }
+import ./activity
 import ./arranging
 import ./gesture
 import ./playback
@@ -28,9 +29,9 @@ pub fn hear(key: KeyEvent) {
   match shortcut {
     :run_or_edit => playback.run_or_edit()
     :play_or_pause => playback.play_or_pause()
-    :next_mate if arranging.is_on => arranging.select_next()
-    :next_mate => playbook.select(Mate.all[(Int(playbook.selected) + 1) % Mate.all.size])
-    :drop_stroke => playbook.end_gestures()
+    :next_mate if activity.is_setting_up => arranging.pick_next()
+    :next_mate => activity.select(Mate.all[(Int(activity.selected) + 1) % Mate.all.size])
+    :drop_stroke => activity.end_gestures()
     :undo => playbook.undo_change()
     :redo => playbook.redo_change()
     :help => @shows_help = true
@@ -40,8 +41,8 @@ pub fn hear(key: KeyEvent) {
 fn applies(shortcut: Shortcut) -> Bool {
   match shortcut {
     :run_or_edit | :help => true
-    :play_or_pause => playback.watched is not none
+    :play_or_pause => activity.is_watching
     :drop_stroke => gesture.is_under_way
-    :next_mate | :undo | :redo => playback.watched is none
+    :next_mate | :undo | :redo => not activity.is_watching
   }
 }

@@ -5,6 +5,7 @@ import ../rules/pitch { Point, distance }
 import ../rules/plan { Orders, max_legs }
 import ../rules/play { Play }
 import ../rules/sketch
+import ./activity
 import ./gesture { Stroke, grab_radius }
 import ./playbook
 
@@ -12,7 +13,7 @@ import ./playbook
 pub live draft = match gesture.held {
   some(:stroke(stroke)) => Play {
     ..playbook.play,
-    plan: playbook.play.plan.with_orders(playbook.selected, orders_after(stroke)),
+    plan: playbook.play.plan.with_orders(activity.selected, orders_after(stroke)),
   }
   else => playbook.play
 }
@@ -29,7 +30,7 @@ pub fn press(pointer: Int, at: Point) {
   lineup = copy playbook.play.lineup
   if Mate.all.min_by(it => distance(lineup.start(it), at)) is some(mate)
       and distance(lineup.start(mate), at) <= grab_radius {
-    playbook.select(mate)
+    activity.select(mate)
     gesture.begin(pointer, :stroke(Stroke { is_new_leg: false, points: [] }))
   } else if playbook.orders.legs.size < max_legs {
     gesture.begin(pointer, :stroke(Stroke { is_new_leg: true, points: [at] }))
@@ -40,7 +41,7 @@ pub fn press(pointer: Int, at: Point) {
 
 fn refuse_leg() {
   toasts.show(
-    "A run has {max_legs} legs at most. Drag from {playbook.selected.label} to redraw it."
+    "A run has {max_legs} legs at most. Drag from {activity.selected.label} to redraw it."
   )
 }
 

@@ -1,32 +1,27 @@
 // The situation that's open, its board, and the player whose orders are being written.
 import storage
 import widgets/dialog
-import ../rules/cast { Mate }
 import ../rules/plan { Orders, Plan }
 import ../rules/scenarios { Scenario }
 import ../rules/setup { Setup }
 import ../rules/situations { Board, Situation }
-import ./arranging
+import ./activity
 import ./boards
 import ./bookmark
 import ./deletions
-import ./gesture
 import ./history { Adjustment, Way }
-import ./playback
 import ./shelf
 
 // Only `switch_to` changes this.
 pub var situation = bookmark.situation()
-
-pub var selected = Mate.ana
 
 live other_tabs = storage.watch(shelf.prefix, on.outside_change: catch_up())
 
 pub live board = boards.get(@situation) else panic("the open situation is always there")
 pub live play = @board.play()
 
-pub live orders = @play.plan.orders(@selected)
-pub live start = @play.lineup.start(@selected)
+pub live orders = @play.plan.orders(activity.selected)
+pub live start = @play.lineup.start(activity.selected)
 pub live can_undo = history.can_go(@situation, :back)
 pub live can_redo = history.can_go(@situation, :forward)
 
@@ -38,14 +33,7 @@ pub fn open(chosen: Situation) {
 // What was under way mustn't land on the situation that opens in its place.
 fn switch_to(chosen: Situation) {
   @situation = chosen
-  playback.leave()
-  arranging.end()
-  select(:ana)
-}
-
-pub fn select(mate: Mate) {
-  end_gestures()
-  @selected = mate
+  activity.start_afresh()
 }
 
 // This is the only way to put a whole play on the board. It asks first, unless the play that's
@@ -84,7 +72,10 @@ pub fn set_up(changed: Setup, adjustment: Adjustment? = none) {
 }
 
 pub fn set_orders(changed: Orders, adjustment: Adjustment? = none) {
-  set_board(Board { ..@board, plan: @board.plan.with_orders(@selected, changed) }, adjustment)
+  set_board(
+    Board { ..@board, plan: @board.plan.with_orders(activity.selected, changed) },
+    adjustment,
+  )
 }
 
 pub fn change_orders(change: fn(edit Orders), adjustment: Adjustment? = none) {
@@ -97,7 +88,7 @@ pub fn undo_change() { retrace(:back) }
 pub fn redo_change() { retrace(:forward) }
 
 fn retrace(way: Way) {
-  end_gestures()
+  activity.end_gestures()
   if not history.can_go(@situation, way) or catch_up() != :nothing { return }
 
   if history.go(@situation, way) is some(restored) {
@@ -120,12 +111,6 @@ pub fn catch_up() -> ignorable Missed {
     return :loss
   }
 
-  if @board.setup != before.setup { playback.leave() }
+  if @board.setup != before.setup { activity.rewind() }
   if @board == before { :nothing } else { :change }
-}
-
-// Drops any stroke or drag, and makes the next change a step of Undo by itself.
-pub fn end_gestures() {
-  gesture.drop()
-  history.end_adjustment()
 }
