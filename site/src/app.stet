@@ -15,8 +15,8 @@ import ./panels/situation_tabs { SituationTabs }
 import ./panels/transport { Transport }
 import ./state/activity
 import ./state/commands
+import ./state/current
 import ./state/playback
-import ./state/playbook
 import ./state/sharing
 import ./state/shelf
 
@@ -38,7 +38,7 @@ view Page() {
         </div>
         match activity.mode {
           // With the key, a slider that's held can't carry on in a situation that opens under it.
-          :drawing => <OrdersPanel key={playbook.situation}/>
+          :drawing => <OrdersPanel key={current.situation}/>
           :setting_up(_) => <SetupPanel/>
           :watching(_) => <Commentary/>
         }

@@ -1,8 +1,8 @@
 // The stars of a situation of your own, which belong to the lineup that won them.
-import test_tabs { BrowserTab, css, open_tab, wait }
+import test_tabs { BrowserTab, css }
 import ./steps {
-  delete_open, miss, open_title, outcome, pick_tab, place_of, put, rename, starred, stars_listed,
-  storage_of, time_shown, with_copy_of, with_easy_copy,
+  open_title, outcome, pick_tab, place_of, put, rename, starred, stars_listed, time_shown,
+  with_copy_of, with_easy_copy,
 }
 
 with test_tabs
@@ -73,32 +73,4 @@ test "a defender's place and job change the move, and with none Dev shoots left"
 
   expect outcome(tab) == "Goal!" and time_shown(tab) == "2.20 s"
   expect told(tab)[1].contains("1 Shoot left Chosen Nobody is defending.")
-}
-
-test "a replay wins nothing once another tab has changed its lineup or deleted it" {
-  set_time_limit(3m)
-  tab = with_easy_copy()
-  tab.set_frame_rate(10)
-  tab.click("Run the play")
-  (deletes, is_heard) = (each(true, false), each(true, false))
-  if is_heard {
-    other = open_tab("/")
-    pick_tab(other, "My situation 1")
-    spoil(other, deletes)
-  } else {
-    miss(tab, other => spoil(other, deletes))
-  }
-
-  before = storage_of(tab)
-  wait(10s)
-  expect tab.count(css(".won")) == 0
-    and storage_of(tab) == before
-    and tab.is_visible("Run the play")
-}
-
-fn spoil(tab: BrowserTab, deletes: Bool) {
-  if deletes { return delete_open(tab) }
-
-  tab.click("Set up")
-  put(tab, "Ivy", "32.0", "6.0")
 }

@@ -9,14 +9,15 @@ import ../state/activity
 import ../state/arranging
 import ../state/boards
 import ../state/collection
+import ../state/current
 import ../state/playbook
 import ../state/trophies
 
 pub view Briefing() {
-  live won = trophies.won_in(playbook.situation)
+  live won = trophies.won_in(current.situation)
 
   <section class="panel briefing">
-    match playbook.situation {
+    match current.situation {
       :built_in(scenario) => <p>{scenarios.briefing(scenario)}</p>
       :own(id) => <OwnControls key={id} id={id}/>
     }
@@ -58,7 +59,7 @@ view OwnControls(id: Str) {
 
 pub view Presets() {
   <div class="row">
-    if playbook.situation is :built_in(scenario) {
+    if current.situation is :built_in(scenario) {
       (opening, answer) = (coach.opening_plan(scenario), coach.answer(scenario))
       <LoadButton label="Start over" plan={opening} expendable={[opening, answer]}/>
       <LoadButton label="Use the coach’s play" plan={answer} expendable={[opening, answer]}/>
@@ -78,7 +79,7 @@ view LoadButton(label: Str, plan: Plan, expendable: [Plan]) {
     }
   }
 
-  <button class="small" disabled={plan == playbook.play.plan} on.click={load()}>{label}</button>
+  <button class="small" disabled={plan == current.play.plan} on.click={load()}>{label}</button>
 }
 
 pub view StarRow(won: [Star]) {

@@ -5,8 +5,8 @@ import ../rules/scenarios { Scenario }
 import ../rules/stars
 import ../rules/story { Winner }
 import ../state/activity
-import ../state/playback
-import ../state/playbook
+import ../state/collection
+import ../state/current
 import ./briefing { StarRow }
 
 table emblem(winner: Winner) -> icons.Drawing {
@@ -37,9 +37,9 @@ pub view Result(replay: Replay) {
     <p>{@ending.detail}</p>
     if @ending.winner != :team {
       <button on.click={activity.rewind()}>"Try again"</button>
-    } else if playbook.situation is :built_in(scenario)
+    } else if current.situation is :built_in(scenario)
         and Scenario.all.get(Int(scenario) + 1) is some(next) {
-      <button on.click={playback.go_to(:built_in(next))}>"Next: {next.title}"</button>
+      <button on.click={collection.open(:built_in(next))}>"Next: {next.title}"</button>
     }
   </div>
 }

@@ -4,10 +4,10 @@ import ../rules/cast { Mate, Rival }
 import ../rules/meters { Entry }
 import ../state/activity
 import ../state/arranging
-import ../state/playbook
+import ../state/current
 
 pub view SetupPanel() {
-  live benched = Rival.all.filter(it => playbook.board.setup.post(it) is none)
+  live benched = Rival.all.filter(it => current.board.setup.post(it) is none)
 
   <section class="panel setup" tabindex="-1">
     <p class="muted">"Drag anyone on the field, or pick them here and type their place."</p>
@@ -67,7 +67,7 @@ fn is_misfit(entry: Entry) -> Bool {
 }
 
 view Duties(rival: Rival) {
-  live marks = playbook.board.setup.post(rival)?.marks
+  live marks = current.board.setup.post(rival)?.marks
 
   <div class="duties">
     if rival == :gus {

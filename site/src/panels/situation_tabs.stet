@@ -3,21 +3,21 @@ import widgets/tabs
 import ../rules/scenarios { Scenario }
 import ../rules/situations { Situation }
 import ../state/boards
-import ../state/playback
-import ../state/playbook
+import ../state/collection
+import ../state/current
 import ../state/shelf
 import ../state/trophies
 import ./briefing { StarRow }
 
 // The row that has the open situation's tab.
-pub live open_row: HtmlName = if playbook.situation is :own(_) { "own" } else { "built-in" }
+pub live open_row: HtmlName = if current.situation is :own(_) { "own" } else { "built-in" }
 
 pub view SituationTabs() {
   task show_open_tab {
-    restart on playbook.situation
+    restart on current.situation
 
     await next_draw()
-    if playbook.situation is :own(_) { Window.scroll_into_view("open-title") }
+    if current.situation is :own(_) { Window.scroll_into_view("open-title") }
   }
 
   <div class="situations">
@@ -34,11 +34,11 @@ view Row(id: HtmlName, label: Str, items: [Situation]) {
     class={id}
     aria-label={label}
     items={items}
-    selected={playbook.situation}
-    on.select={playback.go_to(value)}
+    selected={current.situation}
+    on.select={collection.open(value)}
   >
     view label(situation) {
-      <span class="title" id={if situation == playbook.situation { "open-title" } else { none }}>
+      <span class="title" id={if situation == current.situation { "open-title" } else { none }}>
         <span class="name">{boards.title_of(situation)}</span>
         <StarRow won={trophies.won_in(situation)}/>
       </span>

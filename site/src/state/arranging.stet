@@ -7,20 +7,19 @@ import ../rules/plan { Spot }
 import ../rules/play { Play }
 import ../rules/setup
 import ./activity { Pick }
+import ./current
 import ./gesture { Drag, grab_radius }
 import ./history { Adjustment }
+import ./other_tabs
 import ./playbook
 
 // A tap that slips less than this only picks its figure, and so costs no stars.
 const slip = 0.6
 
-// The six can never be set up.
-tested claim if activity.is_setting_up { playbook.situation is :own(_) }
-
 live pick: Pick? = if activity.mode is :setting_up(it) { it } else { none }
 
 // Those who are playing.
-pub live figures = cast.figures.filter(it => playbook.board.setup.place(it) is not none)
+pub live figures = cast.figures.filter(it => current.board.setup.place(it) is not none)
 
 // Undo or another tab can take the picked defender off.
 pub live picked: Figure = if @pick is some(it) and @figures.has(it.figure) {
@@ -31,12 +30,12 @@ pub live picked: Figure = if @pick is some(it) and @figures.has(it.figure) {
 
 // Where everyone is drawn. The lineup isn't changed until the drag is over, and only if it's fair.
 live layout: setup.Layout = if gesture.held is some(:drag(drag)) and drag.to is some(to) {
-  playbook.board.setup.with_place(drag.figure, to)
+  current.board.setup.with_place(drag.figure, to)
 } else {
-  playbook.board.setup
+  current.board.setup
 }
 
-pub live draft = Play { lineup: @layout.lineup(), plan: playbook.board.plan }
+pub live draft = Play { lineup: @layout.lineup(), plan: current.board.plan }
 live place = spot_of(@picked)
 
 // What the two fields show.
@@ -83,7 +82,7 @@ pub fn pick_next() {
 // The two numbers are taken together, since the place halfway between might not be fair.
 pub fn take_typed() -> ignorable Bool {
   (figure, entered) = (copy @picked, copy @pick?.typed else return true)
-  if playbook.catch_up() == :loss or @picked != figure { return false }
+  if other_tabs.catch_up() == :loss or @picked != figure { return false }
 
   to = entered.spot() catch misfit {
     toasts.show(misfit.reason)
@@ -92,11 +91,11 @@ pub fn take_typed() -> ignorable Bool {
 
   activity.set_typed(none)
   move_figure(figure, to)
-  playbook.board.setup.place(figure) == to
+  current.board.setup.place(figure) == to
 }
 
 fn move_figure(figure: Figure, to: Spot, adjustment: Adjustment? = none) {
-  moved = setup.checked(playbook.board.setup.with_place(figure, to)) catch clash {
+  moved = setup.checked(current.board.setup.with_place(figure, to)) catch clash {
     return toasts.show(clash.reason())
   }
 
@@ -128,13 +127,13 @@ pub fn lift(drag: Drag) {
 }
 
 pub fn set_job(rival: Rival, marks: Mate?) {
-  playbook.set_up(setup.with_job(playbook.board.setup, rival, marks))
+  playbook.set_up(setup.with_job(current.board.setup, rival, marks))
 }
 
 pub fn add(rival: Rival) {
   if try_to_pick(:rival(rival)) {
-    playbook.set_up(setup.with_added(playbook.board.setup, rival))
+    playbook.set_up(setup.with_added(current.board.setup, rival))
   }
 }
 
-pub fn remove(rival: Rival) { playbook.set_up(setup.without(playbook.board.setup, rival)) }
+pub fn remove(rival: Rival) { playbook.set_up(setup.without(current.board.setup, rival)) }

@@ -3,9 +3,7 @@
 import storage
 import ../rules/scenarios { Scenario }
 import ../rules/situations { Situation }
-import ./boards
 import ./deletions
-import ./playbook
 import ./shelf
 
 // The first of these counts only while the second names no situation that's still there.
@@ -20,28 +18,31 @@ pub fn situation() -> Situation {
   if shelf.get(id) is none { :built_in(@opened.value) } else { :own(id) }
 }
 
-// This comes before `keep`, which writes over what it reads.
-task tell_of_deletion_while_unloaded {
-  id = @opened_own.value
-  if shelf.was_deleted(id) { deletions.tell(id, @opened_name.value) }
-}
+// Keeps the bookmark at the situation that's open.
+pub helper keeper(open: Situation, title: Str) {
+  // This comes before `keep`, which writes over what it reads.
+  task tell_of_deletion_while_unloaded {
+    id = @opened_own.value
+    if shelf.was_deleted(id) { deletions.tell(id, @opened_name.value) }
+  }
 
-task keep {
-  restart on playbook.situation, boards.title_of(playbook.situation)
+  task keep {
+    restart on open, title
 
-  loop {
-    write(playbook.situation)
-    await Window.wait_for(["pageshow"])
-    @opened.read_again()
-    @opened_own.read_again()
+    loop {
+      write(open, title)
+      await Window.wait_for(["pageshow"])
+      @opened.read_again()
+      @opened_own.read_again()
+    }
   }
 }
 
 // It writes only what has changed, so that a browser with no storage doesn't complain at each load.
-fn write(open: Situation) {
+fn write(open: Situation, title: Str) {
   scenario = if open is :built_in(it) { it } else { Scenario.warm_up }
   id = if open is :own(it) { it } else { "" }
   if @opened.value != scenario { @opened.set(scenario) }
   if @opened_own.value != id { @opened_own.set(id) }
-  if open is :own(_) { @opened_name.set(boards.title_of(open)) }
+  if open is :own(_) { @opened_name.set(title) }
 }

@@ -6,16 +6,17 @@ import ../rules/plan { Orders, max_legs }
 import ../rules/play { Play }
 import ../rules/sketch
 import ./activity
+import ./current
 import ./gesture { Stroke, grab_radius }
 import ./playbook
 
 // The play as it would be if the stroke ended now.
 pub live draft = match gesture.held {
   some(:stroke(stroke)) => Play {
-    ..playbook.play,
-    plan: playbook.play.plan.with_orders(activity.selected, orders_after(stroke)),
+    ..current.play,
+    plan: current.play.plan.with_orders(activity.selected, orders_after(stroke)),
   }
-  else => playbook.play
+  else => current.play
 }
 
 fn orders_after(stroke: Stroke) -> Orders {
@@ -27,7 +28,7 @@ fn orders_after(stroke: Stroke) -> Orders {
 }
 
 pub fn press(pointer: Int, at: Point) {
-  lineup = copy playbook.play.lineup
+  lineup = copy current.play.lineup
   if Mate.all.min_by(it => distance(lineup.start(it), at)) is some(mate)
       and distance(lineup.start(mate), at) <= grab_radius {
     activity.select(mate)

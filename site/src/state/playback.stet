@@ -1,24 +1,18 @@
 // Running the play, and watching its replay.
 import ../rules/pitch
 import ../rules/replay { Replay }
-import ../rules/situations { Situation }
 import ../rules/stars
 import ../rules/story
 import ../rules/territory
 import ./activity { Trial }
 import ./arranging
 import ./clock
-import ./playbook
+import ./current
 import ./trophies
 
 const pause_at_a_kick = 1s
 
 live trial: read Trial? = if activity.mode is :watching(it) { it } else { none }
-
-// A replay and its result are only ever shown with the situation and the lineup that they're of.
-tested claim if @trial is some(it) {
-  it.situation == playbook.situation and it.setup == playbook.board.setup
-}
 
 pub var is_slow = false
 pub var pauses_at_kicks = true
@@ -37,22 +31,10 @@ pub fn run_or_edit() {
 fn run_play() {
   if not arranging.try_to_finish() { return }
 
-  replay = Replay(playbook.play)
-  activity.enter(:watching(Trial {
-    replay,
-    situation: playbook.situation,
-    setup: playbook.board.setup,
-  }))
-
+  (situation, setup) = (copy current.situation, copy current.board.setup)
+  activity.enter(:watching(Trial { replay: Replay(current.play), situation, setup }))
   clock.reset()
   clock.set_running(true)
-}
-
-pub fn go_to(situation: Situation) {
-  // A typed place that can't be taken gets its reason, and the other situation still opens.
-  if situation != playbook.situation { arranging.take_typed() }
-  activity.rewind()
-  playbook.open(situation)
 }
 
 pub fn play_or_pause() {

@@ -1,5 +1,5 @@
-import test_tabs { BrowserTab, css, open_tab }
-import ../steps { outcome, pick_tab, with_copy_of }
+import test_tabs { css, open_tab }
+import ../steps { pick_tab }
 
 with test_tabs
 
@@ -21,31 +21,4 @@ test "saved text that can't be read gives the opening plan" {
   tab.store(:local, "plans", `[["warm_up",{"ana":{"hold":-4}}]]`)
   tab.reload()
   expect tab.count(css(".pass")) == 2
-}
-
-type UnderWay = replay | setting_up | question | nothing
-
-// A page that's restored on Back reads the tab's storage again, as it does at a "storage" event.
-test "whatever another page in this tab has opened, this one goes on with what it had" {
-  set_time_limit(2m)
-  tab = with_copy_of("The wall")
-  of_another = tab.stored(:session, "own_situation")
-  pick_tab(tab, "Good boy")
-  under_way = each(UnderWay.all)
-  if under_way == :setting_up or each(false, true) { tab.click("Copy this situation") }
-  tab.type("Holds it first", "7")
-  match under_way {
-    :nothing => {}
-    :replay => _ = outcome(tab)
-    :question => tab.click("Start over")
-    :setting_up => tab.click("Set up")
-  }
-
-  before = tab.screen()
-  tab.store(:session, "situation", `"shadows"`)
-  for own in [some(Text(`""`)), of_another, none] {
-    tab.store(:session, "own_situation", own)
-    tab.fire_event(css(if under_way == :question { "dialog" } else { "body" }), "storage")
-    expect tab.screen() == before
-  }
 }

@@ -7,15 +7,15 @@ import ../rules/link { SharedPlay, SharedSituation }
 import ../rules/setup
 import ../rules/situations { Board }
 import ./collection
-import ./playback
+import ./current
 import ./playbook
 import ./shelf
 
 pub action copy_link() {
   skip if running
 
-  board = copy playbook.board
-  (kind, code) = match playbook.situation {
+  board = copy current.board
+  (kind, code) = match current.situation {
     :built_in(scenario) => ("play", link.encode(SharedPlay { scenario, plan: board.plan }))
     :own(id) => {
       name = shelf.get(id)?.name else panic("the open situation is always there")
@@ -73,7 +73,7 @@ action receive(play: SharedPlay) {
 
   // A dialog takes a pasted link for Back, which declines it. So that event has to be over first.
   await sleep(0s)
-  playback.go_to(:built_in(play.scenario))
+  collection.open(:built_in(play.scenario))
   expendable = [coach.opening_plan(play.scenario), play.plan]
   if await playbook.replace_plan(play.plan, expendable, "Open this shared play?", "Open it") {
     toasts.show("The shared play is on the field. Run it!")

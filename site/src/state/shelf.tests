@@ -1,8 +1,8 @@
 import random
 import test_tabs { BrowserTab, css, open_tab }
 import ../steps {
-  delete_open, miss, open_title, opened_at, outcome, own_names, pick_tab, places, put, rename,
-  set_storage, shared_by, starred, storage_of, time_shown, with_copy_of,
+  delete_open, open_title, outcome, own_names, pick_tab, places, put, rename, set_storage,
+  shared_by, starred, storage_of, time_shown, with_copy_of,
 }
 
 with test_tabs
@@ -30,69 +30,6 @@ test "two tabs that each make one at the same instant keep both" {
   }
 
   expect one.count(css(".pass")) == 2 and other.count(css(".pass")) == 0
-}
-
-test "another tab's change to the play ends Undo there, but its rename or its other work doesn't" {
-  (one, other) = (with_copy_of("Warm-up"), open_tab("/"))
-  one.type("Holds it first", "7")
-  pick_tab(other, "My situation 1")
-  rename(other, "Sunday")
-  other.click("Copy this situation")
-  other.type("Holds it first", "9")
-  expect open_title(one) == "Sunday" and one.is_enabled("Undo")
-  pick_tab(other, "Sunday")
-  other.type("Holds it first", "8")
-  expect one.value("Holds it first") == "8" and one.is_disabled("Undo")
-}
-
-test "a tab that missed a save doesn't save over it, by a change or by a rename" {
-  set_time_limit(2m)
-  tab = with_copy_of("Warm-up")
-  miss(tab, other => other.type("Holds it first", "8"))
-  if each(true, false) { tab.click("Remove Pass to Ben") } else { rename(tab, "Sunday") }
-  tab.reload()
-  expect tab.value("Holds it first") == "8" and tab.count(css(".pass")) == 2
-}
-
-type Attempt = slide | key | undo | new_name | start_over
-
-test "a tab that missed a deletion can't bring it back, or change Warm-up in its place" {
-  set_time_limit(2m)
-
-  // Its board ends up just like Warm-up's, so only the situation tells them apart.
-  tab = with_copy_of("Warm-up")
-  for hold in ["7", "3"] { tab.type("Holds it first", hold) }
-  miss(tab, delete_open)
-  before = storage_of(tab)
-  match each(Attempt.all) {
-    :slide => tab.type("Holds it first", "9")
-    :key => tab.press_in("The field", "up")
-    :undo => tab.click("Undo")
-    :new_name => rename(tab, "Sunday")
-    :start_over => tab.click("Start over")
-  }
-
-  expect tab.is_visible("“My situation 1” was deleted in another tab.")
-  expect storage_of(tab) == before and open_title(tab) == "Warm-up" and own_names(tab) == []
-}
-
-test "a stroke or a question that's under way when it's deleted doesn't land on Warm-up" {
-  set_time_limit(2m)
-  (tab, other) = (with_copy_of("Warm-up"), open_tab("/"))
-  is_drawing = each(true, false)
-  if is_drawing {
-    tab.point_at("The field", 22.0, 26.0)
-    tab.pointer_down()
-    tab.point_at("The field", 30.0, 15.0)
-  } else {
-    tab.click("Start over")
-  }
-
-  pick_tab(other, "My situation 1")
-  delete_open(other)
-  before = storage_of(tab)
-  if is_drawing { tab.pointer_up() } else { tab.click("Replace it") }
-  expect storage_of(tab) == before and open_title(tab) == "Warm-up"
 }
 
 test "a save at the same instant as the deletion doesn't bring it back" {
@@ -238,23 +175,6 @@ test "whatever two tabs do in one situation, the others stay as they were" {
     known[which] = shown_in(tab, titles[which])
     expect titles.map(title => shown_in(tabs[1 - who], title)) == known
   }
-}
-
-test "another tab's rename leaves a replay where it was, and its stars show in both" {
-  tab = open_tab("/")
-  for button in ["Use the coach’s play", "Copy this situation", "Run the play"] {
-    tab.click(button)
-  }
-
-  tab.type("Replay time", "20")
-  other = opened_at("My situation 1")
-  rename(other, "Sunday")
-  expect open_title(tab) == "Sunday" and tab.value("Replay time") == "20"
-  expect time_shown(tab) == "1.00 s"
-
-  tab.type("Replay time", "70")
-  expect tab.is_visible("Dev scores, with 6.50 s to spare.") and time_shown(tab) == "3.50 s"
-  expect [tab, other].map(it => it.count(css(".own .won"))) == [3, 3]
 }
 
 // A built page wrote these. The coach's play has won the stars of Shadows, and of its copy

@@ -4,7 +4,7 @@ import ../rules/scenarios { Scenario }
 import ../rules/setup { Setup }
 import ../rules/situations { Situation }
 import ../rules/stars { Star }
-import ./playbook
+import ./other_tabs
 import ./shelf
 
 live won = storage.slot("stars", List<(Scenario, Star)>())
@@ -22,7 +22,7 @@ pub fn award(situation: Situation, played: Setup, earned: [Star]) {
       @won.change(it => if not it.has((scenario, star)) { it.push((scenario, star)) })
     }
     :own(id) => {
-      playbook.catch_up()
+      other_tabs.catch_up()
       shelf.change(id, own => own = own.awarded(played, earned))
     }
   }
