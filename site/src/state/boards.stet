@@ -36,6 +36,6 @@ pub fn save(situation: Situation, board: Board, restores_stars: Bool = false) {
 
 // Takes in whatever other tabs have saved.
 pub fn read_again() {
-  @plays.catch_up()
+  @plays.read_again()
   if shelf.read_again() { history.forget_stale(get) }
 }

@@ -1,4 +1,4 @@
-import test_tabs { css, open_tab }
+import test_tabs { open_tab }
 import ../steps { pick_tab }
 
 with test_tabs
@@ -14,11 +14,4 @@ test "each situation keeps its own plan after a reload, and Undo doesn't cross b
   expect tab.value("Holds it first") == "7"
   pick_tab(tab, "Shadows")
   expect tab.value("Holds it first") == "9"
-}
-
-test "saved text that can't be read gives the opening plan" {
-  tab = open_tab("/")
-  tab.store(:local, "plans", `[["warm_up",{"ana":{"hold":-4}}]]`)
-  tab.reload()
-  expect tab.count(css(".pass")) == 2
 }

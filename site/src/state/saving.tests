@@ -10,14 +10,14 @@ with test_tabs
 
 // A play that's easy to tell from any other: Ana's hold is 2.0 s in the first situation, 2.1 s in
 // the next, and so on, and Ben's is a second more.
-fn own_plan(situation: Scenario) -> Plan {
-  ana = Orders { passes: [:ground(:ben)], hold: 20 + Int(situation) }
-  Plan { ..coach.answer(situation), ana, ben: Orders { hold: 30 + Int(situation) } }
+fn own_plan(scenario: Scenario) -> Plan {
+  ana = Orders { passes: [:ground(:ben)], hold: 20 + Int(scenario) }
+  Plan { ..coach.answer(scenario), ana, ben: Orders { hold: 30 + Int(scenario) } }
 }
 
 // What the page used to keep under "plans".
-fn old_text(situations: [Scenario]) -> Text {
-  json.encode(Map.of(situations, it => (it, own_plan(it))))
+fn old_text(scenarios: [Scenario]) -> Text {
+  json.encode(Map.of(scenarios, it => (it, own_plan(it))))
 }
 
 fn opened_with(text: Str) -> BrowserTab {
@@ -27,8 +27,8 @@ fn opened_with(text: Str) -> BrowserTab {
   tab
 }
 
-fn plan_in(tab: BrowserTab, situation: Scenario) -> Plan {
-  pick_tab(tab, situation.title)
+fn plan_in(tab: BrowserTab, scenario: Scenario) -> Plan {
+  pick_tab(tab, scenario.title)
   plan_shown(tab)
 }
 
@@ -36,8 +36,8 @@ fn errors(tab: BrowserTab) -> List<Text> {
   tab.texts(css("[data-kind=error]")).map(it => it.replace(" ×", ""))
 }
 
-fn error_for(situation: Scenario) -> Text {
-  "Your saved play for “{situation.title}” couldn’t be read, so it has its opening play."
+fn error_for(scenario: Scenario) -> Text {
+  "Your saved play for “{scenario.title}” couldn’t be read, so it has its opening play."
 }
 
 fn stored_texts(tab: BrowserTab) -> List<Text> {
@@ -77,7 +77,7 @@ test "a damaged play costs just its own situation, and its text is kept" {
 
 test "six old plays carry over, and none comes back over a later change" {
   (tab, other) = (opened_with(old_text(Scenario.all)), open_tab("/"))
-  for situation in Scenario.all { expect plan_in(tab, situation) == own_plan(situation) }
+  for scenario in Scenario.all { expect plan_in(tab, scenario) == own_plan(scenario) }
   pick_tab(tab, "The corner")
   tab.click("Start over")
   tab.click("Replace it")
@@ -257,4 +257,11 @@ test "a change to a play that's out of date shows the newer play, and doesn't sa
   expect plan_shown(tab) == own_plan(:warm_up) and tab.is_disabled("Undo")
   tab.reload()
   expect plan_shown(tab) == own_plan(:warm_up)
+}
+
+test "saved text that can't be read gives the opening plan" {
+  tab = open_tab("/")
+  tab.store(:local, "plans", `[["warm_up",{"ana":{"hold":-4}}]]`)
+  tab.reload()
+  expect tab.count(css(".pass")) == 2
 }

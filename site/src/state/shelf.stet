@@ -20,12 +20,11 @@ data Kept { text: Text?, own: Own? }
 var kept = read_all(Map())
 
 // The unreadable ones that someone has asked not to be reminded of.
-data WrittenOff is Json { ids: List<Text> = [] }
+data Muted is Json { ids: List<Text> = [] }
 
-live written_off = storage.slot("own_written_off", WrittenOff {})
+live muted = storage.slot("own_written_off", Muted {})
 
-live damaged =
-  @kept.filter((id, it) => it.own is none and not @written_off.value.ids.has(id)).keys()
+live damaged = @kept.filter((id, it) => it.own is none and not @muted.value.ids.has(id)).keys()
 
 // Oldest first.
 pub live ids = @kept.keys()
@@ -127,6 +126,6 @@ task report_damage {
   }
 
   if await toasts.show_with_button(message, "Don’t remind me", kind: :error, duration: 0s) {
-    @written_off.change(it => it.ids.extend(lost))
+    @muted.change(it => it.ids.extend(lost))
   }
 }

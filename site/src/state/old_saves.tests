@@ -1,4 +1,4 @@
-import ./samples { any_play }
+import ../rules/samples { any_play }
 
 fn old_text(plans: [(Scenario, Plan)]) -> Text { json.encode(Map.of(plans, it => it)) }
 
@@ -9,10 +9,10 @@ fn six_plans(seed: u32) -> List<(Scenario, Plan)> {
 test "sound text gives just the plays that are in it" (seed: u32, listed: Set<Scenario>) {
   plans = six_plans(seed)
   text = old_text(plans.reversed().filter(it => listed.has(it.0)))
-  for (situation, plan) in plans {
-    expected: Saved = if listed.has(situation) { :readable(plan) } else { :nothing }
-    expect in_old_text(text, situation) == expected
-    expect in_old_text(json.pretty(text), situation) == expected
+  for (scenario, plan) in plans {
+    expected: Saved = if listed.has(scenario) { :readable(plan) } else { :nothing }
+    expect in_old_text(text, scenario) == expected
+    expect in_old_text(json.pretty(text), scenario) == expected
   }
 }
 
@@ -25,9 +25,9 @@ test "a stray character costs only the play that it's in, and is never taken for
   entry = json.encode(plans[Int(hurt)])
   at = 1 + Int(place) % (entry.size - 1)
   text = old_text(plans).replace(entry, "{entry[..at]}{each("\"", "]", "}", "é")}{entry[at..]}")
-  for (situation, plan) in plans {
-    saved = in_old_text(text, situation)
-    expect if situation == hurt { saved != :nothing } else { saved == :readable(plan) }
+  for (scenario, plan) in plans {
+    saved = in_old_text(text, scenario)
+    expect if scenario == hurt { saved != :nothing } else { saved == :readable(plan) }
   }
 }
 
@@ -38,9 +38,9 @@ test "text that's cut short gives the plays before the cut, and owns up to the r
   plans = six_plans(seed)
   whole = old_text(plans)
   text = whole[..Int(place) % whole.size]
-  for (situation, plan) in plans {
-    saved = in_old_text(text, situation)
-    if text.contains(json.encode((situation, plan))) {
+  for (scenario, plan) in plans {
+    saved = in_old_text(text, scenario)
+    if text.contains(json.encode((scenario, plan))) {
       expect saved == :readable(plan)
     } else {
       expect saved is :unreadable | :unknown
