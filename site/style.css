@@ -14,6 +14,10 @@
   --dog-ground: #ffdc73;
   --lane: #16338a;
   --ink: #20291c;
+
+  /* The field's width over its height. It's the pitch, 44 by 30 m, with the grass around it that
+     src/field/shapes.stet gives. */
+  --field-shape: calc(47.2 / 34.8);
 }
 
 html, body { background: var(--paper) }

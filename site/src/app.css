@@ -2,7 +2,7 @@
 main {
   --panel-width: 380px;
   --own-row: 0px;
-  --field-width: max(560px, (100dvh - 205px - var(--own-row)) * 47.2 / 34.8);
+  --field-width: max(560px, (100dvh - 205px - var(--own-row)) * var(--field-shape));
   max-width: calc(var(--field-width) + var(--panel-width) + 60px);
   margin: 0 auto;
   padding: 12px 20px;

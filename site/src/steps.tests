@@ -32,7 +32,7 @@ pub fn outcome(tab: BrowserTab) -> Text {
 pub fn plan_shown(tab: BrowserTab) -> Plan {
   tab.click("Share")
   (_, code) = (tab.copied() else "").cut('=')
-  link.decode(code else "")?.plan else panic("Share gave no play")
+  link.decode_play(code else "")?.plan else panic("Share gave no play")
 }
 
 // The link that Share copies, without the site's name.

@@ -86,7 +86,7 @@ fn leave(tab: BrowserTab, way: Way) {
     :other_tab => pick_tab(tab, "Shadows")
     :link => {
       shared = SharedPlay { scenario: :shadows, plan: coach.opening_plan(:shadows) }
-      tab.visit("/#play={link.encode(shared)}")
+      tab.visit("/#play={link.encode_play(shared)}")
     }
   }
 }

@@ -1,9 +1,8 @@
 /* A finger on the field draws, so it has to fit the screen and leave at least 44 px to scroll by. That's
    above and below it, or else at each side. */
 .field {
-  --shape: calc(47.2 / 34.8);
-  --with-room-above: calc((100svh - 2 * 48px) * var(--shape));
-  --with-room-beside: min(100vw - 2 * 48px, (100svh - 16px) * var(--shape));
+  --with-room-above: calc((100svh - 2 * 48px) * var(--field-shape));
+  --with-room-beside: min(100vw - 2 * 48px, (100svh - 16px) * var(--field-shape));
   display: block;
   width: 100%;
   max-width: max(var(--with-room-above), var(--with-room-beside));

@@ -1,4 +1,5 @@
 // The picture is drawn in the pitch's own meters, with a margin of grass around the lines.
+// --field-shape in style.css has to be this `width` over this `height`.
 import ../rules/pitch { Point }
 
 pub const left = -1.6

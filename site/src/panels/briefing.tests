@@ -28,7 +28,7 @@ test "Start over and the coach's play ask before they replace a play of your own
 }
 
 fn showing(scenario: Scenario, plan: Plan) -> BrowserTab {
-  tab = open_tab("/?play={link.encode(SharedPlay { scenario, plan })}")
+  tab = open_tab("/?play={link.encode_play(SharedPlay { scenario, plan })}")
   tab.reload()
   tab
 }

@@ -1,7 +1,7 @@
 // The panel for setting up: who's playing, and the selected figure's place and job.
 import icons { Icon }
 import ../rules/cast { Mate, Rival }
-import ../rules/meters { Entry }
+import ../rules/meters { TypedPlace }
 import ../state/activity
 import ../state/arranging
 import ../state/current
@@ -23,7 +23,7 @@ pub view SetupPanel() {
       }
     </div>
     <h3>"{arranging.picked.label()}’s place " <small class="muted">"in meters"</small></h3>
-    <PlaceForm key={arranging.picked} entry={arranging.entry}/>
+    <PlaceForm key={arranging.picked} typed={arranging.fields}/>
     if arranging.picked is :rival(rival) { <Duties key={rival} rival={rival}/> }
     <h3>"More defenders"</h3>
     <div class="choices">
@@ -37,33 +37,28 @@ pub view SetupPanel() {
   </section>
 }
 
-view PlaceForm(entry: Entry) {
+view PlaceForm(typed: TypedPlace) {
   <form class="place" on.submit={arranging.take_typed()}>
     <label>
       <span>"From the left touchline"</span>
       <input
         inputmode="decimal"
-        aria-invalid={is_misfit(Entry { ..entry, along: "0" })}
-        value={entry.across}
-        on.input={activity.set_typed(Entry { ..arranging.entry, across: value })}
+        aria-invalid={not typed.fits_across()}
+        value={typed.across}
+        on.input={activity.set_typed(TypedPlace { ..arranging.fields, across: value })}
       />
     </label>
     <label>
       <span>"From the goal line"</span>
       <input
         inputmode="decimal"
-        aria-invalid={is_misfit(Entry { ..entry, across: "0" })}
-        value={entry.along}
-        on.input={activity.set_typed(Entry { ..arranging.entry, along: value })}
+        aria-invalid={not typed.fits_along()}
+        value={typed.along}
+        on.input={activity.set_typed(TypedPlace { ..arranging.fields, along: value })}
       />
     </label>
     <button>"Move"</button>
   </form>
-}
-
-fn is_misfit(entry: Entry) -> Bool {
-  _ = entry.spot() catch _ { return true }
-  false
 }
 
 view Duties(rival: Rival) {

@@ -1,4 +1,4 @@
-// How the defense moves. The defender nearest the ball closes it down, anyone who can cut out a
+// How the defense moves. The defender nearest the ball presses it, anyone who can cut out a
 // pass goes for it, and the rest do their jobs.
 import ./cast { Mate, Rival }
 import ./pitch { Point, distance, goal, point, toward }

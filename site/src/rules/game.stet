@@ -1,6 +1,6 @@
 // One instant of the move, and how it leads to the next.
 import ./ball { Motion }
-import ./cast { Mate, Rival }
+import ./cast { Figure, Mate, Rival }
 import ./defense { Defender }
 import ./dog { Dog }
 import ./passing { Decision, Option }
@@ -9,10 +9,8 @@ import ./play { Play }
 import ./sight { Sight, Team }
 import ./terms { ball_winner, has_defender_near, is_nearest, moved_ball }
 
-pub type Holder = mate(Mate) | rival(Rival) | dog
-
 // This is the only record of who has the ball, so there's no way to write down two holders.
-pub type Possession = held(Holder) | in_flight(Option) | in_net
+pub type Possession = held(Figure) | in_flight(Option) | in_net
 
 // A holder's look down their list of passes.
 pub data Look { passer: Mate, decision: Decision }
@@ -56,7 +54,7 @@ pub fn Game.new(play: Play) -> Game {
   lined_up.after_look(play)
 }
 
-pub fn Game.is_held_by(self, holder: Holder) -> Bool { @possession is :held(who) and who == holder }
+pub fn Game.is_held_by(self, holder: Figure) -> Bool { @possession is :held(who) and who == holder }
 
 pub fn Game.is_kick(self) -> Bool { @possession is :in_flight(_) and @since == @tick }
 
@@ -119,7 +117,7 @@ fn Game.next_possession(self, before: Game) -> Possession? {
 }
 
 // Of the opponents who get to the ball, the nearest. The dog wants it more, so he wins a tie.
-fn Game.challenger(self, before: Game) -> Holder? {
+fn Game.challenger(self, before: Game) -> Figure? {
   claim if identical(@ball, moved_ball(before, self)) { result == ball_winner(before, self) }
 
   dogs_gap = @dogs_gap(before)

@@ -6,7 +6,7 @@ import ./play { Lineup }
 import ./samples { any_play }
 import ./scenarios { Scenario }
 
-fn holders(frames: [Game]) -> List<(Int, Holder)> {
+fn holders(frames: [Game]) -> List<(Int, Figure)> {
   frames.filter_map(it => if it.possession is :held(holder) and it.since == it.tick {
     (it.tick, holder)
   } else {
@@ -73,7 +73,7 @@ test "the wall comes out to two teammates who tap the ball back and forth" {
 
 test "when a defender and the dog get there together, just the nearer has the ball" {
   hal = Defender(:hal, :mark(:ana), point(22.5, 24.0))
-  for (dog_x, winner) in [(21.75, Holder.dog), (21.5, Holder.dog), (21.25, Holder.rival(:hal))] {
+  for (dog_x, winner) in [(21.75, Figure.dog), (21.5, Figure.dog), (21.25, Figure.rival(:hal))] {
     game = drill(Plan {}, [hal], point(dog_x, 24.0))[0]
     expect game.challenger(game) == winner
   }
@@ -89,7 +89,7 @@ fn passing_the_dog() -> (Game, Game) {
 
 test "against a defender, the dog goes by his least distance, and wins a tie" {
   (before, after) = passing_the_dog()
-  for (hals_gap, winner) in [(0.625, Holder.dog), (0.5, Holder.dog), (0.375, Holder.rival(:hal))] {
+  for (hals_gap, winner) in [(0.625, Figure.dog), (0.5, Figure.dog), (0.375, Figure.rival(:hal))] {
     hal = Defender(:hal, :mark(:ana), point(1.0, hals_gap))
     expect Game { ..after, defenders: [hal] }.challenger(before) == winner
   }
@@ -103,7 +103,7 @@ test "the way between two ticks counts only for a kicked ball that's low at both
   if not is_kicked { before.possession = :held(:mate(:ana)) }
 
   is_his = is_kicked and first_height == 1.8 and last_height == 1.8
-  expect after.challenger(before) == if is_his { some(Holder.dog) } else { none }
+  expect after.challenger(before) == if is_his { some(Figure.dog) } else { none }
 }
 
 test "a kick that passes the dog is his, even as it reaches a teammate or the goal" {

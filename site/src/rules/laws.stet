@@ -1,7 +1,7 @@
 // The rules of the brief, proved for every game and every plan.
-import ./cast { Mate }
+import ./cast { Figure, Mate }
 import ./dog { Dog }
-import ./game { ClosingDown, Game, Holder, play_out }
+import ./game { ClosingDown, Game, play_out }
 import ./passing { is_a_true_reason }
 import ./pitch { Point, Tick, distance, seconds_at }
 import ./plan { Plan }
@@ -293,7 +293,7 @@ pub proof fn the_ball_goes_to_one_who_got_there(game: Game, play: Play) {
   }
 }
 
-pub proof fn one_holder_at_most(game: Game, one: Holder, other: Holder) {
+pub proof fn one_holder_at_most(game: Game, one: Figure, other: Figure) {
   claim if game.is_held_by(one) and game.is_held_by(other) { one == other }
 }
 

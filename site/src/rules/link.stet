@@ -9,9 +9,9 @@ import ./situations { Name }
 pub data SharedPlay { scenario: Scenario, plan: Plan }
 SharedPlay is Json
 
-pub fn encode(play: SharedPlay) -> Text { codec.base64_url(json.encode(play)) }
+pub fn encode_play(play: SharedPlay) -> Text { codec.base64_url(json.encode(play)) }
 
-pub fn decode(code: Str) -> SharedPlay? {
+pub fn decode_play(code: Str) -> SharedPlay? {
   json.try_decode<SharedPlay>(try codec.from_base64(code)?.utf8())
 }
 

@@ -2,11 +2,13 @@ import ./samples { any_play, any_setup }
 
 test "a play comes back from its link" (seed: u32, scenario: Scenario) {
   play = SharedPlay { scenario, plan: any_play(seed).plan }
-  expect decode(encode(play)) == play
+  expect decode_play(encode_play(play)) == play
 }
 
 fn with_ana(orders: Str) -> SharedPlay? {
-  decode(codec.base64_url(`{"scenario":"corner","plan":{"ana":ORDERS}}`.replace("ORDERS", orders)))
+  decode_play(
+    codec.base64_url(`{"scenario":"corner","plan":{"ana":ORDERS}}`.replace("ORDERS", orders))
+  )
 }
 
 test "a link can't bring in a plan that the page couldn't have made" {

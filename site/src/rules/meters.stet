@@ -5,7 +5,7 @@ import ./plan { Spot }
 
 type Meters = Decimal(1)
 
-pub data Entry { across: Text, along: Text }
+pub data TypedPlace { across: Text, along: Text }
 
 pub table Misfit | reason: Str {
   too_wide       | "The pitch is 0 to 44 m across."
@@ -13,17 +13,26 @@ pub table Misfit | reason: Str {
   not_tenths     | "Type a place in meters to a tenth, such as 22.5."
 }
 
-pub fn Entry.of(spot: Spot) -> Entry {
-  Entry { across: Meters.units(spot.x).text(), along: Meters.units(spot.y).text() }
+pub fn TypedPlace.of(spot: Spot) -> TypedPlace {
+  TypedPlace { across: Meters.units(spot.x).text(), along: Meters.units(spot.y).text() }
 }
 
-pub fn Entry.spot(self) -> Spot fails Misfit {
+pub fn TypedPlace.spot(self) -> Spot fails Misfit {
   (across, along) = (respelled(@across), respelled(@along))
   if is_beyond(across, pitch.width) { fail Misfit.too_wide }
   if is_beyond(along, pitch.depth) { fail Misfit.too_long }
 
   (some(x), some(y)) = (Meters.read(across), Meters.read(along)) else fail Misfit.not_tenths
   Spot { x: x.units, y: y.units }
+}
+
+// Whether each number will do, whatever the other is.
+pub fn TypedPlace.fits_across(self) -> Bool { fits(@across, pitch.width) }
+pub fn TypedPlace.fits_along(self) -> Bool { fits(@along, pitch.depth) }
+
+fn fits(typed: Str, most: F64) -> Bool {
+  number = respelled(typed)
+  not is_beyond(number, most) and Meters.read(number) is not none
 }
 
 fn is_beyond(number: Str, most: F64) -> Bool {

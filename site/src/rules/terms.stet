@@ -5,7 +5,7 @@ import vectors { Vec2 }
 import ./ball { Kick, Motion }
 import ./cast { Figure, Mate, Rival }
 import ./defense { Defender }
-import ./game { Game, Holder }
+import ./game { Game }
 import ./pitch { Point }
 import ./plan { Orders, Plan, Spot }
 import ./runner { Runner }
@@ -95,7 +95,7 @@ spec fn dogs_least_distance(before: Game, after: Game) -> F64 {
 }
 
 // The nearest opponent who gets to the ball in this tick. The dog wins a tie.
-pub spec fn ball_winner(before: Game, after: Game) -> Holder? {
+pub spec fn ball_winner(before: Game, after: Game) -> Figure? {
   ball = moved_ball(before, after)
   in_reach = after.defenders.filter(it => is_in_reach(ball, it.runner))
   nearest = in_reach.min_by(it => meters_apart(it.runner.at, ball.at))

@@ -1,6 +1,6 @@
 // What you're doing in the open situation: drawing, setting up or watching.
 import ../rules/cast { Figure, Mate }
-import ../rules/meters { Entry }
+import ../rules/meters { TypedPlace }
 import ../rules/replay { Replay }
 import ../rules/setup { Setup }
 import ../rules/situations { Situation }
@@ -11,7 +11,7 @@ import ./history
 pub type Mode = drawing | setting_up(Pick) | watching(Trial)
 
 // The figure who was last picked, and any place that's been typed and not yet taken.
-pub data Pick { figure: Figure, typed: Entry? = none }
+pub data Pick { figure: Figure, typed: TypedPlace? = none }
 
 // A replay, with the situation and the lineup that it was run from. That's where its stars go.
 pub data Trial { replay: Replay, situation: Situation, setup: Setup }
@@ -60,6 +60,6 @@ pub fn set_picked(figure: Figure) {
   if edit @mode is :setting_up(pick) { pick.figure = figure }
 }
 
-pub fn set_typed(typed: Entry?) {
+pub fn set_typed(typed: TypedPlace?) {
   if edit @mode is :setting_up(pick) { pick.typed = typed }
 }

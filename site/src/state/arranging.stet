@@ -1,7 +1,7 @@
 // Setting up a situation of your own: the figure who's picked, and changes to the lineup.
 import widgets/toasts
 import ../rules/cast { Figure, Mate, Rival }
-import ../rules/meters { Entry }
+import ../rules/meters { TypedPlace }
 import ../rules/pitch { Point, distance }
 import ../rules/plan { Spot }
 import ../rules/play { Play }
@@ -39,7 +39,7 @@ pub live draft = Play { lineup: @layout.lineup(), plan: current.board.plan }
 live place = spot_of(@picked)
 
 // What the two fields show.
-pub live entry = @pick?.typed else Entry.of(@place)
+pub live fields = @pick?.typed else TypedPlace.of(@place)
 
 // A drag, a key, Undo or another tab has the last word on a figure that it moves.
 task follow_the_figure {
@@ -81,10 +81,10 @@ pub fn pick_next() {
 // Moves the picked figure to any place that's been typed, or else says why not and returns false.
 // The two numbers are taken together, since the place halfway between might not be fair.
 pub fn take_typed() -> ignorable Bool {
-  (figure, entered) = (copy @picked, copy @pick?.typed else return true)
+  (figure, typed) = (copy @picked, copy @pick?.typed else return true)
   if other_tabs.catch_up() == :loss or @picked != figure { return false }
 
-  to = entered.spot() catch misfit {
+  to = typed.spot() catch misfit {
     toasts.show(misfit.reason)
     return false
   }

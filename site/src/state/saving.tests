@@ -98,7 +98,7 @@ test "whichever play is damaged and however, it's named and the other five stay"
   tab = opened_with(old_text(if is_old { Scenario.all } else { [] }))
   if not is_old {
     for scenario in Scenario.all {
-      tab.visit("/?play={link.encode(SharedPlay { scenario, plan: own_plan(scenario) })}")
+      tab.visit("/?play={link.encode_play(SharedPlay { scenario, plan: own_plan(scenario) })}")
     }
   }
 
@@ -180,7 +180,7 @@ test "an open tab reports another tab's save if it can't read it" {
 test "a link that takes the place of an unreadable play doesn't hush it up" {
   tab = open_blank_tab()
   tab.store(:local, "plans", `[["corner",{"ana":{"hold":51}}]]`)
-  tab.visit("/?play={link.encode(SharedPlay { scenario: :corner, plan: own_plan(:corner) })}")
+  tab.visit("/?play={link.encode_play(SharedPlay { scenario: :corner, plan: own_plan(:corner) })}")
   wait(1m)
   expect tab.value("Holds it first") == "22" and errors(tab) == [error_for(:corner)]
 }

@@ -16,7 +16,7 @@ pub action copy_link() {
 
   board = copy current.board
   (kind, code) = match current.situation {
-    :built_in(scenario) => ("play", link.encode(SharedPlay { scenario, plan: board.plan }))
+    :built_in(scenario) => ("play", link.encode_play(SharedPlay { scenario, plan: board.plan }))
     :own(id) => {
       name = shelf.get(id)?.name else panic("the open situation is always there")
       (
@@ -49,7 +49,7 @@ task open_link {
 
   // Otherwise a reload would bring the link's play back over any changes.
   router.replace("/")
-  if link.decode(code) is some(play) {
+  if link.decode_play(code) is some(play) {
     receive(play)
   } else {
     toasts.show("That link’s play couldn’t be read.", kind: :error)

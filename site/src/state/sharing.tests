@@ -77,7 +77,7 @@ test "whatever the play, and however it came, the host gets only the page's own 
   set_time_limit(2m)
   scenario = each(Scenario.all)
   shared = SharedPlay { scenario, plan: any_play(u32(Int(scenario))).plan }
-  tab = open_tab("/?from=a-friend&play={link.encode(shared)}")
+  tab = open_tab("/?from=a-friend&play={link.encode_play(shared)}")
   address = shared_by(tab)
   expect address.cut('#').0 == "/"
 
