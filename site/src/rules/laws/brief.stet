@@ -253,14 +253,3 @@ pub proof fn the_ball_starts_at_anas_feet(play: Play) {
     identical(Game(play).ball, terms.at_rest(play.lineup.starts[0]))
   }
 }
-
-// This is about a whole tick, so there's no other way for a ball to be kicked.
-pub proof fn every_kick_appears_open(game: Game, play: Play) {
-  require game.since <= game.tick and not game.is_over()
-
-  spec next = game.next(play)
-
-  claim if next.is_kick() {
-    next.possession is :in_flight(option) and appears_open(option.kick, next.defenders)
-  }
-}
