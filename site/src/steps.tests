@@ -28,6 +28,14 @@ pub fn outcome(tab: BrowserTab) -> Text {
   tab.texts(css(".result h2"))[0]
 }
 
+// Runs the play, goes back to editing it, and returns how and when it ended.
+pub fn how_it_ends(tab: BrowserTab) -> Text {
+  headline = outcome(tab)
+  time = time_shown(tab)
+  tab.click("Edit the play")
+  "{headline} {time}"
+}
+
 // The whole play that's on the board, as Share gives it.
 pub fn plan_shown(tab: BrowserTab) -> Plan {
   tab.click("Share")
@@ -45,6 +53,12 @@ pub fn shared_by(tab: BrowserTab) -> Text {
 pub fn opened_at(title: Str) -> BrowserTab {
   tab = open_tab("/")
   pick_tab(tab, title)
+  tab
+}
+
+pub fn with_coachs_play(title: Str) -> BrowserTab {
+  tab = opened_at(title)
+  tab.click("Use the coach’s play")
   tab
 }
 
@@ -93,6 +107,19 @@ pub fn storage_of(tab: BrowserTab) -> List<(Text, Text?)> {
 
 // The teammate whose orders are showing, or nobody if the tab isn't drawing.
 pub fn orders_shown(tab: BrowserTab) -> List<Text> { tab.texts(css(".team [aria-selected=true]")) }
+
+pub const sooner_box = "Sooner if closed down"
+
+// The teammates whose box is ticked. It leaves Ana's orders showing.
+pub fn ticked(tab: BrowserTab) -> List<Text> {
+  var names = List<Text>()
+  for name in ["Dev", "Cleo", "Ben", "Ana"] {
+    pick_tab(tab, name)
+    if tab.is_checked(sooner_box) { names.push(name) }
+  }
+
+  names
+}
 
 // The figure who's picked, or nobody if the tab isn't setting up.
 pub fn picked(tab: BrowserTab) -> List<Text> { tab.texts(css(".choices [aria-pressed=true]")) }

@@ -3,7 +3,7 @@ import ../rules/coach
 import ../rules/link { SharedPlay }
 import ../rules/plan { Orders, Plan }
 import ../rules/scenarios { Scenario }
-import ../steps { pick_tab, plan_shown }
+import ../steps { pick_tab, plan_shown, sooner_box, with_coachs_play }
 
 with test_tabs
 
@@ -99,4 +99,16 @@ test "the page's keys do nothing behind the question" {
   tab.click("Start over")
   for key in ["ctrl+z", "r", "escape"] { tab.press(key) }
   expect tab.value("Holds it first") == "10" and tab.is_focused("Start over")
+}
+
+test "the coach's play with only a box changed is your own, so Start over asks first" {
+  tab = with_coachs_play("The wall")
+  tab.click(sooner_box)
+  tab.click("Start over")
+  expect tab.count(role(:dialog)) == 1
+  tab.click("Keep mine")
+  expect tab.is_checked(sooner_box)
+  tab.click("Use the coach’s play")
+  tab.click("Replace it")
+  expect not tab.is_checked(sooner_box)
 }

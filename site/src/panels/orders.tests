@@ -1,7 +1,7 @@
 import json
 import test_tabs { BrowserTab, css, open_tab, role }
 import ../rules/plan { Orders, Plan }
-import ../steps { draw, outcome, pick_tab, route }
+import ../steps { draw, outcome, pick_tab, route, sooner_box, ticked }
 
 with test_tabs
 
@@ -88,4 +88,13 @@ test "an open menu offers just what can be added, however long another tab makes
 
   tab.click(role(:menuitem, offered.first() else return))
   expect listed(tab) == labels[..size + 1]
+}
+
+test "each teammate has a box of their own, which starts unticked" {
+  tab = open_tab("/")
+  expect ticked(tab) == []
+  name = each("Ana", "Ben", "Cleo", "Dev")
+  pick_tab(tab, name)
+  tab.click(sooner_box)
+  expect ticked(tab) == [name]
 }

@@ -1,6 +1,6 @@
 import random
 import test_tabs { BrowserTab, css, open_tab }
-import ../steps { outcome, pick_tab, place_of, put, route, starred, with_easy_copy }
+import ../steps { outcome, pick_tab, place_of, put, route, sooner_box, starred, with_easy_copy }
 
 with test_tabs
 
@@ -204,4 +204,22 @@ test "Undo of a change of play keeps a later star, and moving back by hand doesn
   expect starred(tab) == []
   for _ in 0..2 { tab.click("Undo") }
   expect starred(tab) == ["My situation 1"]
+}
+
+test "each change of the box is a step of Undo, and parts the slides on either side of it" {
+  tab = open_tab("/")
+  tab.type("Holds it first", "10")
+  for _ in 0..3 { tab.click(sooner_box) }
+  tab.type("Holds it first", "20")
+  tab.focus(sooner_box)
+  for (hold, is_ticked) in [
+    ("10", true), ("10", false), ("10", true), ("10", false), ("3", false),
+  ] {
+    tab.press("ctrl+z")
+    expect tab.value("Holds it first") == hold and tab.is_checked(sooner_box) == is_ticked
+  }
+
+  expect tab.is_disabled("Undo")
+  for _ in 0..2 { tab.click("Redo") }
+  expect tab.is_checked(sooner_box)
 }

@@ -1,7 +1,7 @@
 import test_tabs { BrowserTab, css, open_tab, wait }
 import ../steps {
-  delete_open, miss, open_title, opened_at, own_names, pick_tab, put, rename, storage_of,
-  time_shown, with_copy_of, with_easy_copy,
+  delete_open, miss, open_title, opened_at, own_names, pick_tab, put, rename, sooner_box,
+  storage_of, time_shown, with_copy_of, with_easy_copy,
 }
 
 with test_tabs
@@ -112,4 +112,17 @@ fn spoil(tab: BrowserTab, deletes: Bool) {
 
   tab.click("Set up")
   put(tab, "Ivy", "32.0", "6.0")
+}
+
+test "another tab shows the tick, and one that missed a save drops its own" {
+  set_time_limit(2m)
+  tab = with_copy_of("Warm-up")
+  miss(tab, other => other.type("Holds it first", "8"))
+  tab.click(sooner_box)
+  expect tab.value("Holds it first") == "8" and not tab.is_checked(sooner_box)
+
+  other = open_tab("/")
+  pick_tab(other, "My situation 1")
+  tab.click(sooner_box)
+  expect other.is_checked(sooner_box)
 }

@@ -5,8 +5,8 @@ import ../rules/plan { Leg, Orders, Plan, Spot }
 import ../rules/samples { any_play }
 import ../rules/scenarios { Scenario }
 import ../steps {
-  delete_open, open_title, outcome, own_names, pick_tab, plan_shown, put, rename, shared_by,
-  storage_of, with_easy_copy,
+  delete_open, how_it_ends, open_title, outcome, own_names, pick_tab, plan_shown, put, rename,
+  shared_by, sooner_box, storage_of, ticked, with_coachs_play, with_easy_copy,
 }
 import ../rules/cast { Mate }
 
@@ -266,4 +266,35 @@ test "12 of the largest situations open from links, can be changed, and are ther
   expect own_names(tab).size == 12
     and link.decode_situation(code else "")?.plan
       == Plan { ..plan, ana: Orders { ..plan.ana, hold: 7 } }
+}
+
+test "the tick is copied, saved and shared with the play, and changing it keeps the stars" {
+  set_time_limit(2m)
+  tab = with_coachs_play("The wall")
+  tab.type("Holds it first", "20")
+  tab.click(sooner_box)
+  play_link = shared_by(tab)
+  tab.click("Copy this situation")
+  expect how_it_ends(tab) == "Goal! 4.45 s"
+  tab.reload()
+  expect open_title(tab) == "My situation 1" and ticked(tab) == ["Ana"]
+
+  tab.click(sooner_box)
+  expect not tab.is_checked(sooner_box) and tab.count(css(".briefing .won")) == 3
+  pick_tab(tab, "The wall")
+  expect tab.is_checked(sooner_box)
+  pick_tab(tab, "My situation 1")
+  tab.click("Undo")
+  expect tab.is_checked(sooner_box) and tab.count(css(".briefing .won")) == 3
+
+  (copy_link, fresh) = (shared_by(tab), open_blank_tab(browser: "fresh"))
+  for (address, title) in [(play_link, "The wall"), (copy copy_link, "My situation 1")] {
+    fresh.visit(address)
+    expect open_title(fresh) == title and ticked(fresh) == ["Ana"]
+    expect how_it_ends(fresh) == "Goal! 4.45 s"
+  }
+
+  fresh.click(sooner_box)
+  fresh.visit(copy_link)
+  expect own_names(fresh) == ["My situation 1", "My situation 1"] and fresh.is_checked(sooner_box)
 }
