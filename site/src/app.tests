@@ -1,5 +1,5 @@
 import test_tabs { BrowserTab, css, open_tab }
-import ./steps { outcome, pick_tab, rename, with_copy_of }
+import ./steps { draw, outcome, pick_tab, rename, stars_listed, with_copy_of }
 
 with test_tabs
 
@@ -14,6 +14,26 @@ test "the first screen has everyone in place, and the opening play's runs" {
   expect tab.texts(css("[data-name=Cleo] .second")) == ["1", "2"]
   expect tab.attribute(css("[data-name=Cleo] .second", text: "1"), "transform")
     == "translate(32.5,16)"
+}
+
+test "the example in README.md goes as it says, even if the drag is a meter out" {
+  set_time_limit(2m)
+  tab = open_tab("/")
+  expect outcome(tab) == "Biscuit has it!" and tab.is_visible("Hal could cut it out after 15 m.")
+  tab.click("Try again")
+  end = each((19.0, 9.0), (18.0, 8.0), (20.0, 8.0), (18.0, 10.0), (20.0, 10.0))
+  draw(tab, [(19.0, 20.0), end])
+  expect outcome(tab) == "Goal!" and stars_listed(tab) == ["Score"]
+  expect tab.texts(css(".entry .title")) == [
+    "Ana goes to a backup",
+    "Biscuit bolts for where the ball is going.",
+    "Cleo takes the first choice",
+    "Dev takes the first choice",
+  ]
+
+  if end == (19.0, 9.0) {
+    expect tab.texts(css(".entry .time")) == ["0.30 s", "0.55 s", "1.60 s", "2.75 s"]
+  }
 }
 
 test "each situation has its own defense" {
