@@ -18,14 +18,14 @@ pub fn situation() -> Situation {
   if shelf.get(id) is none { :built_in(@opened.value) } else { :own(id) }
 }
 
+// This starts before any `keeper`, which writes over what it reads.
+task tell_of_deletion_while_unloaded {
+  id = @opened_own.value
+  if shelf.was_deleted(id) { deletions.tell(id, @opened_name.value) }
+}
+
 // Keeps the bookmark at the situation that's open.
 pub helper keeper(open: Situation, title: Str) {
-  // This comes before `keep`, which writes over what it reads.
-  task tell_of_deletion_while_unloaded {
-    id = @opened_own.value
-    if shelf.was_deleted(id) { deletions.tell(id, @opened_name.value) }
-  }
-
   task keep {
     restart on open, title
 

@@ -1,8 +1,10 @@
 // The situation that's open, and what it has on the field.
 import ../rules/situations { Situation }
 import ./activity
-import ./boards
+
+// Files start in the order of their imports, so a deletion is told before a damaged play.
 import ./bookmark
+import ./boards
 
 pub var situation = bookmark.situation()
 

@@ -101,3 +101,13 @@ test "one that's damaged, or that the browser has lost, isn't called deleted" {
   tab.reload()
   expect times_told(tab) == 0 and open_title(tab) == "Warm-up"
 }
+
+test "as a page loads, it tells of deletions before damage, and the newest message is first" {
+  tab = with_copy_of("Warm-up")
+  [(key, _)] = storage_of(tab) else panic("only the copy is saved")
+  set_storage(tab, [(key.replace("saved", "deleted"), "yes"), ("play/corner", "woof")])
+  tab.reload()
+  [first, second] = tab.texts(css(".toast")) else panic("there should be two messages")
+  expect first.starts_with("Your saved play for “The corner”")
+  expect second.starts_with("“My situation 1” was deleted")
+}
