@@ -8,10 +8,7 @@ import ./clock
 import ./gesture
 import ./history
 
-pub type Mode = drawing | setting_up(Pick) | watching(Trial)
-
-// The figure who was last picked, and any place that's been typed and not yet taken.
-pub data Pick { figure: Figure, typed: TypedPlace? = none }
+pub type Mode = drawing | setting_up(picked: Figure) | watching(Trial)
 
 // A replay, with the situation and the lineup that it was run from. That's where its stars go.
 pub data Trial { replay: Replay, situation: Situation, setup: Setup }
@@ -20,6 +17,10 @@ pub var mode = Mode.drawing
 
 // The teammate whose orders are showing, or will be when you're next drawing.
 pub var selected = Mate.ana
+
+// A place that's been typed and not yet taken. It ends with the mode, but isn't a part of it, so
+// that typing doesn't draw the whole page again.
+pub var typed: TypedPlace? = none
 
 pub live is_setting_up = @mode is :setting_up(_)
 pub live is_watching = @mode is :watching(_)
@@ -34,6 +35,7 @@ pub fn start_afresh() {
 
 pub fn enter(take mode: Mode) {
   end_gestures()
+  @typed = none
   @mode = mode
 }
 
@@ -57,9 +59,7 @@ pub fn select(mate: Mate) {
 // A teammate who's picked while setting up is selected too.
 pub fn set_picked(figure: Figure) {
   if figure is :mate(mate) { select(mate) } else { end_gestures() }
-  if edit @mode is :setting_up(pick) { pick.figure = figure }
+  if @is_setting_up { @mode = :setting_up(figure) }
 }
 
-pub fn set_typed(typed: TypedPlace?) {
-  if edit @mode is :setting_up(pick) { pick.typed = typed }
-}
+pub fn set_typed(typed: TypedPlace?) { @typed = typed }

@@ -6,7 +6,7 @@ import ../rules/pitch { Point, distance }
 import ../rules/plan { Spot }
 import ../rules/play { Play }
 import ../rules/setup
-import ./activity { Pick }
+import ./activity
 import ./current
 import ./gesture { Drag, grab_radius }
 import ./history { Adjustment }
@@ -16,16 +16,13 @@ import ./playbook
 // A tap that slips less than this only picks its figure, and so costs no stars.
 const slip = 0.6
 
-live pick: Pick? = if activity.mode is :setting_up(it) { it } else { none }
-
 // Those who are playing.
 pub live figures = cast.figures.filter(it => current.board.setup.place(it) is not none)
 
 // Undo or another tab can take the picked defender off.
-pub live picked: Figure = if @pick is some(it) and @figures.has(it.figure) {
-  it.figure
-} else {
-  :mate(activity.selected)
+pub live picked: Figure = match activity.mode {
+  :setting_up(figure) if @figures.has(figure) => figure
+  else => :mate(activity.selected)
 }
 
 // Where everyone is drawn. The lineup isn't changed until the drag is over, and only if it's fair.
@@ -39,7 +36,7 @@ pub live draft = Play { lineup: @layout.lineup(), plan: current.board.plan }
 live place = spot_of(@picked)
 
 // What the two fields show.
-pub live fields = @pick?.typed else TypedPlace.of(@place)
+pub live fields = activity.typed else TypedPlace.of(@place)
 
 // A drag, a key, Undo or another tab has the last word on a figure that it moves.
 task follow_the_figure {
@@ -55,7 +52,7 @@ fn spot_of(figure: Figure) -> Spot {
 
 pub fn begin() {
   activity.rewind()
-  activity.enter(:setting_up(Pick { figure: :mate(activity.selected) }))
+  activity.enter(:setting_up(:mate(activity.selected)))
 }
 
 // Goes back to drawing, unless there's a typed place that can't be taken.
@@ -81,7 +78,7 @@ pub fn pick_next() {
 // Moves the picked figure to any place that's been typed, or else says why not and returns false.
 // The two numbers are taken together, since the place halfway between might not be fair.
 pub fn take_typed() -> ignorable Bool {
-  (figure, typed) = (copy @picked, copy @pick?.typed else return true)
+  (figure, typed) = (copy @picked, copy activity.typed else return true)
   if other_tabs.catch_up() == :loss or @picked != figure { return false }
 
   to = typed.spot() catch misfit {
